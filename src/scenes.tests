@@ -1,0 +1,28 @@
+// What the scenes share. They run the real server on a simulated network, disk and clock, starting
+// on 2027-03-01 just after 09:00 UTC.
+import json
+import server/scenarios { Reply, TestClient, as_user }
+import ./main
+
+pub const token_settings: List<Text> = [
+  "SUPERVISOR_TOKENS=sue:[REDACTED]sue,sam:[REDACTED]sam",
+  "WORKER_TOKENS=wes:[REDACTED]wes",
+  "AUDITOR_TOKENS=ada:[REDACTED]ada",
+]
+
+pub fn with_server(scene: fn()) { scenarios.run(main.main, settings: token_settings, scene) }
+
+pub fn signed_in(name: Str) -> TestClient {
+  as_user(name).with_header("authorization", "Bearer [REDACTED]{name}")
+}
+
+pub fn supervisor() -> TestClient { signed_in("sue") }
+pub fn worker() -> TestClient { signed_in("wes") }
+pub fn auditor() -> TestClient { signed_in("ada") }
+
+// Returns a refusal's status and code, as in "409 name_taken".
+pub fn refusal(reply: Reply) -> Text { "{reply.status()} {reply.text_at("error")}" }
+
+pub fn open_windrow(name: Str) {
+  expect worker().post("/windrows", json.object().put("name", name).finish()).status() == 201
+}
