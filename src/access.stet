@@ -1,5 +1,6 @@
 // Who is calling, and what they may do. Everyone who is signed in may read everything.
 import error
+import json { Json }
 import settings
 import server/auth
 import server/config
@@ -12,6 +13,8 @@ pub table Role | rank: Int {
   worker       | 2
   supervisor   | 3
 }
+
+pub Role is Json
 
 pub type Tokens { auditors: config.Tokens, workers: config.Tokens, supervisors: config.Tokens }
 
@@ -52,11 +55,13 @@ pub fn Tokens.sign_in(self, request: http.SignInRequest) -> auth.SignIn<Text> {
   auth.by_proof(auth.verify_token(request.bearer(), @auditors), Role.auditor.rank)
 }
 
-// A supervisor may do whatever a worker may.
-pub fn has_role(tx: Tx, role: Role) -> Bool { tx.role >= role.rank }
-
-pub fn require_role(tx: Tx, role: Role) {
-  if not has_role(tx, role) {
-    fail error.forbidden("this takes a {role}", code: "not_allowed")
+// Returns the role that a change is made in, and refuses one below `least`. So a supervisor may do
+// whatever a worker may.
+pub fn require_role(tx: Tx, least: Role) -> Role {
+  role = Role.all.first_where(role => role.rank == tx.role) else panic("a caller has a role")
+  if role.rank < least.rank {
+    fail error.forbidden("this takes a {least}", code: "not_allowed")
   }
+
+  role
 }

@@ -8,11 +8,13 @@ import server/config
 import server/http
 import server/saved_state
 import ./access
+import ./history
 import ./state { database }
 import ./windrows
 
 fn add_routes(edit router: http.Router<Text>) {
   windrows.add_routes(edit router)
+  history.add_routes(edit router)
   router.health("/healthz", () => true)
 }
 

@@ -1,23 +1,52 @@
 // The stored data, and the rules that every change to it has to follow.
 import server/saved_state { Tx }
 import server/store
-import ./access
+import ./access { Role }
+import ./records { Entry, Event }
 
 pub data Windrow {}
 
+pub data ByWindrow { windrow: store.Index<Text> }
+
+pub ByWindrow is store.Indexes<Int, Entry> {
+  fn add_keys(edit self, _number: Int, entry: Entry) {
+    for name in entry.event.windrows() { @windrow.add(name) }
+  }
+}
+
 pub type State {
   pub windrows: store.Table<Text, Windrow> = store.Table(),  // by name
+  // Entries are numbered from 1 with no gaps, so that an auditor can see that none is missing.
+  pub history: store.Table<Int, Entry, store.InMemory, ByWindrow> = store.Table(),
 }
 
 pub State is store.Tables
 
 pub const database = saved_state.Database<State>.new()
 
+// Adds a change's entry to the history, and returns its number.
+pub fn State.log(edit self, tx: Tx, role: Role, take event: Event) -> Int {
+  number = @history.size() + 1
+  @history.insert(number, Entry { at: tx.now, by: tx.user_id, role, event })
+  number
+}
+
 pub State is saved_state.Stored {
   fn rules(before: State, after: State, edit tx: Tx) {
-    State { windrows } = after
+    State { windrows, history } = after
+    number = before.history.size() + 1
 
-    by_workers = windrows.all_changes(before.windrows, (_, _, _) => access.has_role(tx, :worker))
-    tx.guard_rule("an auditor changes nothing", by_workers)
+    only_appended = history.all_changes(before.history, (key, old_entry, entry) => {
+      key == number and old_entry is none and entry?.by == tx.user_id and entry?.at == tx.now
+    })
+
+    tx.guard_rule("the history only grows, by entries in their author's name", only_appended)
+
+    is_logged = windrows.all_changes(before.windrows, (_, _, _) => history.has(number))
+    tx.guard_rule("every change is in the history", is_logged)
+
+    is_allowed =
+      history.all_new_values(before.history, entry => entry.event, _ => tx.role >= Role.worker.rank)
+    tx.guard_rule("an auditor changes nothing", is_allowed)
   }
 }
