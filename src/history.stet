@@ -7,6 +7,7 @@ import server/verbs { Verbs }
 import ./access { Role }
 import ./records { Entry, Event }
 import ./state { database, State }
+import ./yard
 
 pub fn add_routes(edit router: http.Router<Text>) {
   router.read("GET /history", list_all)
@@ -47,7 +48,7 @@ fn list_all(_: SignedIn<Text>, request: Request, wanted: Wanted) -> EntryPage {
 
 fn list_for_windrow(_: SignedIn<Text>, request: Request, name: Str, wanted: Wanted) -> EntryPage {
   database.read(request, state => {
-    _ = error.found(state.windrows.get(name))
+    _ = yard.find_windrow(state, name)
     entries = state.history.all_with_key(it => it.windrow, name)
     page = entries.page(wanted.from, wanted.limit, (number, entry) => view(number, entry))
     EntryPage { entries: page.items, next: page.next }

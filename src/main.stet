@@ -8,12 +8,15 @@ import server/config
 import server/http
 import server/saved_state
 import ./access
+import ./calendar
 import ./history
 import ./state { database }
 import ./windrows
+import ./yard_work
 
 fn add_routes(edit router: http.Router<Text>) {
   windrows.add_routes(edit router)
+  yard_work.add_routes(edit router)
   history.add_routes(edit router)
   router.health("/healthz", () => true)
 }
@@ -23,11 +26,12 @@ fn main() {
   host = settings.host("HOST") else "127.0.0.1"
   port = settings.port("PORT") else 8080
   tokens = access.tokens_from_env()
+  time_zone = calendar.zone_from_env()
   http_config = http.Config { max_body: 65_536 }
 
   // Check the settings first, since opening the data may upgrade it, and that can't be undone.
   http_config.validate(host)
-  with saved_state.Store = database.open() {
+  with saved_state.Store = database.open(), settings.Given = settings.give(time_zone) {
     cores.each(config.core_count(port), _ => {
       http.serve(
         host,

@@ -1,6 +1,8 @@
-// What the log is made of.
+// What the log is made of. Auditors are sent every field of these.
 import json { Json }
+import time { Date }
 import ./access { Role }
+import ./mass { Movement }
 
 const name_characters = ascii_set("abcdefghijklmnopqrstuvwxyz0123456789-")
 
@@ -9,10 +11,32 @@ pub type WindrowName = Text
   where 1 <= it.size <= 40 and it.bytes.all(byte => name_characters.has(byte)),
     "has to be 1 to 40 lower-case letters, digits or hyphens"
 
+pub type Kg = Int where 1 <= it <= 1_000_000_000
+
+pub type Words = Text
+  where not it.is_blank() and it.size <= 1000, "can't be blank, or over 1,000 bytes"
+
+pub data Batch { kg: Kg, material: Words }
+pub data Loss { kg: Kg, reason: Words }
+
+// Something that happened to a windrow.
+pub type Fact = batch(Batch) | loss(Loss)
+pub Fact is Json { tag = :member("type") }
+
+pub data Record { windrow: Text, day: Date, fact: Fact }
+pub Record is Json
+
+pub fn Fact.movement(self) -> Movement {
+  match self {
+    :batch(batch) => Movement { input: batch.kg }
+    :loss(loss) => Movement { lost: loss.kg }
+  }
+}
+
 pub data Opening { windrow: WindrowName }
 
-// What one change did. Auditors are sent all of it.
-pub type Event = opened(Opening)
+// What one change did.
+pub type Event = opened(Opening) | recorded(Record)
 pub Event is Json { tag = :member("action") }
 
 pub data Entry { at: Moment, by: Text, role: Role, event: Event }
@@ -21,5 +45,6 @@ pub data Entry { at: Moment, by: Text, role: Role, event: Event }
 pub fn Event.windrows(self) -> List<Text> {
   match self {
     :opened(opening) => [opening.windrow]
+    :recorded(record) => [record.windrow]
   }
 }

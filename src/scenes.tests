@@ -26,3 +26,21 @@ pub fn refusal(reply: Reply) -> Text { "{reply.status()} {reply.text_at("error")
 pub fn open_windrow(name: Str) {
   expect worker().post("/windrows", json.object().put("name", name).finish()).status() == 201
 }
+
+pub fn add_batch(name: Str, kg: Int) -> Reply {
+  body = json.object().put("kg", kg).put("material", "leaves").finish()
+  worker().post("/windrows/{name}/batches", body)
+}
+
+pub fn add_loss(name: Str, kg: Int) -> Reply {
+  body = json.object().put("kg", kg).put("reason", "screening").finish()
+  worker().post("/windrows/{name}/losses", body)
+}
+
+// Opens a windrow with one batch in it, and returns that batch's entry.
+pub fn build_windrow(name: Str, kg: Int) -> Int {
+  open_windrow(name)
+  add_batch(name, kg).int_at("entry")
+}
+
+pub fn available(name: Str) -> Int { auditor().get("/windrows/{name}").int_at("kg.available") }

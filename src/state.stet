@@ -2,9 +2,10 @@
 import server/saved_state { Tx }
 import server/store
 import ./access { Role }
-import ./records { Entry, Event }
+import ./mass { Mass }
+import ./records { Entry, Event, Record }
 
-pub data Windrow {}
+pub data Windrow { mass: Mass }
 
 pub data ByWindrow { windrow: store.Index<Text> }
 
@@ -14,7 +15,13 @@ pub ByWindrow is store.Indexes<Int, Entry> {
   }
 }
 
+pub ByWindrow is store.Indexes<Int, Record> {
+  fn add_keys(edit self, _number: Int, record: Record) { @windrow.add(record.windrow) }
+}
+
 pub type State {
+  // What has happened to the windrows, by the number of the entry that recorded it.
+  pub records: store.Table<Int, Record, store.InMemory, ByWindrow> = store.Table(),
   pub windrows: store.Table<Text, Windrow> = store.Table(),  // by name
   // Entries are numbered from 1 with no gaps, so that an auditor can see that none is missing.
   pub history: store.Table<Int, Entry, store.InMemory, ByWindrow> = store.Table(),
@@ -33,7 +40,7 @@ pub fn State.log(edit self, tx: Tx, role: Role, take event: Event) -> Int {
 
 pub State is saved_state.Stored {
   fn rules(before: State, after: State, edit tx: Tx) {
-    State { windrows, history } = after
+    State { records, windrows, history } = after
     number = before.history.size() + 1
 
     only_appended = history.all_changes(before.history, (key, old_entry, entry) => {
@@ -43,10 +50,32 @@ pub State is saved_state.Stored {
     tx.guard_rule("the history only grows, by entries in their author's name", only_appended)
 
     is_logged = windrows.all_changes(before.windrows, (_, _, _) => history.has(number))
+      and records.all_changes(before.records, (key, _, record) => {
+        key == number and history.get(number)?.event is some(:recorded(logged)) and record == logged
+      })
+
     tx.guard_rule("every change is in the history", is_logged)
 
     is_allowed =
       history.all_new_values(before.history, entry => entry.event, _ => tx.role >= Role.worker.rank)
     tx.guard_rule("an auditor changes nothing", is_allowed)
+
+    totals_add_up = records.totals_match(
+      before.records,
+      key: record => record.windrow,
+      amount: record => if record.fact is :batch(batch) { batch.kg } else { 0 },
+      totals: windrows,
+      totals_before: before.windrows,
+      total: windrow => windrow.mass.input,
+    )
+      and records.totals_match(
+        before.records,
+        key: record => record.windrow,
+        amount: record => if record.fact is :loss(loss) { loss.kg } else { 0 },
+        totals: windrows,
+        totals_before: before.windrows,
+        total: windrow => windrow.mass.lost,
+      )
+    tx.guard_rule("a windrow's totals are the sums of its records", totals_add_up)
   }
 }

@@ -1,0 +1,39 @@
+// The changes that can be made to the yard, and why each may be refused. Each returns the number of
+// its entry in the history.
+import error
+import server/saved_state { Tx }
+import ./access { Role }
+import ./mass { Mass, Movement }
+import ./records { Opening, Record, WindrowName }
+import ./state { State, Windrow }
+
+pub fn find_windrow(state: State, name: Str) -> Windrow {
+  state.windrows.get(name) else fail error.not_found("no windrow has that name")
+}
+
+pub fn open_windrow(edit state: State, tx: Tx, name: WindrowName) -> Int {
+  role = access.require_role(tx, :worker)
+  if state.windrows.has(name) {
+    fail error.conflict("a windrow already has that name", code: "name_taken")
+  }
+
+  state.windrows.insert(name, Windrow { mass: Mass() })
+  state.log(tx, role, :opened(Opening { windrow: name }))
+}
+
+pub fn add_record(edit state: State, tx: Tx, record: Record) -> Int {
+  role = access.require_role(tx, :worker)
+  var windrow = find_windrow(state, record.windrow)
+  windrow.mass = mass_after(windrow.mass, record.fact.movement())
+  state.windrows.put(record.windrow, windrow)
+  number = state.log(tx, role, :recorded(record))
+  state.records.insert(number, record)
+  number
+}
+
+fn mass_after(mass: Mass, movement: Movement) -> Mass {
+  mass.after(movement) else fail error.conflict(
+    "this takes {-movement.net()} kg from a windrow that has {mass.remaining()} kg",
+    code: "not_enough_mass",
+  )
+}

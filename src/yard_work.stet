@@ -1,0 +1,35 @@
+// The routes that record what's done in the yard.
+import json { Json }
+import time { Date }
+import server/http { Request, Response, SignedIn }
+import server/verbs { Verbs }
+import ./calendar
+import ./history
+import ./records { Batch, Fact, Kg, Loss, Record, Words }
+import ./state { database }
+import ./yard
+
+pub fn add_routes(edit router: http.Router<Text>) {
+  router.write("POST /windrows/:name/batches", record_batch)
+  router.write("POST /windrows/:name/losses", record_loss)
+}
+
+data NewBatch is Json { kg: Kg, material: Words, day: Date? }
+
+fn record_batch(caller: SignedIn<Text>, request: Request, name: Str, new: NewBatch) -> Response {
+  save(caller, request, name, new.day, :batch(Batch { kg: new.kg, material: new.material }))
+}
+
+data NewLoss is Json { kg: Kg, reason: Words, day: Date? }
+
+fn record_loss(caller: SignedIn<Text>, request: Request, name: Str, new: NewLoss) -> Response {
+  save(caller, request, name, new.day, :loss(Loss { kg: new.kg, reason: new.reason }))
+}
+
+fn save(caller: SignedIn<Text>, request: Request, name: Str, day: Date?, fact: Fact) -> Response {
+  database.write(request, caller, (state, tx) => {
+    record = Record { windrow: name, day: calendar.day_for_record(tx, day), fact }
+    number = yard.add_record(edit state, tx, record)
+    history.created(state, number)
+  })
+}
