@@ -13,14 +13,18 @@ pub type WindrowName = Text
 
 pub type Kg = Int where 1 <= it <= 1_000_000_000
 
+// The range also refuses a hot pile's temperature in Fahrenheit, such as 131.
+pub type Celsius = Decimal(1) where -50 <= it <= 120
+
 pub type Words = Text
   where not it.is_blank() and it.size <= 1000, "can't be blank, or over 1,000 bytes"
 
 pub data Batch { kg: Kg, material: Words }
+pub data Reading { celsius: Celsius }
 pub data Loss { kg: Kg, reason: Words }
 
 // Something that happened to a windrow.
-pub type Fact = batch(Batch) | loss(Loss)
+pub type Fact = batch(Batch) | reading(Reading) | turn | loss(Loss)
 pub Fact is Json { tag = :member("type") }
 
 pub data Record { windrow: Text, day: Date, fact: Fact }
@@ -30,6 +34,7 @@ pub fn Fact.movement(self) -> Movement {
   match self {
     :batch(batch) => Movement { input: batch.kg }
     :loss(loss) => Movement { lost: loss.kg }
+    :reading(_) | :turn => Movement {}
   }
 }
 

@@ -44,3 +44,9 @@ pub fn build_windrow(name: Str, kg: Int) -> Int {
 }
 
 pub fn available(name: Str) -> Int { auditor().get("/windrows/{name}").int_at("kg.available") }
+
+pub fn add_reading(name: Str, celsius: Str) -> Reply {
+  worker().post("/windrows/{name}/readings", "\{\"celsius\":{celsius}}")
+}
+
+pub fn add_turn(name: Str) -> Reply { worker().post("/windrows/{name}/turns", `{}`) }

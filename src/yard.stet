@@ -21,9 +21,21 @@ pub fn open_windrow(edit state: State, tx: Tx, name: WindrowName) -> Int {
   state.log(tx, role, :opened(Opening { windrow: name }))
 }
 
+// Judging a windrow reads all of its records, so this keeps a runaway probe from stalling releases.
+// It never holds back a weight, since the balance would then be wrong.
+const max_records_per_windrow = 100_000
+
 pub fn add_record(edit state: State, tx: Tx, record: Record) -> Int {
   role = access.require_role(tx, :worker)
   var windrow = find_windrow(state, record.windrow)
+  is_full = state.records.count_by(it => it.windrow, record.windrow) >= max_records_per_windrow
+  if is_full and record.fact is :reading(_) | :turn {
+    fail error.conflict(
+      "the windrow has {max_records_per_windrow} records, and takes no more readings or turns",
+      code: "windrow_full",
+    )
+  }
+
   windrow.mass = mass_after(windrow.mass, record.fact.movement())
   state.windrows.put(record.windrow, windrow)
   number = state.log(tx, role, :recorded(record))

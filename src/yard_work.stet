@@ -5,12 +5,14 @@ import server/http { Request, Response, SignedIn }
 import server/verbs { Verbs }
 import ./calendar
 import ./history
-import ./records { Batch, Fact, Kg, Loss, Record, Words }
+import ./records { Batch, Celsius, Fact, Kg, Loss, Reading, Record, Words }
 import ./state { database }
 import ./yard
 
 pub fn add_routes(edit router: http.Router<Text>) {
   router.write("POST /windrows/:name/batches", record_batch)
+  router.write("POST /windrows/:name/readings", record_reading)
+  router.write("POST /windrows/:name/turns", record_turn)
   router.write("POST /windrows/:name/losses", record_loss)
 }
 
@@ -18,6 +20,23 @@ data NewBatch is Json { kg: Kg, material: Words, day: Date? }
 
 fn record_batch(caller: SignedIn<Text>, request: Request, name: Str, new: NewBatch) -> Response {
   save(caller, request, name, new.day, :batch(Batch { kg: new.kg, material: new.material }))
+}
+
+data NewReading is Json { celsius: Celsius, day: Date? }
+
+fn record_reading(
+  caller: SignedIn<Text>,
+  request: Request,
+  name: Str,
+  new: NewReading,
+) -> Response {
+  save(caller, request, name, new.day, :reading(Reading { celsius: new.celsius }))
+}
+
+data NewTurn is Json { day: Date? }
+
+fn record_turn(caller: SignedIn<Text>, request: Request, name: Str, new: NewTurn) -> Response {
+  save(caller, request, name, new.day, :turn)
 }
 
 data NewLoss is Json { kg: Kg, reason: Words, day: Date? }

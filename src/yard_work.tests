@@ -1,7 +1,7 @@
 import server/scenarios { kill, move_clock, start }
 import ./scenes {
-  add_batch, add_loss, auditor, available, build_windrow, open_windrow, refusal, supervisor,
-  with_server, worker,
+  add_batch, add_loss, add_reading, add_turn, auditor, available, build_windrow, open_windrow,
+  refusal, supervisor, with_server, worker,
 }
 
 test "batches add mass, and losses take no more than there is" with scenarios {
@@ -33,6 +33,26 @@ test "a weight has to be in range, and its windrow has to exist" with scenarios 
 
     expect add_batch("b", 1).status() == 404
     expect worker().post("/windrows/a/batches", `{"kg":1,"material":" "}`).status() == 400
+  })
+}
+
+test "readings and turns are logged for today, and weigh nothing" with scenarios {
+  with_server(() => {
+    _ = build_windrow("a", 10)
+    expect add_reading("a", "55.5").json_at("fact") == `{"type":"reading","celsius":55.5}`
+    turn = add_turn("a")
+    expect turn.text_at("fact.type") == "turn" and turn.text_at("day") == "2027-03-01"
+    expect available("a") == 10
+  })
+}
+
+test "a temperature is in range, and is never rounded" with scenarios {
+  with_server(() => {
+    open_windrow("a")
+    for celsius in ["-50", "120"] { expect add_reading("a", celsius).status() == 201 }
+    for celsius in ["-50.1", "131", "54.96", "null"] {
+      expect add_reading("a", celsius).status() == 400
+    }
   })
 }
 
