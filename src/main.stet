@@ -10,11 +10,13 @@ import server/saved_state
 import ./access
 import ./calendar
 import ./history
+import ./policy
 import ./state { database }
 import ./windrows
 import ./yard_work
 
 fn add_routes(edit router: http.Router<Text>) {
+  policy.add_routes(edit router)
   windrows.add_routes(edit router)
   yard_work.add_routes(edit router)
   history.add_routes(edit router)

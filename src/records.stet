@@ -38,10 +38,17 @@ pub fn Fact.movement(self) -> Movement {
   }
 }
 
+pub type RequiredDays = Int where it >= 1
+pub type RequiredTurns = Int where it >= 0
+
+// Sanitation takes `days` days in a row at `celsius` or more, and `turns` turns during them.
+pub data Policy { celsius: Celsius, days: RequiredDays, turns: RequiredTurns }
+pub Policy is Json
+
 pub data Opening { windrow: WindrowName }
 
 // What one change did.
-pub type Event = opened(Opening) | recorded(Record)
+pub type Event = set_policy(Policy) | opened(Opening) | recorded(Record)
 pub Event is Json { tag = :member("action") }
 
 pub data Entry { at: Moment, by: Text, role: Role, event: Event }
@@ -49,6 +56,7 @@ pub data Entry { at: Moment, by: Text, role: Role, event: Event }
 // Returns the windrows whose histories show this event.
 pub fn Event.windrows(self) -> List<Text> {
   match self {
+    :set_policy(_) => []
     :opened(opening) => [opening.windrow]
     :recorded(record) => [record.windrow]
   }

@@ -50,3 +50,8 @@ pub fn add_reading(name: Str, celsius: Str) -> Reply {
 }
 
 pub fn add_turn(name: Str) -> Reply { worker().post("/windrows/{name}/turns", `{}`) }
+
+pub fn set_policy(days: Int, turns: Int, celsius: Int = 55) {
+  body = json.object().put("celsius", celsius).put("days", days).put("turns", turns).finish()
+  expect supervisor().post("/policy", body).status() == 201
+}

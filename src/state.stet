@@ -3,7 +3,7 @@ import server/saved_state { Tx }
 import server/store
 import ./access { Role }
 import ./mass { Mass }
-import ./records { Entry, Event, Record }
+import ./records { Entry, Event, Policy, Record }
 
 pub data Windrow { mass: Mass }
 
@@ -20,6 +20,7 @@ pub ByWindrow is store.Indexes<Int, Record> {
 }
 
 pub type State {
+  pub policy: Policy? = none,
   // What has happened to the windrows, by the number of the entry that recorded it.
   pub records: store.Table<Int, Record, store.InMemory, ByWindrow> = store.Table(),
   pub windrows: store.Table<Text, Windrow> = store.Table(),  // by name
@@ -40,7 +41,7 @@ pub fn State.log(edit self, tx: Tx, role: Role, take event: Event) -> Int {
 
 pub State is saved_state.Stored {
   fn rules(before: State, after: State, edit tx: Tx) {
-    State { records, windrows, history } = after
+    State { policy, records, windrows, history } = after
     number = before.history.size() + 1
 
     only_appended = history.all_changes(before.history, (key, old_entry, entry) => {
@@ -53,12 +54,15 @@ pub State is saved_state.Stored {
       and records.all_changes(before.records, (key, _, record) => {
         key == number and history.get(number)?.event is some(:recorded(logged)) and record == logged
       })
-
+      and (policy == before.policy
+        or (history.get(number)?.event is some(:set_policy(set)) and policy == set))
     tx.guard_rule("every change is in the history", is_logged)
 
-    is_allowed =
-      history.all_new_values(before.history, entry => entry.event, _ => tx.role >= Role.worker.rank)
-    tx.guard_rule("an auditor changes nothing", is_allowed)
+    is_allowed = history.all_changes(before.history, (_, _, entry) => {
+      entry is some(added) and added.role.rank == tx.role and may_log(added.role, added.event)
+    })
+
+    tx.guard_rule("each entry is made in a role that allows it", is_allowed)
 
     totals_add_up = records.totals_match(
       before.records,
@@ -78,4 +82,10 @@ pub State is saved_state.Stored {
       )
     tx.guard_rule("a windrow's totals are the sums of its records", totals_add_up)
   }
+}
+
+table may_log(role: Role, event: Event) -> Bool {
+  :supervisor | _                          => true
+  :worker     | :opened(_) or :recorded(_) => true
+  _           | _                          => false
 }

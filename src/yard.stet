@@ -4,11 +4,17 @@ import error
 import server/saved_state { Tx }
 import ./access { Role }
 import ./mass { Mass, Movement }
-import ./records { Opening, Record, WindrowName }
+import ./records { Opening, Policy, Record, WindrowName }
 import ./state { State, Windrow }
 
 pub fn find_windrow(state: State, name: Str) -> Windrow {
   state.windrows.get(name) else fail error.not_found("no windrow has that name")
+}
+
+pub fn set_policy(edit state: State, tx: Tx, policy: Policy) -> Int {
+  role = access.require_role(tx, :supervisor)
+  state.policy = policy
+  state.log(tx, role, :set_policy(policy))
 }
 
 pub fn open_windrow(edit state: State, tx: Tx, name: WindrowName) -> Int {

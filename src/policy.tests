@@ -1,0 +1,29 @@
+import server/scenarios
+import ./scenes { auditor, refusal, set_policy, supervisor, with_server, worker }
+
+test "there's no policy until a supervisor sets one, and each is kept in the history"
+    with scenarios {
+  with_server(() => {
+    body = `{"celsius":55.0,"days":15,"turns":5}`
+    expect refusal(worker().post("/policy", body)) == "403 not_allowed"
+    expect auditor().get("/policy").status() == 404
+
+    expect supervisor().post("/policy", body).status() == 201
+    expect worker().get("/policy").body == body
+    set_policy(days: 3, turns: 0)
+    expect worker().get("/policy").int_at("days") == 3
+    expect auditor().get("/history/1").int_at("days") == 15
+  })
+}
+
+test "a policy needs all three of its parts, and at least a day" with scenarios {
+  with_server(() => {
+    for body in [
+      `{"celsius":55,"days":0,"turns":1}`,
+      `{"celsius":55,"days":3,"turns":-1}`,
+      `{"celsius":55,"days":3}`,
+    ] {
+      expect supervisor().post("/policy", body).status() == 400
+    }
+  })
+}
