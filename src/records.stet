@@ -30,6 +30,11 @@ pub Fact is Json { tag = :member("type") }
 pub data Record { windrow: Text, day: Date, fact: Fact }
 pub Record is Json
 
+pub table Fact.adds_material(self) -> Bool {
+  :batch(_)                        => true
+  :reading(_) or :turn or :loss(_) => false
+}
+
 pub fn Fact.movement(self) -> Movement {
   match self {
     :batch(batch) => Movement { input: batch.kg }

@@ -1,7 +1,7 @@
 // What the scenes share. They run the real server on a simulated network, disk and clock, starting
 // on 2027-03-01 just after 09:00 UTC.
 import json
-import server/scenarios { Reply, TestClient, as_user }
+import server/scenarios { Reply, TestClient, as_user, day, move_clock }
 import ./main
 
 pub const token_settings: List<Text> = [
@@ -55,3 +55,7 @@ pub fn set_policy(days: Int, turns: Int, celsius: Int = 55) {
   body = json.object().put("celsius", celsius).put("days", days).put("turns", turns).finish()
   expect supervisor().post("/policy", body).status() == 201
 }
+
+pub fn next_day() { move_clock(day) }
+
+pub fn sanitation_of(name: Str) -> Text { auditor().get("/windrows/{name}").json_at("sanitation") }

@@ -32,6 +32,11 @@ pub State is store.Tables
 
 pub const database = saved_state.Database<State>.new()
 
+// Returns a windrow's records, in the order that they were logged.
+pub fn State.records_of(self, name: Str) -> List<Record> {
+  @records.all_with_key(it => it.windrow, name).values()
+}
+
 // Adds a change's entry to the history, and returns its number.
 pub fn State.log(edit self, tx: Tx, role: Role, take event: Event) -> Int {
   number = @history.size() + 1

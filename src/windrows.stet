@@ -1,10 +1,14 @@
 // The routes that open windrows, and show how they stand.
+import format { Flat }
 import json { Json }
+import time { Date }
 import server/http { Request, Response, SignedIn }
 import server/verbs { Verbs }
+import ./calendar
 import ./history { Wanted }
 import ./records { WindrowName }
-import ./state { database, Windrow }
+import ./sanitation { Setback }
+import ./state { database, State, Windrow }
 import ./yard
 
 pub fn add_routes(edit router: http.Router<Text>) {
@@ -43,6 +47,36 @@ fn list(_: SignedIn<Text>, request: Request, wanted: Wanted) -> WindrowPage {
   })
 }
 
-fn show(_: SignedIn<Text>, request: Request, name: Str) -> WindrowView {
-  database.read(request, state => view(name, yard.find_windrow(state, name)))
+data Counting { first_day: Date, days: Int, turns: Int, starts_after: Setback }
+data Sanitized { first_day: Date, days: Int, turns: Int }
+
+type SanitationView = no_policy | no_material | counting(Counting) | sanitized(Sanitized)
+SanitationView is Json { tag = :member("state") }
+
+fn sanitation_view(state: State, name: Str, today: Date) -> SanitationView {
+  policy = state.policy else return :no_policy
+  match sanitation.judge(policy, state.records_of(name), today.day_number()) {
+    :no_material => :no_material
+    :counting(run, setback) => :counting(Counting {
+      first_day: Date.from_day_number(run.first_day),
+      days: run.days,
+      turns: run.turns,
+      starts_after: setback,
+    })
+    :sanitized(run) => :sanitized(Sanitized {
+      first_day: Date.from_day_number(run.first_day),
+      days: run.days,
+      turns: run.turns,
+    })
+  }
+}
+
+data WindrowDetail is Json { windrow: Flat<WindrowView>, sanitation: SanitationView }
+
+fn show(_: SignedIn<Text>, request: Request, name: Str) -> WindrowDetail {
+  today = calendar.date_at(Clock.now())
+  database.read(request, state => WindrowDetail {
+    windrow: Flat(view(name, yard.find_windrow(state, name))),
+    sanitation: sanitation_view(state, name, today),
+  })
 }
