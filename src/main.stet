@@ -11,6 +11,7 @@ import ./access
 import ./calendar
 import ./history
 import ./policy
+import ./releases
 import ./state { database }
 import ./windrows
 import ./yard_work
@@ -19,6 +20,7 @@ fn add_routes(edit router: http.Router<Text>) {
   policy.add_routes(edit router)
   windrows.add_routes(edit router)
   yard_work.add_routes(edit router)
+  releases.add_routes(edit router)
   history.add_routes(edit router)
   router.health("/healthz", () => true)
 }

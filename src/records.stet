@@ -19,36 +19,41 @@ pub type Celsius = Decimal(1) where -50 <= it <= 120
 pub type Words = Text
   where not it.is_blank() and it.size <= 1000, "can't be blank, or over 1,000 bytes"
 
-pub data Batch { kg: Kg, material: Words }
-pub data Reading { celsius: Celsius }
-pub data Loss { kg: Kg, reason: Words }
-
-// Something that happened to a windrow.
-pub type Fact = batch(Batch) | reading(Reading) | turn | loss(Loss)
-pub Fact is Json { tag = :member("type") }
-
-pub data Record { windrow: Text, day: Date, fact: Fact }
-pub Record is Json
-
-pub table Fact.adds_material(self) -> Bool {
-  :batch(_)                        => true
-  :reading(_) or :turn or :loss(_) => false
-}
-
-pub fn Fact.movement(self) -> Movement {
-  match self {
-    :batch(batch) => Movement { input: batch.kg }
-    :loss(loss) => Movement { lost: loss.kg }
-    :reading(_) | :turn => Movement {}
-  }
-}
-
 pub type RequiredDays = Int where it >= 1
 pub type RequiredTurns = Int where it >= 0
 
 // Sanitation takes `days` days in a row at `celsius` or more, and `turns` turns during them.
 pub data Policy { celsius: Celsius, days: RequiredDays, turns: RequiredTurns }
 pub Policy is Json
+
+pub data Batch { kg: Kg, material: Words }
+pub data Reading { celsius: Celsius }
+pub data Loss { kg: Kg, reason: Words }
+
+// The run that a release was approved on, and the policy at the time.
+pub data Evidence { policy: Policy, first_day: Date, days: Int, turns: Int }
+pub data Release { kg: Kg, destination: Words, evidence: Evidence }
+
+// Something that happened to a windrow.
+pub type Fact = batch(Batch) | reading(Reading) | turn | loss(Loss) | release(Release)
+pub Fact is Json { tag = :member("type") }
+
+pub data Record { windrow: Text, day: Date, fact: Fact }
+pub Record is Json
+
+pub table Fact.adds_material(self) -> Bool {
+  :batch(_)                                       => true
+  :reading(_) or :turn or :loss(_) or :release(_) => false
+}
+
+pub fn Fact.movement(self) -> Movement {
+  match self {
+    :batch(batch) => Movement { input: batch.kg }
+    :loss(loss) => Movement { lost: loss.kg }
+    :release(release) => Movement { released: release.kg }
+    :reading(_) | :turn => Movement {}
+  }
+}
 
 pub data Opening { windrow: WindrowName }
 

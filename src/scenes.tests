@@ -59,3 +59,20 @@ pub fn set_policy(days: Int, turns: Int, celsius: Int = 55) {
 pub fn next_day() { move_clock(day) }
 
 pub fn sanitation_of(name: Str) -> Text { auditor().get("/windrows/{name}").json_at("sanitation") }
+
+// Takes the windrows through two whole days at 60 degrees, with one turn.
+pub fn sanitize(names: [Str]) {
+  next_day()
+  for name in names {
+    expect add_reading(name, "60").status() == 201 and add_turn(name).status() == 201
+  }
+
+  next_day()
+  for name in names { expect add_reading(name, "60").status() == 201 }
+  next_day()
+}
+
+pub fn release(name: Str, kg: Int) -> Reply {
+  body = json.object().put("kg", kg).put("destination", "farm").finish()
+  supervisor().post("/windrows/{name}/releases", body)
+}

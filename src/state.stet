@@ -1,9 +1,11 @@
 // The stored data, and the rules that every change to it has to follow.
+import time { Date }
 import server/saved_state { Tx }
 import server/store
 import ./access { Role }
 import ./mass { Mass }
-import ./records { Entry, Event, Policy, Record }
+import ./records { Entry, Event, Fact, Policy, Record }
+import ./sanitation
 
 pub data Windrow { mass: Mass }
 
@@ -69,28 +71,63 @@ pub State is saved_state.Stored {
 
     tx.guard_rule("each entry is made in a role that allows it", is_allowed)
 
-    totals_add_up = records.totals_match(
-      before.records,
-      key: record => record.windrow,
-      amount: record => if record.fact is :batch(batch) { batch.kg } else { 0 },
-      totals: windrows,
-      totals_before: before.windrows,
-      total: windrow => windrow.mass.input,
+    totals_add_up = is_total(
+      before,
+      after,
+      fact => if fact is :batch(batch) { batch.kg } else { 0 },
+      mass => mass.input,
     )
-      and records.totals_match(
-        before.records,
-        key: record => record.windrow,
-        amount: record => if record.fact is :loss(loss) { loss.kg } else { 0 },
-        totals: windrows,
-        totals_before: before.windrows,
-        total: windrow => windrow.mass.lost,
+      and is_total(
+        before,
+        after,
+        fact => if fact is :loss(loss) { loss.kg } else { 0 },
+        mass => mass.lost,
+      )
+      and is_total(
+        before,
+        after,
+        fact => if fact is :release(release) { release.kg } else { 0 },
+        mass => mass.released,
       )
     tx.guard_rule("a windrow's totals are the sums of its records", totals_add_up)
+
+    is_sanitized = records.all_changes(before.records, (_, _, record) => {
+      if record is some(added) and added.fact is :release(_) {
+        before.is_sanitized(added.windrow, added.day)
+      } else {
+        true
+      }
+    })
+
+    tx.guard_rule("only a sanitized pile is released", is_sanitized)
   }
 }
 
 table may_log(role: Role, event: Event) -> Bool {
   :supervisor | _                          => true
+  :worker     | :recorded(Record { fact: :release(_), .. }) => false
   :worker     | :opened(_) or :recorded(_) => true
   _           | _                          => false
+}
+
+// Whether each windrow's `total` has moved by as much as the `amount` of its records.
+inline fn is_total(
+  before: State,
+  after: State,
+  amount: fn(Fact) -> Int,
+  total: fn(Mass) -> Int,
+) -> Bool {
+  after.records.totals_match(
+    before.records,
+    key: record => record.windrow,
+    amount: record => amount(record.fact),
+    totals: after.windrows,
+    totals_before: before.windrows,
+    total: windrow => total(windrow.mass),
+  )
+}
+
+fn State.is_sanitized(self, name: Str, today: Date) -> Bool {
+  @policy is some(policy)
+    and sanitation.judge(policy, @records_of(name), today.day_number()) is :sanitized(_)
 }

@@ -26,14 +26,19 @@ fn open(caller: SignedIn<Text>, request: Request, new: NewWindrow) -> Response {
   })
 }
 
-data MassView { input: Int, lost: Int, available: Int }
+data MassView { input: Int, lost: Int, released: Int, available: Int }
 data WindrowView is Json { name: Text, kg: MassView }
 
 fn view(name: Str, windrow: Windrow) -> WindrowView {
   mass = windrow.mass
   WindrowView {
     name,
-    kg: MassView { input: mass.input, lost: mass.lost, available: mass.remaining() },
+    kg: MassView {
+      input: mass.input,
+      lost: mass.lost,
+      released: mass.released,
+      available: mass.remaining(),
+    },
   }
 }
 

@@ -1,0 +1,95 @@
+import tasks
+import server/scenarios
+import ./scenes {
+  add_batch, add_loss, add_reading, add_turn, auditor, available, build_windrow, next_day,
+  open_windrow, refusal, release, sanitize, set_policy, signed_in, with_server, worker,
+}
+
+test "a release waits for sanitation, and each refusal says what's missing" with scenarios {
+  with_server(() => {
+    open_windrow("a")
+    expect refusal(release("a", 1)) == "409 no_policy"
+    set_policy(days: 2, turns: 1)
+    expect refusal(release("a", 1)) == "409 no_material"
+    _ = add_batch("a", 100)
+    expect refusal(release("a", 1)) == "409 not_sanitized"
+    expect release("a", 1).text_at("message").starts_with("material was added on 2027-03-01,")
+
+    next_day()
+    next_day()
+    expect release("a", 1).text_at("message").starts_with("2027-03-02 had no readings,")
+    _ = add_reading("a", "40")
+    for _ in 0..2 {
+      next_day()
+      _ = add_reading("a", "60")
+    }
+
+    _ = add_turn("a")
+    expect release("a", 1).text_at("message")
+      == "2027-03-03 had a cool reading, and since then the pile has 1 of 2 whole hot days and 0 of 1 turns"
+
+    next_day()
+    expect release("a", 1).json_at("fact.evidence")
+      == `{"policy":{"celsius":55.0,"days":2,"turns":1},"first_day":"2027-03-04","days":2,"turns":1}`
+  })
+}
+
+fn with_sanitized_pile(kg: Int, scene: fn()) {
+  with_server(() => {
+    set_policy(days: 2, turns: 1)
+    _ = build_windrow("a", kg)
+    sanitize(["a"])
+    scene()
+  })
+}
+
+test "releases take no more than the input less the losses" with scenarios {
+  with_sanitized_pile(1000, () => {
+    _ = add_loss("a", 400)
+    expect refusal(release("a", 601)) == "409 not_enough_mass"
+    expect release("a", 500).status() == 201
+    expect refusal(add_loss("a", 101)) == "409 not_enough_mass"
+    expect release("a", 100).status() == 201
+    expect refusal(release("a", 1)) == "409 not_enough_mass"
+    expect auditor().get("/windrows/a").int_at("kg.released") == 600
+  })
+}
+
+test "only a supervisor approves a release" with scenarios {
+  with_sanitized_pile(10, () => {
+    for client in [worker(), auditor()] {
+      expect refusal(client.post("/windrows/a/releases", `{"kg":1,"destination":"farm"}`))
+        == "403 not_allowed"
+    }
+  })
+}
+
+test "fresh material holds back the whole pile until it's sanitized again" with scenarios {
+  with_sanitized_pile(1000, () => {
+    _ = add_batch("a", 1)
+    expect refusal(release("a", 1)) == "409 not_sanitized"
+    sanitize(["a"])
+    expect release("a", 1001).status() == 201
+  })
+}
+
+test "a release is judged by the policy that's in force" with scenarios {
+  with_sanitized_pile(10, () => {
+    set_policy(days: 2, turns: 1, celsius: 61)
+    expect refusal(release("a", 1)) == "409 not_sanitized"
+    set_policy(days: 2, turns: 1, celsius: 60)
+    expect release("a", 1).status() == 201
+  })
+}
+
+test "simultaneous approvals and losses can't take the same compost" with scenarios {
+  with_sanitized_pile(100, () => {
+    statuses = simulate(only: [], () => tasks.map_index(3, i => match i {
+      0 => release("a", 40).status()
+      1 => signed_in("sam").post("/windrows/a/releases", `{"kg":40,"destination":"farm"}`).status()
+      else => add_loss("a", 40).status()
+    }))
+
+    expect statuses.sorted() == [201, 201, 409] and available("a") == 20
+  })
+}
