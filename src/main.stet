@@ -10,6 +10,7 @@ import server/saved_state
 import ./access
 import ./calendar
 import ./history
+import ./merges
 import ./policy
 import ./releases
 import ./state { database }
@@ -20,6 +21,7 @@ fn add_routes(edit router: http.Router<Text>) {
   policy.add_routes(edit router)
   windrows.add_routes(edit router)
   yard_work.add_routes(edit router)
+  merges.add_routes(edit router)
   releases.add_routes(edit router)
   history.add_routes(edit router)
   router.health("/healthz", () => true)

@@ -2,26 +2,27 @@
 import server/store
 
 // How much a change adds to each of a windrow's totals.
-pub data Movement { input: Int = 0, lost: Int = 0, released: Int = 0 }
+pub data Movement { input: Int = 0, merged_in: Int = 0, lost: Int = 0, released: Int = 0 }
 
-pub fn Movement.net(self) -> Int { @input - @lost - @released }
+pub fn Movement.net(self) -> Int { @input + @merged_in - @lost - @released }
 
 pub type Mass {
   pub readonly input: Int = 0,
+  pub readonly merged_in: Int = 0,
   pub readonly lost: Int = 0,
   pub readonly released: Int = 0,
 }
-  claim @input >= 0 and @lost >= 0 and @released >= 0
-  claim @released <= @input - @lost
+  claim @input >= 0 and @merged_in >= 0 and @lost >= 0 and @released >= 0
+  claim @released <= @input + @merged_in - @lost
 
 pub Mass is store.Row
 
 pub fn Mass.new() -> Mass { Mass {} }
 
 pub fn Mass.remaining(self) -> Int {
-  claim result == @input - @lost - @released and result >= 0
+  claim result == @input + @merged_in - @lost - @released and result >= 0
 
-  @input - @lost - @released
+  @input + @merged_in - @lost - @released
 }
 
 // Returns none if more would have left the windrow than came into it.
@@ -29,12 +30,13 @@ pub fn Mass.after(self, movement: Movement) -> Mass? {
   claim (result is none) == (@remaining() + movement.net() < 0)
 
   input = @input + movement.input
+  merged_in = @merged_in + movement.merged_in
   lost = @lost + movement.lost
   released = @released + movement.released
-  if input < 0 or lost < 0 or released < 0 {
+  if input < 0 or merged_in < 0 or lost < 0 or released < 0 {
     panic("a movement only takes back what a record had added")
   }
 
-  if released > input - lost { return none }
-  Mass { input, lost, released }
+  if released > input + merged_in - lost { return none }
+  Mass { input, merged_in, lost, released }
 }

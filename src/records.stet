@@ -30,29 +30,44 @@ pub data Batch { kg: Kg, material: Words }
 pub data Reading { celsius: Celsius }
 pub data Loss { kg: Kg, reason: Words }
 
+// `kg` is what the other windrow had at the time.
+pub data Merge { from: Text, kg: Int }
+
 // The run that a release was approved on, and the policy at the time.
 pub data Evidence { policy: Policy, first_day: Date, days: Int, turns: Int }
 pub data Release { kg: Kg, destination: Words, evidence: Evidence }
 
 // Something that happened to a windrow.
-pub type Fact = batch(Batch) | reading(Reading) | turn | loss(Loss) | release(Release)
+pub type Fact =
+  | batch(Batch)
+  | reading(Reading)
+  | turn
+  | merge(Merge)
+  | loss(Loss)
+  | release(Release)
+
 pub Fact is Json { tag = :member("type") }
 
 pub data Record { windrow: Text, day: Date, fact: Fact }
 pub Record is Json
 
 pub table Fact.adds_material(self) -> Bool {
-  :batch(_)                                       => true
+  :batch(_) or :merge(_)                          => true
   :reading(_) or :turn or :loss(_) or :release(_) => false
 }
 
 pub fn Fact.movement(self) -> Movement {
   match self {
     :batch(batch) => Movement { input: batch.kg }
+    :merge(merge) => Movement { merged_in: merge.kg }
     :loss(loss) => Movement { lost: loss.kg }
     :release(release) => Movement { released: release.kg }
     :reading(_) | :turn => Movement {}
   }
+}
+
+fn Record.windrows(self) -> List<Text> {
+  if @fact is :merge(merge) { [@windrow, merge.from] } else { [@windrow] }
 }
 
 pub data Opening { windrow: WindrowName }
@@ -68,6 +83,6 @@ pub fn Event.windrows(self) -> List<Text> {
   match self {
     :set_policy(_) => []
     :opened(opening) => [opening.windrow]
-    :recorded(record) => [record.windrow]
+    :recorded(record) => record.windrows()
   }
 }

@@ -22,7 +22,7 @@ data NewRelease is Json { kg: Kg, destination: Words }
 fn approve(caller: SignedIn<Text>, request: Request, name: Str, new: NewRelease) -> Response {
   database.write(request, caller, (state, tx) => {
     _ = access.require_role(tx, :supervisor)
-    _ = yard.find_windrow(state, name)
+    _ = yard.find_standing_windrow(state, name)
     today = calendar.date_at(tx.now)
     evidence = find_evidence(state, name, today)
     release = Release { kg: new.kg, destination: new.destination, evidence }

@@ -15,9 +15,9 @@ pub type Verdict =
 
 spec fn day_of(record: Record) -> Int { record.day.day_number() }
 
-spec fn restarts_count(record: Record) -> Bool { record.fact is :batch(_) }
+spec fn restarts_count(record: Record) -> Bool { record.fact is :batch(_) | :merge(_) }
 
-// Returns what was logged after the latest fresh material. This goes by the order of the log and
+// Returns what was logged after the latest batch or merge. This goes by the order of the log and
 // not by dates, so a wrong date or clock can't make old readings count for new material.
 spec fn since_restart(records: [Record]) -> [Record] {
   last = records.find_last_where(record => restarts_count(record)) else return []
@@ -68,7 +68,7 @@ pub fn judge(policy: Policy, records: [Record], today: Int) -> Verdict {
   }
 
   // Nobody is sent fresh waste as sanitized, whatever is claimed about its date.
-  claim if records.last() is some(latest) and latest.fact is :batch(_) {
+  claim if records.last() is some(latest) and latest.fact is :batch(_) | :merge(_) {
     result is not :sanitized(_)
   }
 

@@ -76,3 +76,7 @@ pub fn release(name: Str, kg: Int) -> Reply {
   body = json.object().put("kg", kg).put("destination", "farm").finish()
   supervisor().post("/windrows/{name}/releases", body)
 }
+
+pub fn merge(from: Str, into: Str) -> Reply {
+  worker().post("/windrows/{into}/merges", json.object().put("from", from).finish())
+}

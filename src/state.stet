@@ -7,7 +7,17 @@ import ./mass { Mass }
 import ./records { Entry, Event, Fact, Policy, Record }
 import ./sanitation
 
-pub data Windrow { mass: Mass }
+// A windrow that was merged into another keeps its totals, and what remains of them is what it
+// handed on.
+pub data Windrow { mass: Mass, merged_into: Text? = none }
+
+pub fn Windrow.merged_out(self) -> Int {
+  if @merged_into is none { 0 } else { @mass.remaining() }
+}
+
+pub fn Windrow.available(self) -> Int {
+  if @merged_into is none { @mass.remaining() } else { 0 }
+}
 
 pub data ByWindrow { windrow: store.Index<Text> }
 
@@ -90,6 +100,26 @@ pub State is saved_state.Stored {
         mass => mass.released,
       )
     tx.guard_rule("a windrow's totals are the sums of its records", totals_add_up)
+
+    merges_add_up = windrows.totals_match(
+      before.windrows,
+      key: windrow => windrow.merged_into else "",
+      amount: windrow => windrow.merged_out(),
+      totals: windrows,
+      totals_before: before.windrows,
+      total: windrow => windrow.mass.merged_in,
+    )
+    tx.guard_rule("a merge adds just what its source had left", merges_add_up)
+
+    merges_restart = windrows.all_changes(before.windrows, (_, old_windrow, windrow) => {
+      into = windrow?.merged_into else return true
+      old_windrow?.merged_into == into
+        or (records.get(number) is some(record)
+          and record.windrow == into
+          and record.fact is :merge(_))
+    })
+
+    tx.guard_rule("a merge is recorded on the pile that it restarts", merges_restart)
 
     is_sanitized = records.all_changes(before.records, (_, _, record) => {
       if record is some(added) and added.fact is :release(_) {

@@ -26,20 +26,28 @@ fn open(caller: SignedIn<Text>, request: Request, new: NewWindrow) -> Response {
   })
 }
 
-data MassView { input: Int, lost: Int, released: Int, available: Int }
-data WindrowView is Json { name: Text, kg: MassView }
+data MassView {
+  input: Int,
+  merged_in: Int,
+  lost: Int,
+  released: Int,
+  merged_out: Int,
+  available: Int,
+}
+
+data WindrowView is Json { name: Text, merged_into: Text?, kg: MassView }
 
 fn view(name: Str, windrow: Windrow) -> WindrowView {
-  mass = windrow.mass
-  WindrowView {
-    name,
-    kg: MassView {
-      input: mass.input,
-      lost: mass.lost,
-      released: mass.released,
-      available: mass.remaining(),
-    },
+  kg = MassView {
+    input: windrow.mass.input,
+    merged_in: windrow.mass.merged_in,
+    lost: windrow.mass.lost,
+    released: windrow.mass.released,
+    merged_out: windrow.merged_out(),
+    available: windrow.available(),
   }
+
+  WindrowView { name, merged_into: windrow.merged_into, kg }
 }
 
 data WindrowPage is Json { windrows: List<WindrowView>, next: Text? }
@@ -59,6 +67,7 @@ type SanitationView = no_policy | no_material | counting(Counting) | sanitized(S
 SanitationView is Json { tag = :member("state") }
 
 fn sanitation_view(state: State, name: Str, today: Date) -> SanitationView {
+  if yard.find_windrow(state, name).merged_into is not none { return :no_material }
   policy = state.policy else return :no_policy
   match sanitation.judge(policy, state.records_of(name), today.day_number()) {
     :no_material => :no_material
