@@ -9,6 +9,7 @@ import server/http
 import server/saved_state
 import ./access
 import ./calendar
+import ./corrections
 import ./history
 import ./merges
 import ./policy
@@ -23,6 +24,7 @@ fn add_routes(edit router: http.Router<Text>) {
   yard_work.add_routes(edit router)
   merges.add_routes(edit router)
   releases.add_routes(edit router)
+  corrections.add_routes(edit router)
   history.add_routes(edit router)
   router.health("/healthz", () => true)
 }

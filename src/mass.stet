@@ -1,10 +1,19 @@
 // A windrow's mass balance, in whole kilograms.
 import server/store
 
-// How much a change adds to each of a windrow's totals.
+// How much a change adds to each of a windrow's totals. A correction's amounts may be negative.
 pub data Movement { input: Int = 0, merged_in: Int = 0, lost: Int = 0, released: Int = 0 }
 
 pub fn Movement.net(self) -> Int { @input + @merged_in - @lost - @released }
+
+pub fn Movement.minus(self, other: Movement) -> Movement {
+  Movement {
+    input: @input - other.input,
+    merged_in: @merged_in - other.merged_in,
+    lost: @lost - other.lost,
+    released: @released - other.released,
+  }
+}
 
 pub type Mass {
   pub readonly input: Int = 0,

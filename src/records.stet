@@ -72,8 +72,11 @@ fn Record.windrows(self) -> List<Text> {
 
 pub data Opening { windrow: WindrowName }
 
+// `corrects` is the number of the record's own entry. A record that was struck out has no `now`.
+pub data Correction { corrects: Int, reason: Words, was: Record, now: Record? }
+
 // What one change did.
-pub type Event = set_policy(Policy) | opened(Opening) | recorded(Record)
+pub type Event = set_policy(Policy) | opened(Opening) | recorded(Record) | corrected(Correction)
 pub Event is Json { tag = :member("action") }
 
 pub data Entry { at: Moment, by: Text, role: Role, event: Event }
@@ -84,5 +87,6 @@ pub fn Event.windrows(self) -> List<Text> {
     :set_policy(_) => []
     :opened(opening) => [opening.windrow]
     :recorded(record) => record.windrows()
+    :corrected(correction) => correction.was.windrows()
   }
 }

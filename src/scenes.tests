@@ -80,3 +80,12 @@ pub fn release(name: Str, kg: Int) -> Reply {
 pub fn merge(from: Str, into: Str) -> Reply {
   worker().post("/windrows/{into}/merges", json.object().put("from", from).finish())
 }
+
+pub fn reweigh(entry: Int, kg: Int) -> Reply {
+  body = json.object().put("kg", kg).put("reason", "typo").finish()
+  supervisor().post("/history/{entry}/corrections", body)
+}
+
+pub fn void(entry: Int) -> Reply {
+  supervisor().post("/history/{entry}/corrections", `{"void":true,"reason":"wrong windrow"}`)
+}

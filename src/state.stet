@@ -33,7 +33,7 @@ pub ByWindrow is store.Indexes<Int, Record> {
 
 pub type State {
   pub policy: Policy? = none,
-  // What has happened to the windrows, by the number of the entry that recorded it.
+  // What has happened to the windrows, as corrected, by the number of the entry that recorded it.
   pub records: store.Table<Int, Record, store.InMemory, ByWindrow> = store.Table(),
   pub windrows: store.Table<Text, Windrow> = store.Table(),  // by name
   // Entries are numbered from 1 with no gaps, so that an auditor can see that none is missing.
@@ -68,8 +68,11 @@ pub State is saved_state.Stored {
     tx.guard_rule("the history only grows, by entries in their author's name", only_appended)
 
     is_logged = windrows.all_changes(before.windrows, (_, _, _) => history.has(number))
-      and records.all_changes(before.records, (key, _, record) => {
-        key == number and history.get(number)?.event is some(:recorded(logged)) and record == logged
+      and records.all_changes(before.records, (key, was, now) => match history.get(number)?.event {
+        some(:recorded(record)) => key == number and was is none and now == record
+        some(:corrected(correction)) =>
+          key == correction.corrects and was == correction.was and now == correction.now
+        else => false
       })
       and (policy == before.policy
         or (history.get(number)?.event is some(:set_policy(set)) and policy == set))
@@ -120,6 +123,19 @@ pub State is saved_state.Stored {
     })
 
     tx.guard_rule("a merge is recorded on the pile that it restarts", merges_restart)
+
+    restarts_stay = records.all_old_rows(before.records, record => {
+      if record.fact is :merge(merge) {
+        windrows.get(merge.from)?.merged_into is none
+      } else {
+        true
+      }
+    })
+
+    tx.guard_rule("a merge is only struck out by parting its piles", restarts_stay)
+
+    releases_stay = records.all_old_rows(before.records, record => record.fact is not :release(_))
+    tx.guard_rule("a release is final", releases_stay)
 
     is_sanitized = records.all_changes(before.records, (_, _, record) => {
       if record is some(added) and added.fact is :release(_) {

@@ -5,7 +5,10 @@ import time { Date }
 import server/saved_state { Tx }
 import ./access { Role }
 import ./mass { Mass, Movement }
-import ./records { Fact, Merge, Opening, Policy, Record, WindrowName }
+import ./records {
+  Batch, Celsius, Correction, Fact, Kg, Loss, Merge, Opening, Policy, Reading, Record, WindrowName,
+  Words,
+}
 import ./state { State, Windrow }
 
 pub fn find_windrow(state: State, name: Str) -> Windrow {
@@ -44,7 +47,7 @@ const max_records_per_windrow = 100_000
 
 pub fn add_record(edit state: State, tx: Tx, record: Record) -> Int {
   role = access.require_role(tx, :worker)
-  var windrow = find_standing_windrow(state, record.windrow)
+  _ = find_standing_windrow(state, record.windrow)
   is_full = state.records.count_by(it => it.windrow, record.windrow) >= max_records_per_windrow
   if is_full and record.fact is :reading(_) | :turn {
     fail error.conflict(
@@ -53,8 +56,7 @@ pub fn add_record(edit state: State, tx: Tx, record: Record) -> Int {
     )
   }
 
-  windrow.mass = mass_after(windrow.mass, record.fact.movement())
-  state.windrows.put(record.windrow, windrow)
+  move_mass(edit state, record.windrow, record.fact.movement())
   number = state.log(tx, role, :recorded(record))
   state.records.insert(number, record)
   number
@@ -72,9 +74,67 @@ pub fn merge(edit state: State, tx: Tx, from: Str, into: Str, day: Date) -> Int 
   add_record(edit state, tx, Record { windrow: into, day, fact })
 }
 
-fn mass_after(mass: Mass, movement: Movement) -> Mass {
-  mass.after(movement) else fail error.conflict(
-    "this takes {-movement.net()} kg from a windrow that has {mass.remaining()} kg",
-    code: "not_enough_mass",
+pub type Fix = weight(Kg) | temperature(Celsius) | void
+
+pub fn correct(edit state: State, tx: Tx, entry: Int, fix: Fix, reason: Words) -> Int {
+  role = access.require_role(tx, :supervisor)
+  if not state.history.has(entry) { fail error.not_found("no entry has that number") }
+  was = state.records.get(entry) else fail error.conflict(
+    "that entry isn't a windrow's record, or has been struck out",
+    code: "not_correctable",
   )
+
+  now = fixed(was.fact, fix).map(fact => Record { ..was, fact })
+  if now is some(record) {
+    state.records.put(entry, record)
+    move_mass(edit state, was.windrow, record.fact.movement().minus(was.fact.movement()))
+  } else {
+    state.records.remove(entry)
+    take_back(edit state, was)
+  }
+
+  state.log(tx, role, :corrected(Correction { corrects: entry, reason, was, now }))
+}
+
+// Returns none for a fact that's struck out.
+fn fixed(fact: Fact, fix: Fix) -> Fact? {
+  match (fact, fix) {
+    (:release(_), _) => fail error.conflict("a release can't be changed", code: "release_is_final")
+    (_, :void) => none
+    (:batch(batch), :weight(kg)) => :batch(Batch { ..batch, kg })
+    (:loss(loss), :weight(kg)) => :loss(Loss { ..loss, kg })
+    (:reading(_), :temperature(celsius)) => :reading(Reading { celsius })
+    else => fail error.conflict(
+      "kg corrects a batch or a loss, and celsius a reading",
+      code: "wrong_field",
+    )
+  }
+}
+
+fn take_back(edit state: State, record: Record) {
+  :merge(merged) = record.fact
+    else return move_mass(edit state, record.windrow, Movement {}.minus(record.fact.movement()))
+
+  // Corrections may have changed the source's mass since the merge was recorded.
+  source = state.windrows.get(merged.from) else panic("a merge's source is kept")
+  if source.merged_into != record.windrow { panic("a merge's source stays merged until this") }
+  state.windrows.put(merged.from, Windrow { ..source, merged_into: none })
+  move_mass(edit state, record.windrow, Movement { merged_in: -source.mass.remaining() })
+}
+
+// Changes a windrow's totals. If it has been merged away, the difference is passed along to where
+// its material is now. That ends, since only two standing windrows can be merged.
+fn move_mass(edit state: State, name: Str, movement: Movement) {
+  var at: Text = name, owed = movement
+  loop {
+    windrow = state.windrows.get(at) else panic("a windrow is never removed")
+    mass = windrow.mass.after(owed) else fail error.conflict(
+      "this takes {-owed.net()} kg from a windrow that has {windrow.mass.remaining()} kg",
+      code: "not_enough_mass",
+    )
+
+    state.windrows.put(at, Windrow { ..windrow, mass })
+    at = windrow.merged_into else return
+    owed = Movement { merged_in: owed.net() }
+  }
 }
