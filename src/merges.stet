@@ -17,7 +17,7 @@ data NewMerge is Json { from: WindrowName }
 
 fn record_merge(caller: SignedIn<Text>, request: Request, name: Str, new: NewMerge) -> Response {
   database.write(request, caller, (state, tx) => {
-    number = yard.merge(edit state, tx, from: new.from, into: name, day: calendar.date_at(tx.now))
+    number = yard.merge(edit state, tx, from: new.from, into: name, today: calendar.date_at(tx.now))
     history.created(state, number)
   })
 }

@@ -19,6 +19,8 @@ pub fn Windrow.available(self) -> Int {
   if @merged_into is none { @mass.remaining() } else { 0 }
 }
 
+pub type Windrows = store.Table<Text, Windrow>  // by name
+
 pub data ByWindrow { windrow: store.Index<Text> }
 
 pub ByWindrow is store.Indexes<Int, Entry> {
@@ -35,7 +37,7 @@ pub type State {
   pub policy: Policy? = none,
   // What has happened to the windrows, as corrected, by the number of the entry that recorded it.
   pub records: store.Table<Int, Record, store.InMemory, ByWindrow> = store.Table(),
-  pub windrows: store.Table<Text, Windrow> = store.Table(),  // by name
+  pub windrows: Windrows = store.Table(),
   // Entries are numbered from 1 with no gaps, so that an auditor can see that none is missing.
   pub history: store.Table<Int, Entry, store.InMemory, ByWindrow> = store.Table(),
 }

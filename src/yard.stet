@@ -4,12 +4,13 @@ import error
 import time { Date }
 import server/saved_state { Tx }
 import ./access { Role }
+import ./evidence
 import ./mass { Mass, Movement }
 import ./records {
-  Batch, Celsius, Correction, Fact, Kg, Loss, Merge, Opening, Policy, Reading, Record, WindrowName,
-  Words,
+  Batch, Celsius, Correction, Fact, Kg, Loss, Merge, Opening, Policy, Reading, Record, Release,
+  WindrowName, Words,
 }
-import ./state { State, Windrow }
+import ./state { State, Windrow, Windrows }
 
 pub fn find_windrow(state: State, name: Str) -> Windrow {
   state.windrows.get(name) else fail error.not_found("no windrow has that name")
@@ -45,33 +46,55 @@ pub fn open_windrow(edit state: State, tx: Tx, name: WindrowName) -> Int {
 // It never holds back a weight, since the balance would then be wrong.
 const max_records_per_windrow = 100_000
 
-pub fn add_record(edit state: State, tx: Tx, record: Record) -> Int {
+// Merges and releases have checks of their own, below.
+pub type Work = Fact where it is not :merge(_) | :release(_)
+
+pub fn record_work(edit state: State, tx: Tx, name: Str, day: Date, work: Work) -> Int {
   role = access.require_role(tx, :worker)
-  _ = find_standing_windrow(state, record.windrow)
-  is_full = state.records.count_by(it => it.windrow, record.windrow) >= max_records_per_windrow
-  if is_full and record.fact is :reading(_) | :turn {
+  _ = find_standing_windrow(state, name)
+  is_full = state.records.count_by(it => it.windrow, name) >= max_records_per_windrow
+  if is_full and work is :reading(_) | :turn {
     fail error.conflict(
       "the windrow has {max_records_per_windrow} records, and takes no more readings or turns",
       code: "windrow_full",
     )
   }
 
-  move_mass(edit state, record.windrow, record.fact.movement())
-  number = state.log(tx, role, :recorded(record))
-  state.records.insert(number, record)
-  number
+  add_record(edit state, tx, role, Record { windrow: name, day, fact: work })
 }
 
-pub fn merge(edit state: State, tx: Tx, from: Str, into: Str, day: Date) -> Int {
-  _ = access.require_role(tx, :worker)
+pub fn merge(edit state: State, tx: Tx, from: Str, into: Str, today: Date) -> Int {
+  role = access.require_role(tx, :worker)
   if from == into {
     fail error.bad_request("a windrow can't be merged into itself", code: "same_windrow")
   }
 
   source = find_standing_windrow(state, from)
+  _ = find_standing_windrow(state, into)
   state.windrows.put(from, Windrow { ..source, merged_into: into })
   fact = Fact.merge(Merge { from, kg: source.mass.remaining() })
-  add_record(edit state, tx, Record { windrow: into, day, fact })
+  add_record(edit state, tx, role, Record { windrow: into, day: today, fact })
+}
+
+pub fn release(
+  edit state: State,
+  tx: Tx,
+  name: Str,
+  today: Date,
+  kg: Kg,
+  destination: Words,
+) -> Int {
+  role = access.require_role(tx, :supervisor)
+  _ = find_standing_windrow(state, name)
+  fact = Fact.release(Release { kg, destination, evidence: evidence.find(state, name, today) })
+  add_record(edit state, tx, role, Record { windrow: name, day: today, fact })
+}
+
+fn add_record(edit state: State, tx: Tx, role: Role, record: Record) -> Int {
+  _ = change_totals(edit state.windrows, record.windrow, record.fact.movement())
+  number = state.log(tx, role, :recorded(record))
+  state.records.insert(number, record)
+  number
 }
 
 pub type Fix = weight(Kg) | temperature(Celsius) | void
@@ -87,7 +110,11 @@ pub fn correct(edit state: State, tx: Tx, entry: Int, fix: Fix, reason: Words) -
   now = fixed(was.fact, fix).map(fact => Record { ..was, fact })
   if now is some(record) {
     state.records.put(entry, record)
-    move_mass(edit state, was.windrow, record.fact.movement().minus(was.fact.movement()))
+    correct_totals(
+      edit state.windrows,
+      was.windrow,
+      record.fact.movement().minus(was.fact.movement()),
+    )
   } else {
     state.records.remove(entry)
     take_back(edit state, was)
@@ -112,29 +139,38 @@ fn fixed(fact: Fact, fix: Fix) -> Fact? {
 }
 
 fn take_back(edit state: State, record: Record) {
-  :merge(merged) = record.fact
-    else return move_mass(edit state, record.windrow, Movement {}.minus(record.fact.movement()))
+  :merge(merged) = record.fact else return correct_totals(
+    edit state.windrows,
+    record.windrow,
+    Movement {}.minus(record.fact.movement()),
+  )
 
   // Corrections may have changed the source's mass since the merge was recorded.
   source = state.windrows.get(merged.from) else panic("a merge's source is kept")
   if source.merged_into != record.windrow { panic("a merge's source stays merged until this") }
   state.windrows.put(merged.from, Windrow { ..source, merged_into: none })
-  move_mass(edit state, record.windrow, Movement { merged_in: -source.mass.remaining() })
+  correct_totals(edit state.windrows, record.windrow, Movement {
+    merged_in: -source.mass.remaining(),
+  })
 }
 
-// Changes a windrow's totals. If it has been merged away, the difference is passed along to where
-// its material is now. That ends, since only two standing windrows can be merged.
-fn move_mass(edit state: State, name: Str, movement: Movement) {
-  var at: Text = name, owed = movement
-  loop {
-    windrow = state.windrows.get(at) else panic("a windrow is never removed")
-    mass = windrow.mass.after(owed) else fail error.conflict(
-      "this takes {-owed.net()} kg from a windrow that has {windrow.mass.remaining()} kg",
-      code: "not_enough_mass",
-    )
-
-    state.windrows.put(at, Windrow { ..windrow, mass })
-    at = windrow.merged_into else return
-    owed = Movement { merged_in: owed.net() }
+// If the windrow has been merged away, the difference is passed along to where its material is now.
+// That ends, since only two standing windrows can be merged.
+fn correct_totals(edit windrows: Windrows, name: Str, movement: Movement) {
+  var next = change_totals(edit windrows, name, movement)
+  while next is some(into) {
+    next = change_totals(edit windrows, into, Movement { merged_in: movement.net() })
   }
+}
+
+// Returns the windrow that this one was merged into, if any.
+fn change_totals(edit windrows: Windrows, name: Str, movement: Movement) -> Text? {
+  windrow = windrows.get(name) else panic("a windrow is never removed")
+  mass = windrow.mass.after(movement) else fail error.conflict(
+    "this takes {-movement.net()} kg from a windrow that has {windrow.mass.remaining()} kg",
+    code: "not_enough_mass",
+  )
+
+  windrows.put(name, Windrow { ..windrow, mass })
+  windrow.merged_into
 }

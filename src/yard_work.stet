@@ -5,9 +5,9 @@ import server/http { Request, Response, SignedIn }
 import server/verbs { Verbs }
 import ./calendar
 import ./history
-import ./records { Batch, Celsius, Fact, Kg, Loss, Reading, Record, Words }
+import ./records { Batch, Celsius, Kg, Loss, Reading, Words }
 import ./state { database }
-import ./yard
+import ./yard { Work }
 
 pub fn add_routes(edit router: http.Router<Text>) {
   router.write("POST /windrows/:name/batches", record_batch)
@@ -45,10 +45,9 @@ fn record_loss(caller: SignedIn<Text>, request: Request, name: Str, new: NewLoss
   save(caller, request, name, new.day, :loss(Loss { kg: new.kg, reason: new.reason }))
 }
 
-fn save(caller: SignedIn<Text>, request: Request, name: Str, day: Date?, fact: Fact) -> Response {
+fn save(caller: SignedIn<Text>, request: Request, name: Str, day: Date?, work: Work) -> Response {
   database.write(request, caller, (state, tx) => {
-    record = Record { windrow: name, day: calendar.day_for_record(tx, day), fact }
-    number = yard.add_record(edit state, tx, record)
+    number = yard.record_work(edit state, tx, name, calendar.day_for_record(tx, day), work)
     history.created(state, number)
   })
 }
