@@ -1,0 +1,138 @@
+// These tests break each rule in `State.rules` on purpose. The routes never do, so nothing else
+// would notice if a rule were weakened or removed.
+import ./mass { Movement }
+import ./records { Batch, Correction, Evidence, Kg, Merge, Opening, Reading, Release }
+import ./yard
+
+const one_day = Policy { celsius: 55, days: 1, turns: 0 }
+
+fn day(number: time.DayNumber) -> Date { Date.from_day_number(number) }
+fn tx_for(role: Role) -> Tx { saved_state.fake_tx(role.name, Moment.epoch(), role.rank) }
+
+// From day 2, "hot" is sanitized and "cold" isn't. Entry 10 merged "old" into "cold", and entry 11
+// is a release.
+fn sample_yard() -> State {
+  var state = State {}
+  tx = tx_for(:supervisor)
+  _ = yard.set_policy(edit state, tx, one_day)
+  for name in ["hot", "cold", "old"] {
+    _ = yard.open_windrow(edit state, tx, name)
+    _ = yard.record_work(edit state, tx, name, day(0), :batch(Batch { kg: 10, material: "leaves" }))
+  }
+
+  for _ in 0..2 {
+    _ = yard.record_work(edit state, tx, "hot", day(1), :reading(Reading { celsius: 60 }))
+  }
+
+  expect yard.merge(edit state, tx, from: "old", into: "cold", today: day(1)) == 10
+  expect yard.release(edit state, tx, "hot", day(2), 1, "farm") == 11
+  state
+}
+
+// Returns the name of the rule that this change to the sample breaks, or "" if it's allowed.
+fn broken_rule<E>(role: Role, change: fn(edit State, Tx) fails E) -> Text {
+  before = sample_yard()
+  var after = copy before, tx = tx_for(role)
+  change(edit after, tx)
+  saved_state.run_rules(before, after, edit tx)
+  if tx.broken_rule is some(broken) { "{broken.text()}" } else { "" }
+}
+
+fn State.shift(edit self, name: Str, movement: Movement) {
+  expect @windrows.update(name, windrow => {
+    windrow.mass = windrow.mass.after(movement) else panic("the sample has that much")
+  })
+}
+
+// These two log a change and move its mass, but skip the yard's checks.
+fn State.force(edit self, tx: Tx, role: Role, name: Str, fact: Fact) {
+  record = Record { windrow: name, day: day(2), fact }
+  @shift(name, fact.movement())
+  number = @log(tx, role, :recorded(record))
+  @records.insert(number, record)
+}
+
+fn State.force_void(edit self, tx: Tx, role: Role, entry: Int) {
+  was = @records.get(entry) else panic("the sample has it")
+  if was.fact is not :merge(_) { @shift(was.windrow, Movement {}.minus(was.fact.movement())) }
+  @records.remove(entry)
+  _ = @log(tx, role, :corrected(Correction { corrects: entry, reason: "none", was, now: none }))
+}
+
+fn release_of(kg: Kg) -> Fact {
+  evidence = Evidence { policy: one_day, first_day: day(1), days: 1, turns: 0 }
+  :release(Release { kg, destination: "farm", evidence })
+}
+
+test "the history only grows, by entries in their author's name" {
+  rule = "the history only grows, by entries in their author's name"
+  expect broken_rule(:supervisor, (state, _) => state.history.remove(1)) == rule
+  expect broken_rule(:supervisor, (state, _) => {
+    _ = state.history.update(1, entry => { entry.by = "someone" })
+  }) == rule
+
+  expect broken_rule(
+    :supervisor,
+    (state, _) => state.force(tx_for(:worker), :supervisor, "hot", :turn),
+  ) == rule
+}
+
+test "every change is in the history" {
+  rule = "every change is in the history"
+  expect broken_rule(:supervisor, (state, _) => state.records.remove(8)) == rule
+  expect broken_rule(:supervisor, (state, _) => { state.policy = none }) == rule
+  expect broken_rule(:supervisor, (state, _) => state.windrows.insert("new", Windrow {
+    mass: Mass(),
+  })) == rule
+
+  expect broken_rule(:worker, (state, tx) => {
+    state.force(tx, :worker, "hot", :turn)
+    state.records.remove(8)
+  }) == rule
+}
+
+test "each entry is made in a role that allows it" {
+  rule = "each entry is made in a role that allows it"
+  expect broken_rule(:worker, (state, tx) => state.force(tx, :worker, "hot", :turn)) == ""
+  expect broken_rule(:auditor, (state, tx) => state.force(tx, :auditor, "hot", :turn)) == rule
+  expect broken_rule(:auditor, (state, tx) => state.force(tx, :worker, "hot", :turn)) == rule
+  expect broken_rule(:worker, (state, tx) => state.force(tx, :worker, "hot", release_of(1))) == rule
+  expect broken_rule(:worker, (state, tx) => state.force_void(tx, :worker, 8)) == rule
+  expect broken_rule(:worker, (state, tx) => { _ = state.log(tx, :worker, :set_policy(one_day)) })
+    == rule
+}
+
+test "no mass comes from nowhere" {
+  for movement in [Movement { input: 1 }, Movement { lost: 1 }, Movement { released: -1 }] {
+    expect broken_rule(:worker, (state, tx) => {
+      state.force(tx, :worker, "hot", :turn)
+      state.shift("hot", movement)
+    }) == "a windrow's totals are the sums of its records"
+  }
+
+  expect broken_rule(:worker, (state, tx) => {
+    state.force(tx, :worker, "hot", :merge(Merge { from: "cold", kg: 20 }))
+  }) == "a merge adds just what its source had left"
+}
+
+test "a merge and its restart can't be separated" {
+  expect broken_rule(:worker, (state, tx) => {
+    state.force(tx, :worker, "hot", :turn)
+    state.shift("hot", Movement { merged_in: 20 })
+    _ = state.windrows.update("cold", windrow => { windrow.merged_into = "hot" })
+  }) == "a merge is recorded on the pile that it restarts"
+
+  expect broken_rule(:supervisor, (state, tx) => state.force_void(tx, :supervisor, 10))
+    == "a merge is only struck out by parting its piles"
+}
+
+test "only a sanitized pile is released, and that's final" {
+  expect broken_rule(:supervisor, (state, tx) => state.force(tx, :supervisor, "hot", release_of(1)))
+    == ""
+  expect broken_rule(
+    :supervisor,
+    (state, tx) => state.force(tx, :supervisor, "cold", release_of(1)),
+  ) == "only a sanitized pile is released"
+  expect broken_rule(:supervisor, (state, tx) => state.force_void(tx, :supervisor, 11))
+    == "a release is final"
+}
