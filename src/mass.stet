@@ -15,13 +15,15 @@ pub fn Movement.minus(self, other: Movement) -> Movement {
   }
 }
 
+// This is a billion of the largest batch, and lets totals be added without overflow.
+type Total = Int where 0 <= it <= 1_000_000_000_000_000_000
+
 pub type Mass {
-  pub readonly input: Int = 0,
-  pub readonly merged_in: Int = 0,
-  pub readonly lost: Int = 0,
-  pub readonly released: Int = 0,
+  pub readonly input: Total = 0,
+  pub readonly merged_in: Total = 0,
+  pub readonly lost: Total = 0,
+  pub readonly released: Total = 0,
 }
-  claim @input >= 0 and @merged_in >= 0 and @lost >= 0 and @released >= 0
   claim @released <= @input + @merged_in - @lost
 
 pub Mass is store.Row
@@ -42,10 +44,6 @@ pub fn Mass.after(self, movement: Movement) -> Mass? {
   merged_in = @merged_in + movement.merged_in
   lost = @lost + movement.lost
   released = @released + movement.released
-  if input < 0 or merged_in < 0 or lost < 0 or released < 0 {
-    panic("a movement only takes back what a record had added")
-  }
-
   if released > input + merged_in - lost { return none }
   Mass { input, merged_in, lost, released }
 }

@@ -16,6 +16,8 @@ pub fn Windrow.merged_out(self) -> Int {
 }
 
 pub fn Windrow.available(self) -> Int {
+  claim result >= 0
+
   if @merged_into is none { @mass.remaining() } else { 0 }
 }
 
@@ -48,6 +50,13 @@ pub const database = saved_state.Database<State>.new()
 
 // Returns a windrow's records, in the order that they were logged.
 pub fn State.records_of(self, name: Str) -> List<Record> {
+  // No record is missed, such as a cool reading, and none is another windrow's.
+  claim every number: Int {
+    if @records.row(number) is some(record) and record.windrow == name { result.has(record) }
+  }
+
+  claim every record in result { record.windrow == name }
+
   @records.all_with_key(it => it.windrow, name).values()
 }
 
@@ -67,7 +76,9 @@ pub State is saved_state.Stored {
       key == number and old_entry is none and entry?.by == tx.user_id and entry?.at == tx.now
     })
 
-    tx.guard_rule("the history only grows, by entries in their author's name", only_appended)
+    kept_only_appended =
+      tx.keeps_rule("the history only grows, by entries in their author's name", only_appended)
+    proved require kept_only_appended
 
     is_logged = windrows.all_changes(before.windrows, (_, _, _) => history.has(number))
       and records.all_changes(before.records, (key, was, now) => match history.get(number)?.event {
@@ -78,13 +89,15 @@ pub State is saved_state.Stored {
       })
       and (policy == before.policy
         or (history.get(number)?.event is some(:set_policy(set)) and policy == set))
-    tx.guard_rule("every change is in the history", is_logged)
+    kept_is_logged = tx.keeps_rule("every change is in the history", is_logged)
+    proved require kept_is_logged
 
     is_allowed = history.all_changes(before.history, (_, _, entry) => {
       entry is some(added) and added.role.rank == tx.role and may_log(added.role, added.event)
     })
 
-    tx.guard_rule("each entry is made in a role that allows it", is_allowed)
+    kept_is_allowed = tx.keeps_rule("each entry is made in a role that allows it", is_allowed)
+    proved require kept_is_allowed
 
     totals_add_up = is_total(
       before,
@@ -104,7 +117,9 @@ pub State is saved_state.Stored {
         fact => if fact is :release(release) { release.kg } else { 0 },
         mass => mass.released,
       )
-    tx.guard_rule("a windrow's totals are the sums of its records", totals_add_up)
+    kept_totals_add_up =
+      tx.keeps_rule("a windrow's totals are the sums of its records", totals_add_up)
+    proved require kept_totals_add_up
 
     merges_add_up = windrows.totals_match(
       before.windrows,
@@ -114,7 +129,18 @@ pub State is saved_state.Stored {
       totals_before: before.windrows,
       total: windrow => windrow.mass.merged_in,
     )
+
+    // This one is only checked. The prover can't follow it along a chain of merges in a correction.
     tx.guard_rule("a merge adds just what its source had left", merges_add_up)
+
+    // No windrow has less than nothing, so the yard never releases more than its input less losses.
+    yard_adds_up = windrows.total_change(before.windrows, available_in)
+      == records.total_change(before.records, kg_brought_in)
+    kept_yard_adds_up = tx.keeps_rule(
+      "the yard has what was weighed in, less what was lost or released",
+      yard_adds_up,
+    )
+    proved require kept_yard_adds_up
 
     merges_restart = windrows.all_changes(before.windrows, (_, old_windrow, windrow) => {
       into = windrow?.merged_into else return true
@@ -124,7 +150,9 @@ pub State is saved_state.Stored {
           and record.fact is :merge(_))
     })
 
-    tx.guard_rule("a merge is recorded on the pile that it restarts", merges_restart)
+    kept_merges_restart =
+      tx.keeps_rule("a merge is recorded on the pile that it restarts", merges_restart)
+    proved require kept_merges_restart
 
     restarts_stay = records.all_old_rows(before.records, record => {
       if record.fact is :merge(merge) {
@@ -134,10 +162,13 @@ pub State is saved_state.Stored {
       }
     })
 
-    tx.guard_rule("a merge is only struck out by parting its piles", restarts_stay)
+    kept_restarts_stay =
+      tx.keeps_rule("a merge is only struck out by parting its piles", restarts_stay)
+    proved require kept_restarts_stay
 
     releases_stay = records.all_old_rows(before.records, record => record.fact is not :release(_))
-    tx.guard_rule("a release is final", releases_stay)
+    kept_releases_stay = tx.keeps_rule("a release is final", releases_stay)
+    proved require kept_releases_stay
 
     is_sanitized = records.all_changes(before.records, (_, _, record) => {
       if record is some(added) and added.fact is :release(_) {
@@ -147,7 +178,8 @@ pub State is saved_state.Stored {
       }
     })
 
-    tx.guard_rule("only a sanitized pile is released", is_sanitized)
+    kept_is_sanitized = tx.keeps_rule("only a sanitized pile is released", is_sanitized)
+    proved require kept_is_sanitized
   }
 }
 
@@ -156,6 +188,17 @@ table may_log(role: Role, event: Event) -> Bool {
   :worker     | :recorded(Record { fact: :release(_), .. }) => false
   :worker     | :opened(_) or :recorded(_) => true
   _           | _                          => false
+}
+
+pub fn available_in(windrow: Windrow) -> Int { windrow.available() }
+
+fn kg_brought_in(record: Record) -> Int {
+  match record.fact {
+    :batch(batch) => batch.kg
+    :loss(loss) => -loss.kg
+    :release(release) => -release.kg
+    :reading(_) | :turn | :merge(_) => 0
+  }
 }
 
 // Whether each windrow's `total` has moved by as much as the `amount` of its records.

@@ -102,6 +102,7 @@ test "each entry is made in a role that allows it" {
     == rule
 }
 
+// The rule on the whole yard follows from these two, so no change breaks it alone.
 test "no mass comes from nowhere" {
   for movement in [Movement { input: 1 }, Movement { lost: 1 }, Movement { released: -1 }] {
     expect broken_rule(:worker, (state, tx) => {

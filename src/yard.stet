@@ -10,7 +10,7 @@ import ./records {
   Batch, Celsius, Correction, Fact, Kg, Loss, Merge, Opening, Policy, Reading, Record, Release,
   WindrowName, Words,
 }
-import ./state { State, Windrow, Windrows }
+import ./state { State, Windrow, Windrows, available_in }
 
 pub fn find_windrow(state: State, name: Str) -> Windrow {
   state.windrows.get(name) else fail error.not_found("no windrow has that name")
@@ -158,9 +158,20 @@ fn take_back(edit state: State, record: Record) {
 // That ends, since only two standing windrows can be merged.
 fn correct_totals(edit windrows: Windrows, name: Str, movement: Movement) {
   var next = change_totals(edit windrows, name, movement)
+  spec corrected = windrows
   while next is some(into) {
+    invariant every other: Text { own_part(windrows, other) == own_part(corrected, other) }
+    invariant windrows.sum_change(old windrows, available_in)
+      == if next is none { movement.net() } else { 0 }
+
     next = change_totals(edit windrows, into, Movement { merged_in: movement.net() })
   }
+}
+
+// What passing a difference along leaves alone.
+spec fn own_part(windrows: Windrows, name: Str) -> (Int, Int, Int, Text?)? {
+  windrow = try windrows.row(name)
+  (windrow.mass.input, windrow.mass.lost, windrow.mass.released, windrow.merged_into)
 }
 
 // Returns the windrow that this one was merged into, if any.
