@@ -1,7 +1,8 @@
-import server/scenarios { Reply }
+import server/scenarios
 import ./scenes {
   add_batch, add_loss, add_reading, add_turn, auditor, available, build_windrow, merge, next_day,
-  refusal, release, sanitize, set_policy, supervisor, void, reweigh, with_server, worker,
+  refusal, release, sanitize, set_celsius, set_policy, supervisor, void, reweigh, with_server,
+  worker,
 }
 
 fn with_policy(scene: fn()) {
@@ -9,11 +10,6 @@ fn with_policy(scene: fn()) {
     set_policy(days: 2, turns: 1)
     scene()
   })
-}
-
-fn set_celsius(entry: Int, celsius: Int) -> Reply {
-  body = json.object().put("celsius", celsius).put("reason", "misread").finish()
-  supervisor().post("/history/{entry}/corrections", body)
 }
 
 test "a corrected reading is judged afresh, and the history keeps both values" with scenarios {

@@ -89,3 +89,8 @@ pub fn reweigh(entry: Int, kg: Int) -> Reply {
 pub fn void(entry: Int) -> Reply {
   supervisor().post("/history/{entry}/corrections", `{"void":true,"reason":"wrong windrow"}`)
 }
+
+pub fn set_celsius(entry: Int, celsius: Int) -> Reply {
+  body = json.object().put("celsius", celsius).put("reason", "misread").finish()
+  supervisor().post("/history/{entry}/corrections", body)
+}
