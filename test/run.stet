@@ -1,0 +1,103 @@
+// Tries the built server on real sockets and files, with a windrow that's full and a long chain of
+// merges. It runs in an empty folder, with the program's path in PROGRAM and its address in URL.
+import exec
+import json
+import settings
+import tasks
+import time { Date }
+import web
+
+const token = "token-that-belongs-to-sue"
+const max_records = 100_000
+const chain_length = 2000
+
+// Starts the server, and waits until it says that it's ready.
+fn start() -> exec.Child {
+  program = settings.program("PROGRAM") else panic("PROGRAM isn't set")
+  options = exec.Start {
+    output: :pipe,
+    error: :discard,
+    overrides: exec.any_environment(),
+    settings: [exec.EnvVar { name: "SUPERVISOR_TOKENS", value: "sue:token-that-belongs-to-sue" }],
+  }
+
+  :started(server) = exec.start(program, options) else panic("the server didn't start")
+  if Exec.stream(server, :output)?.next() is none { panic("the server didn't start") }
+  server
+}
+
+fn post(api: web.Client, path: Url, body: Str) -> web.Response {
+  call = web.Request { method: "POST", body: :bytes("application/json", body.bytes) }
+  :response(response) = api.send(path, call) else panic("the server didn't answer")
+  response
+}
+
+// Returns the number of the new entry.
+fn save(api: web.Client, path: Url, body: Str) -> Int {
+  response = post(api, path, body)
+  if response.status != 201 { panic("a write got {response.status}") }
+  response.json().at("entry").int()
+}
+
+fn available(api: web.Client, name: Str) -> Int {
+  api.get("/windrows/{name}").json().at("kg").at("available").int()
+}
+
+// Spreads the readings over every day since 2000, with the only turn at the end, so that judging
+// has the most to do.
+fn fill_windrow(api: web.Client) {
+  first = Date.of(2000, 1, 1) else panic("that's a date")
+  days = time.days_between(first, time.date(Clock.now()))
+  _ = save(api, "/windrows", `{"name":"full"}`)
+  batch = json.object().put("kg", 1_000_000_000).put("material", "a".repeat(1000)).put("day", first)
+  _ = save(api, "/windrows/full/batches", batch.finish())
+
+  yesterday = Date.from_day_number(first.day_number() + days - 1)
+  _ = save(api, "/windrows/full/turns", json.object().put("day", yesterday).finish())
+  _ = tasks.map_index(max_records - 2, max_tasks: 64, i => {
+    day = Date.from_day_number(first.day_number() + i % days)
+    save(api, "/windrows/full/readings", json.object().put("celsius", 60).put("day", day).finish())
+  })
+
+  refused = post(api, "/windrows/full/readings", `{"celsius":60}`)
+  if refused.json().at("error").text() != "windrow_full" { panic("the windrow isn't full") }
+}
+
+fn release_all_at_once(api: web.Client) {
+  body = `{"kg":300000000,"destination":"farm"}`
+  statuses = tasks.map_index(8, _ => post(api, "/windrows/full/releases", body).status)
+  if statuses.sorted() != [201, 201, 201, 409, 409, 409, 409, 409] {
+    panic("eight approvals didn't share the mass for three")
+  }
+}
+
+fn correct_through_chain(api: web.Client) {
+  _ = tasks.map_index(chain_length + 1, max_tasks: 64, i => {
+    save(api, "/windrows", json.object().put("name", "w{i}").finish())
+  })
+
+  batch = save(api, "/windrows/w0/batches", `{"kg":5,"material":"leaves"}`)
+  for i in 0..chain_length {
+    _ = save(api, "/windrows/w{i + 1}/merges", json.object().put("from", "w{i}").finish())
+  }
+
+  _ = save(api, "/history/{batch}/corrections", `{"kg":7,"reason":"typo"}`)
+}
+
+fn main() {
+  url = settings.url("URL") else panic("URL isn't set")
+  api = web.Client { site: web.site(url), auth: web.bearer_from_secret(token, url) }
+  var server = start()
+  _ = save(api, "/policy", `{"celsius":55,"days":15,"turns":1}`)
+  fill_windrow(api)
+  release_all_at_once(api)
+  correct_through_chain(api)
+
+  // All of that is really on the disk.
+  _ = exec.stop(server, :kill, 0s)
+  server = start()
+  if available(api, "full") != 100_000_000 { panic("a release is lost") }
+  if available(api, "w{chain_length}") != 7 { panic("the correction is lost") }
+  _ = (api.get("/windrows?limit=200"), api.get("/windrows/full/history?limit=200"))
+  if exec.stop(server, :term, 10s) is not :exited(0) { panic("the server didn't stop cleanly") }
+}
