@@ -43,7 +43,8 @@ pub fn open_windrow(edit state: State, tx: Tx, name: WindrowName) -> Int {
 }
 
 // Judging a windrow reads all of its records, so this keeps a runaway probe from stalling releases.
-// It never holds back a weight, since the balance would then be wrong.
+// It never holds back a weight, since the balance would then be wrong. Nor does it hold back a
+// supervisor, so that a cool reading can always be put on record.
 const max_records_per_windrow = 100_000
 
 // Merges and releases have checks of their own, below.
@@ -53,9 +54,9 @@ pub fn record_work(edit state: State, tx: Tx, name: Str, day: Date, work: Work) 
   role = access.require_role(tx, :worker)
   _ = find_standing_windrow(state, name)
   is_full = state.records.count_by(it => it.windrow, name) >= max_records_per_windrow
-  if is_full and work is :reading(_) | :turn {
+  if is_full and role is not :supervisor and work is :reading(_) | :turn {
     fail error.conflict(
-      "the windrow has {max_records_per_windrow} records, and takes no more readings or turns",
+      "the windrow has {max_records_per_windrow} records, so only a supervisor can add this",
       code: "windrow_full",
     )
   }

@@ -7,7 +7,6 @@ import tasks
 import time { Date }
 import web
 
-const token = "token-that-belongs-to-sue"
 const max_records = 100_000
 const chain_length = 2000
 
@@ -18,12 +17,22 @@ fn start() -> exec.Child {
     output: :pipe,
     error: :discard,
     overrides: exec.any_environment(),
-    settings: [exec.EnvVar { name: "SUPERVISOR_TOKENS", value: "sue:token-that-belongs-to-sue" }],
+    settings: [
+      exec.EnvVar { name: "SUPERVISOR_TOKENS", value: "sue:token-that-belongs-to-sue" },
+      exec.EnvVar { name: "WORKER_TOKENS", value: "wes:token-that-belongs-to-wes" },
+    ],
   }
 
   :started(server) = exec.start(program, options) else panic("the server didn't start")
   if Exec.stream(server, :output)?.next() is none { panic("the server didn't start") }
   server
+}
+
+fn client(url: Url, name: Str) -> web.Client {
+  web.Client {
+    site: web.site(url),
+    auth: web.bearer_from_secret("token-that-belongs-to-{name}", url),
+  }
 }
 
 fn post(api: web.Client, path: Url, body: Str) -> web.Response {
@@ -58,9 +67,13 @@ fn fill_windrow(api: web.Client) {
     day = Date.from_day_number(first.day_number() + i % days)
     save(api, "/windrows/full/readings", json.object().put("celsius", 60).put("day", day).finish())
   })
+}
 
-  refused = post(api, "/windrows/full/readings", `{"celsius":60}`)
+fn add_to_full_windrow(api: web.Client, worker: web.Client) {
+  refused = post(worker, "/windrows/full/readings", `{"celsius":60}`)
   if refused.json().at("error").text() != "windrow_full" { panic("the windrow isn't full") }
+  _ = save(api, "/windrows/full/readings", `{"celsius":40}`)
+  _ = save(worker, "/windrows/full/losses", `{"kg":1,"reason":"water"}`)
 }
 
 fn release_all_at_once(api: web.Client) {
@@ -86,17 +99,18 @@ fn correct_through_chain(api: web.Client) {
 
 fn main() {
   url = settings.url("URL") else panic("URL isn't set")
-  api = web.Client { site: web.site(url), auth: web.bearer_from_secret(token, url) }
+  (api, worker) = (client(url, "sue"), client(url, "wes"))
   var server = start()
   _ = save(api, "/policy", `{"celsius":55,"days":15,"turns":1}`)
   fill_windrow(api)
+  add_to_full_windrow(api, worker)
   release_all_at_once(api)
   correct_through_chain(api)
 
   // All of that is really on the disk.
   _ = exec.stop(server, :kill, 0s)
   server = start()
-  if available(api, "full") != 100_000_000 { panic("a release is lost") }
+  if available(api, "full") != 99_999_999 { panic("a release is lost") }
   if available(api, "w{chain_length}") != 7 { panic("the correction is lost") }
   _ = (api.get("/windrows?limit=200"), api.get("/windrows/full/history?limit=200"))
   if exec.stop(server, :term, 10s) is not :exited(0) { panic("the server didn't stop cleanly") }
