@@ -2,3 +2,86 @@
 
 An HTTP service that logs a compost yard's batches, temperatures and turns, and allows a release
 only after an unbroken sanitation period and within the mass that's there.
+
+A day qualifies if it has a reading, and its lowest reading is at least the required temperature.
+Only whole days count: not today, and not the day of a batch or a merge, which starts the count
+over. A pile is sanitized once it has had enough qualifying days in a row, with enough turns during
+them. NOTES.md has the finer points, and the questions that the spec leaves open.
+
+## Running it
+
+    stet build
+    SUPERVISOR_TOKENS=sue:[REDACTED] WORKER_TOKENS=wes:replace-this-token-2 tmp/main
+
+| Setting | What it is |
+|-|-|
+| `SUPERVISOR_TOKENS`, `WORKER_TOKENS`, `AUDITOR_TOKENS` | `name:token` pairs, separated by commas. Only the first is required. Use random tokens of 16 bytes or more, and restart to change them |
+| `TIME_ZONE` | Where the yard's days begin and end, such as `Europe/Paris`. The default is UTC |
+| `HOST`, `PORT`, `DATA` | Where it listens and keeps its data. The defaults are 127.0.0.1, 8080 and data/ |
+
+It speaks plain HTTP, so on a network, put a proxy that has TLS in front of it.
+
+## An example
+A supervisor may give an earlier day, which lets this reach a release at once.
+
+    sue() { curl -s -H 'Authorization: Bearer [REDACTED]' "127.0.0.1:8080$1" ${2:+--json} ${2:+"$2"}; echo; }
+    sue /policy '{"celsius":55,"days":2,"turns":1}'
+    sue /windrows '{"name":"north"}'
+    sue /windrows/north/batches '{"kg":1000,"material":"food scraps","day":"2027-01-01"}'
+    sue /windrows/north/readings '{"celsius":61.5,"day":"2027-01-02"}'
+    sue /windrows/north/turns '{"day":"2027-01-02"}'
+    sue /windrows/north/readings '{"celsius":5.8,"day":"2027-01-03"}'     # entry 6, a typo
+    sue /windrows/north/releases '{"kg":400,"destination":"Hill Farm"}'   # not_sanitized
+    sue /history/6/corrections '{"celsius":58,"reason":"typo"}'
+    sue /windrows/north/releases '{"kg":400,"destination":"Hill Farm"}'   # approved
+    sue /windrows/north
+
+## Routes
+Anyone with a token may read, and a supervisor may do whatever a worker may.
+
+| Route | Who | Body, or what it shows |
+|-|-|-|
+| `POST /windrows` | worker | `name`, of up to 40 lower-case letters, digits and hyphens |
+| `POST /windrows/:name/batches` | worker | `kg`, `material` |
+| `POST /windrows/:name/readings` | worker | `celsius` |
+| `POST /windrows/:name/turns` | worker | `{}` |
+| `POST /windrows/:name/losses` | worker | `kg`, `reason` |
+| `POST /windrows/:name/merges` | worker | `from`, a windrow that goes wholly into this one |
+| `POST /windrows/:name/releases` | supervisor | `kg`, `destination` |
+| `POST /policy` | supervisor | `celsius`, `days`, `turns` |
+| `POST /history/:entry/corrections` | supervisor | `reason`, and one of `kg`, `celsius` and `"void":true` |
+| `GET /policy` | anyone | The current requirements |
+| `GET /windrows` | anyone | Each windrow's mass balance |
+| `GET /windrows/:name` | anyone | Its balance, and how far its sanitation has got |
+| `GET /history`, `/history/:entry`, `/windrows/:name/history` | anyone | Entries, oldest first |
+
+- A batch, a reading, a turn or a loss is for today, unless a supervisor gives an earlier `day`.
+- A write answers 201 with its entry in the history. To retry one safely, send an
+  `Idempotency-Key` header, which is remembered for a day.
+- A list takes `limit`, of up to 200, and `from`, which is the previous page's `next`.
+- A refusal has a code and a reason, as in `{"error":"not_sanitized","message":"2027-01-03 had a
+  cool reading, and since then the pile has 0 of 2 whole hot days and 0 of 1 turns"}`.
+- `GET /healthz` needs no token.
+
+## What's proved
+These hold for every route, and rest on the server library's store working as it says.
+- A pile is judged sanitized exactly when its records show the run described above, with readings
+  and turns logged after its latest batch or merge. Every release is from a pile that's judged so,
+  on all of its own records, by the current policy and as of the release's day.
+- A merge always leaves the record that restarts the count, and that record is only struck out if
+  the piles are parted again.
+- No windrow has less than nothing, and together they have just what was weighed in, less what was
+  lost and released. So releases never exceed input less losses, across merges and corrections.
+  Each windrow's input, losses and releases are the sums of its records, as corrected.
+- Only a supervisor releases, corrects or sets the policy, and an auditor changes nothing. A release
+  is never changed or struck out.
+- Every change adds an entry in its caller's name, and no entry is ever altered or removed.
+
+**Checked on every change, but not proved:** the mass that's merged into a windrow equals what its
+sources had left.
+
+**Only tested:** signing in, which day it is and who may give an earlier one, that a windrow's
+records are read once each and in the order they were logged, that requests and replies carry the
+right values, and that fair requests succeed. So are simultaneous approvals, retries, crashes and
+disk faults. The tests also compare the server with a plain model, and fill a windrow with 100,000
+records.
