@@ -57,7 +57,32 @@ pub fn State.records_of(self, name: Str) -> List<Record> {
 
   claim every record in result { record.windrow == name }
 
-  @records.all_with_key(it => it.windrow, name).values()
+  // Each comes once, so a turn can't count twice, and in order, so an old reading can't count for
+  // fresh material.
+  claim result == @rows_of(name).map(row => row.1)
+
+  // A proof knows the order of `to_list`, but not that of `values`.
+  rows = @records.all_with_key(it => it.windrow, name).to_list()
+  spec own = @rows_of(name)
+  spec numbers = rows.map(row => row.0)
+  prove rows.strictly_sorted((a, b) => a.0 < b.0)
+  prove own.strictly_sorted((a, b) => a.0 < b.0)
+  prove every row in rows { @records.row(row.0) == row.1 and row.1.windrow == name }
+  prove every row in own { @records.row(row.0) == row.1 and row.1.windrow == name }
+  prove every row in own { numbers.has(row.0) }
+  prove every row in own { rows.has(row) }
+  prove every row in rows { @records.entries().has(row) }
+  prove every row in rows { own.has(row) }
+  proof same_members_sorted(rows, own, (a, b) => a.0 < b.0)
+
+  var found = List<Record>()
+  for (_, record) in take rows { found.push(record) }
+  found
+}
+
+// A windrow's records with their entries' numbers, lowest first. This doesn't use the index.
+spec fn State.rows_of(self, name: Str) -> [(Int, Record)] {
+  @records.entries().filter(row => row.1.windrow == name)
 }
 
 // Adds a change's entry to the history, and returns its number.

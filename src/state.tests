@@ -64,6 +64,21 @@ fn release_of(kg: Kg) -> Fact {
   :release(Release { kg, destination: "farm", evidence })
 }
 
+// The proof of `records_of` takes the store's word for its index, so this tries the real one.
+test "a windrow's records come once each and in order, and a corrected one keeps its place" {
+  var state = sample_yard()
+  tx = tx_for(:supervisor)
+  _ = yard.correct(edit state, tx, 8, :temperature(70), "misread")
+  _ = yard.record_work(edit state, tx, "hot", day(0), :turn)
+  expect state.records_of("hot").map(record => record.fact) == [
+    :batch(Batch { kg: 10, material: "leaves" }),
+    :reading(Reading { celsius: 70 }),
+    :reading(Reading { celsius: 60 }),
+    release_of(1),
+    :turn,
+  ]
+}
+
 test "the history only grows, by entries in their author's name" {
   rule = "the history only grows, by entries in their author's name"
   expect broken_rule(:supervisor, (state, _) => state.history.remove(1)) == rule
