@@ -195,6 +195,15 @@ pub State is saved_state.Stored {
     kept_releases_stay = tx.keeps_rule("a release is final", releases_stay)
     proved require kept_releases_stay
 
+    only_amended = records.all_changes(before.records, (_, was, now) => match (was, now) {
+      (some(old_record), some(record)) => is_amendment(old_record, record)
+      else => true
+    })
+
+    kept_only_amended =
+      tx.keeps_rule("a correction changes only a weight or a temperature", only_amended)
+    proved require kept_only_amended
+
     is_sanitized = records.all_changes(before.records, (_, _, record) => {
       if record is some(added) and added.fact is :release(_) {
         before.is_sanitized(added.windrow, added.day)
@@ -213,6 +222,15 @@ table may_log(role: Role, event: Event) -> Bool {
   :worker     | :recorded(Record { fact: :release(_), .. }) => false
   :worker     | :opened(_) or :recorded(_) => true
   _           | _                          => false
+}
+
+fn is_amendment(was: Record, now: Record) -> Bool {
+  now.windrow == was.windrow and now.day == was.day and match (was.fact, now.fact) {
+    (:batch(old_batch), :batch(batch)) => batch.material == old_batch.material
+    (:loss(old_loss), :loss(loss)) => loss.reason == old_loss.reason
+    (:reading(_), :reading(_)) => true
+    else => false
+  }
 }
 
 pub fn available_in(windrow: Windrow) -> Int { windrow.available() }

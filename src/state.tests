@@ -44,12 +44,22 @@ fn State.shift(edit self, name: Str, movement: Movement) {
   })
 }
 
-// These two log a change and move its mass, but skip the yard's checks.
+// These three log a change and move its mass, but skip the yard's checks.
 fn State.force(edit self, tx: Tx, role: Role, name: Str, fact: Fact) {
   record = Record { windrow: name, day: day(2), fact }
   @shift(name, fact.movement())
   number = @log(tx, role, :recorded(record))
   @records.insert(number, record)
+}
+
+fn State.force_change(edit self, tx: Tx, entry: Int, change: fn(edit Record)) {
+  was = @records.get(entry) else panic("the sample has it")
+  var now = copy was
+  change(edit now)
+  @shift(now.windrow, now.fact.movement())
+  @shift(was.windrow, Movement {}.minus(was.fact.movement()))
+  @records.put(entry, now)
+  _ = @log(tx, :supervisor, :corrected(Correction { corrects: entry, reason: "none", was, now }))
 }
 
 fn State.force_void(edit self, tx: Tx, role: Role, entry: Int) {
@@ -151,4 +161,30 @@ test "only a sanitized pile is released, and that's final" {
   ) == "only a sanitized pile is released"
   expect broken_rule(:supervisor, (state, tx) => state.force_void(tx, :supervisor, 11))
     == "a release is final"
+}
+
+fn broken_by_correction(entry: Int, change: fn(edit Record)) -> Text {
+  broken_rule(:supervisor, (state, tx) => state.force_change(tx, entry, change))
+}
+
+test "a correction changes only a weight or a temperature" {
+  rule = "a correction changes only a weight or a temperature"
+  (batch, reading) = (3, 8)
+  expect broken_by_correction(batch, record => {
+    record.fact = :batch(Batch { kg: 9, material: "leaves" })
+  }) == ""
+
+  expect broken_by_correction(reading, record => {
+    record.fact = :reading(Reading { celsius: 50 })
+  }) == ""
+
+  for entry in [batch, reading] {
+    expect broken_by_correction(entry, record => { record.day = day(2) }) == rule
+  }
+
+  expect broken_by_correction(reading, record => { record.windrow = "cold" }) == rule
+  expect broken_by_correction(reading, record => { record.fact = :turn }) == rule
+  expect broken_by_correction(batch, record => {
+    record.fact = :batch(Batch { kg: 10, material: "manure" })
+  }) == rule
 }
