@@ -4,8 +4,8 @@ import server/saved_state { Tx }
 import server/store
 import ./access { Role }
 import ./mass { Mass }
-import ./records { Entry, Event, Fact, Policy, Record }
-import ./sanitation
+import ./records { Entry, Event, Evidence, Fact, Policy, Record }
+import ./sanitation { Run }
 
 // A windrow that was merged into another keeps its totals, and what remains of them is what it
 // handed on.
@@ -205,14 +205,15 @@ pub State is saved_state.Stored {
     proved require kept_only_amended
 
     is_sanitized = records.all_changes(before.records, (_, _, record) => {
-      if record is some(added) and added.fact is :release(_) {
-        before.is_sanitized(added.windrow, added.day)
+      if record is some(added) and added.fact is :release(release) {
+        before.bears_out(release.evidence, added.windrow, added.day)
       } else {
         true
       }
     })
 
-    kept_is_sanitized = tx.keeps_rule("only a sanitized pile is released", is_sanitized)
+    kept_is_sanitized =
+      tx.keeps_rule("only a sanitized pile is released, with true evidence", is_sanitized)
     proved require kept_is_sanitized
   }
 }
@@ -261,7 +262,24 @@ inline fn is_total(
   )
 }
 
-fn State.is_sanitized(self, name: Str, today: Date) -> Bool {
-  @policy is some(policy)
-    and sanitation.judge(policy, @records_of(name), today.day_number()) is :sanitized(_)
+// Whether the pile is sanitized, and `evidence` has the policy in force and the run that did it.
+fn State.bears_out(self, evidence: Evidence, name: Str, today: Date) -> Bool {
+  // An auditor who looks up the days that the evidence names will find that they were enough.
+  spec first_day = evidence.first_day.day_number()
+  claim if result {
+    sanitation.sanitizes(
+      evidence.policy,
+      @rows_of(name).map(row => row.1),
+      today.day_number(),
+      first_day,
+      first_day + evidence.days,
+    )
+  }
+
+  @policy == evidence.policy
+    and sanitation.judge(evidence.policy, @records_of(name), today.day_number()) == :sanitized(Run {
+      first_day: evidence.first_day.day_number(),
+      days: evidence.days,
+      turns: evidence.turns,
+    })
 }

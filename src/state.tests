@@ -1,7 +1,7 @@
 // These tests break each rule in `State.rules` on purpose. The routes never do, so nothing else
 // would notice if a rule were weakened or removed.
 import ./mass { Movement }
-import ./records { Batch, Correction, Evidence, Kg, Merge, Opening, Reading, Release }
+import ./records { Batch, Correction, Kg, Merge, Opening, Reading, Release }
 import ./yard
 
 const one_day = Policy { celsius: 55, days: 1, turns: 0 }
@@ -69,8 +69,11 @@ fn State.force_void(edit self, tx: Tx, role: Role, entry: Int) {
   _ = @log(tx, role, :corrected(Correction { corrects: entry, reason: "none", was, now: none }))
 }
 
-fn release_of(kg: Kg) -> Fact {
-  evidence = Evidence { policy: one_day, first_day: day(1), days: 1, turns: 0 }
+fn true_evidence() -> Evidence {
+  Evidence { policy: one_day, first_day: day(1), days: 1, turns: 0 }
+}
+
+fn release_of(kg: Kg, evidence: Evidence = true_evidence()) -> Fact {
   :release(Release { kg, destination: "farm", evidence })
 }
 
@@ -158,9 +161,22 @@ test "only a sanitized pile is released, and that's final" {
   expect broken_rule(
     :supervisor,
     (state, tx) => state.force(tx, :supervisor, "cold", release_of(1)),
-  ) == "only a sanitized pile is released"
+  ) == "only a sanitized pile is released, with true evidence"
   expect broken_rule(:supervisor, (state, tx) => state.force_void(tx, :supervisor, 11))
     == "a release is final"
+}
+
+test "a release's evidence is the policy in force and the run that was judged" {
+  evidence = each(
+    Evidence { ..true_evidence(), policy: Policy { ..one_day, celsius: 60 } },
+    Evidence { ..true_evidence(), first_day: day(0) },
+    Evidence { ..true_evidence(), days: 2 },
+    Evidence { ..true_evidence(), turns: 1 },
+  )
+
+  expect broken_rule(:supervisor, (state, tx) => {
+    state.force(tx, :supervisor, "hot", release_of(1, evidence))
+  }) == "only a sanitized pile is released, with true evidence"
 }
 
 fn broken_by_correction(entry: Int, change: fn(edit Record)) -> Text {
