@@ -3,6 +3,7 @@ import time { Date }
 import server/saved_state { Tx }
 import server/store
 import ./access { Role }
+import ./calendar
 import ./mass { Mass }
 import ./records { Entry, Event, Evidence, Fact, Policy, Record }
 import ./sanitation { Run }
@@ -204,6 +205,15 @@ pub State is saved_state.Stored {
       tx.keeps_rule("a correction changes only a weight or a temperature", only_amended)
     proved require kept_only_amended
 
+    is_well_dated = records.all_changes(before.records, (_, was, now) => match (was, now) {
+      (none, some(added)) => may_date(added, calendar.date_at(tx.now), tx.role)
+      else => true
+    })
+
+    kept_is_well_dated =
+      tx.keeps_rule("a record is for today, unless a supervisor enters it late", is_well_dated)
+    proved require kept_is_well_dated
+
     is_sanitized = records.all_changes(before.records, (_, _, record) => {
       if record is some(added) and added.fact is :release(release) {
         before.bears_out(release.evidence, added.windrow, added.day)
@@ -223,6 +233,15 @@ table may_log(role: Role, event: Event) -> Bool {
   :worker     | :recorded(Record { fact: :release(_), .. }) => false
   :worker     | :opened(_) or :recorded(_) => true
   _           | _                          => false
+}
+
+// A later day would count before it was over, and an earlier one could fill a gap in a run.
+fn may_date(record: Record, today: Date, rank: Int) -> Bool {
+  record.day == today
+    or (record.day < today
+      and record.day.year >= 2000
+      and rank == Role.supervisor.rank
+      and record.fact is not :merge(_) | :release(_))
 }
 
 fn is_amendment(was: Record, now: Record) -> Bool {

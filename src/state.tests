@@ -1,13 +1,23 @@
 // These tests break each rule in `State.rules` on purpose. The routes never do, so nothing else
 // would notice if a rule were weakened or removed.
+import settings
+import zone { Zone }
 import ./mass { Movement }
 import ./records { Batch, Correction, Kg, Merge, Opening, Reading, Release }
 import ./yard
 
 const one_day = Policy { celsius: 55, days: 1, turns: 0 }
 
-fn day(number: time.DayNumber) -> Date { Date.from_day_number(number) }
-fn tx_for(role: Role) -> Tx { saved_state.fake_tx(role.name, Moment.epoch(), role.rank) }
+with settings.Given = settings.give(Zone.new_utc())
+
+// Days are counted from the first that a record may have, and today is day 2.
+fn day(number: Int) -> Date {
+  Date.of(2000, 1, 1)?.plus_days(number) else panic("that's a date")
+}
+
+fn tx_for(role: Role) -> Tx {
+  saved_state.fake_tx(role.name, day(2).start_of_day(), role.rank)
+}
 
 // From day 2, "hot" is sanitized and "cold" isn't. Entry 10 merged "old" into "cold", and entry 11
 // is a release.
@@ -45,8 +55,8 @@ fn State.shift(edit self, name: Str, movement: Movement) {
 }
 
 // These three log a change and move its mass, but skip the yard's checks.
-fn State.force(edit self, tx: Tx, role: Role, name: Str, fact: Fact) {
-  record = Record { windrow: name, day: day(2), fact }
+fn State.force(edit self, tx: Tx, role: Role, name: Str, fact: Fact, on: Int = 2) {
+  record = Record { windrow: name, day: day(on), fact }
   @shift(name, fact.movement())
   number = @log(tx, role, :recorded(record))
   @records.insert(number, record)
@@ -177,6 +187,30 @@ test "a release's evidence is the policy in force and the run that was judged" {
   expect broken_rule(:supervisor, (state, tx) => {
     state.force(tx, :supervisor, "hot", release_of(1, evidence))
   }) == "only a sanitized pile is released, with true evidence"
+}
+
+test "a record is for today, unless a supervisor enters it late" {
+  rule = "a record is for today, unless a supervisor enters it late"
+  for (role, on, broken) in [
+    (Role.worker, 2, ""),
+    (Role.worker, 1, rule),
+    (Role.worker, 3, rule),
+    (:supervisor, 0, ""),
+    (Role.supervisor, -1, rule),
+    (Role.supervisor, 3, rule),
+  ] {
+    expect broken_rule(role, (state, tx) => state.force(tx, role, "hot", :turn, on)) == broken
+  }
+
+  for on in [1, 3] {
+    expect broken_rule(:supervisor, (state, tx) => {
+      state.force(tx, :supervisor, "hot", release_of(1), on)
+    }) == rule
+
+    expect broken_rule(:supervisor, (state, tx) => {
+      _ = yard.merge(edit state, tx, from: "cold", into: "hot", today: day(on))
+    }) == rule
+  }
 }
 
 fn broken_by_correction(entry: Int, change: fn(edit Record)) -> Text {
