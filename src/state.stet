@@ -156,8 +156,13 @@ pub State is saved_state.Stored {
       total: windrow => windrow.mass.merged_in,
     )
 
-    // This one is only checked. The prover can't follow it along a chain of merges in a correction.
     tx.guard_rule("a merge adds just what its source had left", merges_add_up)
+
+    // This proves the same rule. It's restated as a sum, since a proof can follow that along a
+    // chain of merges in a correction, and can't follow `totals_match`.
+    if not tx.skips_proof {
+      proved require every name: Text { unexplained_kg(before.windrows, windrows, name) == 0 }
+    }
 
     // No windrow has less than nothing, so the yard never releases more than its input less losses.
     yard_adds_up = windrows.total_change(before.windrows, available_in)
@@ -254,6 +259,15 @@ fn is_amendment(was: Record, now: Record) -> Bool {
 }
 
 pub fn available_in(windrow: Windrow) -> Int { windrow.available() }
+
+// How much more a windrow has gained by merges than its sources have handed to it.
+pub spec fn unexplained_kg(before: Windrows, after: Windrows, name: Str) -> Int? {
+  handed = try after.sum_change(before, source => {
+    if source.merged_into == name { source.mass.remaining() } else { 0 }
+  })
+
+  (after.row(name)?.mass.merged_in else 0) - (before.row(name)?.mass.merged_in else 0) - handed
+}
 
 fn kg_brought_in(record: Record) -> Int {
   match record.fact {

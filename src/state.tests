@@ -217,6 +217,12 @@ fn broken_by_correction(entry: Int, change: fn(edit Record)) -> Text {
   broken_rule(:supervisor, (state, tx) => state.force_change(tx, entry, change))
 }
 
+test "a corrected weight can't stop at a windrow that was merged away" {
+  expect broken_by_correction(7, record => {
+    record.fact = :batch(Batch { kg: 9, material: "leaves" })
+  }) == "a merge adds just what its source had left"
+}
+
 test "a correction changes only a weight or a temperature" {
   rule = "a correction changes only a weight or a temperature"
   (batch, reading) = (3, 8)

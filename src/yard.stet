@@ -10,7 +10,7 @@ import ./records {
   Batch, Celsius, Correction, Fact, Kg, Loss, Merge, Opening, Policy, Reading, Record, Release,
   WindrowName, Words,
 }
-import ./state { State, Windrow, Windrows, available_in }
+import ./state { State, Windrow, Windrows, available_in, unexplained_kg }
 
 pub fn find_windrow(state: State, name: Str) -> Windrow {
   state.windrows.get(name) else fail error.not_found("no windrow has that name")
@@ -164,6 +164,13 @@ fn correct_totals(edit windrows: Windrows, name: Str, movement: Movement) {
     invariant every other: Text { own_part(windrows, other) == own_part(corrected, other) }
     invariant windrows.sum_change(old windrows, available_in)
       == if next is none { movement.net() } else { 0 }
+
+    // Only the next windrow is still owed the difference.
+    invariant every other: Text {
+      unexplained_kg(old windrows, windrows, other)
+        == (if other == name { movement.merged_in } else { 0 })
+          - (if next == other { movement.net() } else { 0 })
+    }
 
     next = change_totals(edit windrows, into, Movement { merged_in: movement.net() })
   }
