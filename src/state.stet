@@ -118,6 +118,20 @@ pub State is saved_state.Stored {
     kept_is_logged = tx.keeps_rule("every change is in the history", is_logged)
     proved require kept_is_logged
 
+    // Otherwise a cool reading could be acknowledged and logged, and yet never be judged.
+    took_effect = history.all_changes(before.history, (key, _, entry) => match entry?.event {
+      some(:set_policy(set)) => policy == set
+      some(:opened(opening)) =>
+        windrows.has(opening.windrow) and not before.windrows.has(opening.windrow)
+      some(:recorded(record)) => records.get(key) == record
+      some(:corrected(correction)) => before.records.get(correction.corrects) == correction.was
+        and records.get(correction.corrects) == correction.now
+      none => true
+    })
+
+    kept_took_effect = tx.keeps_rule("every entry in the history took effect", took_effect)
+    proved require kept_took_effect
+
     is_allowed = history.all_changes(before.history, (_, _, entry) => {
       entry is some(added) and added.role.rank == tx.role and may_log(added.role, added.event)
     })

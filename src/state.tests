@@ -129,6 +129,23 @@ test "every change is in the history" {
   }) == rule
 }
 
+test "every entry in the history took effect" {
+  cool = Record { windrow: "hot", day: day(1), fact: :reading(Reading { celsius: 20 }) }
+  hot = Record { ..cool, fact: :reading(Reading { celsius: 60 }) }
+  event = each(
+    Event.set_policy(Policy { ..one_day, days: 2 }),
+    Event.opened(Opening { windrow: "new" }),
+    Event.opened(Opening { windrow: "hot" }),
+    Event.recorded(cool),
+    Event.corrected(Correction { corrects: 8, reason: "none", was: hot, now: cool }),
+    Event.corrected(Correction { corrects: 8, reason: "none", was: hot, now: none }),
+    Event.corrected(Correction { corrects: 8, reason: "none", was: cool, now: hot }),
+  )
+
+  expect broken_rule(:supervisor, (state, tx) => { _ = state.log(tx, :supervisor, event) })
+    == "every entry in the history took effect"
+}
+
 test "each entry is made in a role that allows it" {
   rule = "each entry is made in a role that allows it"
   expect broken_rule(:worker, (state, tx) => state.force(tx, :worker, "hot", :turn)) == ""
