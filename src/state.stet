@@ -187,17 +187,60 @@ pub State is saved_state.Stored {
     )
     proved require kept_yard_adds_up
 
-    merges_restart = windrows.all_changes(before.windrows, (_, old_windrow, windrow) => {
+    windrows_stay = windrows.all_changes(before.windrows, (_, _, windrow) => windrow is not none)
+    kept_windrows_stay = tx.keeps_rule("a windrow is never removed", windrows_stay)
+    proved require kept_windrows_stay
+
+    // A batch there would reach the pile that it went into, without restarting that pile's count.
+    only_standing = records.all_changes(before.records, (_, was, now) => match (was, now) {
+      (none, some(added)) => after.is_standing(added.windrow)
+      else => true
+    })
+
+    kept_only_standing =
+      tx.keeps_rule("a windrow that was merged away takes no records", only_standing)
+    proved require kept_only_standing
+
+    merges_restart = windrows.all_changes(before.windrows, (name, old_windrow, windrow) => {
       into = windrow?.merged_into else return true
       old_windrow?.merged_into == into
         or (records.get(number) is some(record)
           and record.windrow == into
-          and record.fact is :merge(_))
+          and record.fact is :merge(merge)
+          and merge.from == name)
     })
 
     kept_merges_restart =
       tx.keeps_rule("a merge is recorded on the pile that it restarts", merges_restart)
     proved require kept_merges_restart
+
+    merges_are_true = records.all_changes(before.records, (_, _, record) => {
+      if record is some(added) and added.fact is :merge(merge) {
+        before.is_standing(merge.from)
+          and windrows.get(merge.from)?.merged_into == added.windrow
+          and before.windrows.get(merge.from)?.available() == merge.kg
+      } else {
+        true
+      }
+    })
+
+    kept_merges_are_true =
+      tx.keeps_rule("a merge's record has its source and weight", merges_are_true)
+    proved require kept_merges_are_true
+
+    // Otherwise mixed material could go back to a windrow that still has its own finished run.
+    stay_merged = windrows.all_changes(before.windrows, (name, old_windrow, windrow) => {
+      into = old_windrow?.merged_into else return true
+      windrow?.merged_into == into
+        or (history.get(number)?.event is some(:corrected(correction))
+          and correction.was.fact is :merge(merge)
+          and merge.from == name
+          and correction.now is none)
+    })
+
+    kept_stay_merged =
+      tx.keeps_rule("piles are only parted by striking out their merge", stay_merged)
+    proved require kept_stay_merged
 
     restarts_stay = records.all_old_rows(before.records, record => {
       if record.fact is :merge(merge) {
@@ -281,6 +324,10 @@ pub spec fn unexplained_kg(before: Windrows, after: Windrows, name: Str) -> Int?
   })
 
   (after.row(name)?.mass.merged_in else 0) - (before.row(name)?.mass.merged_in else 0) - handed
+}
+
+fn State.is_standing(self, name: Str) -> Bool {
+  @windrows.get(name) is some(windrow) and windrow.merged_into is none
 }
 
 fn kg_brought_in(record: Record) -> Int {

@@ -36,6 +36,7 @@ fn sample_yard() -> State {
 
   expect yard.merge(edit state, tx, from: "old", into: "cold", today: day(1)) == 10
   expect yard.release(edit state, tx, "hot", day(2), 1, "farm") == 11
+  _ = yard.open_windrow(edit state, tx, "empty")
   state
 }
 
@@ -180,6 +181,46 @@ test "a merge and its restart can't be separated" {
 
   expect broken_rule(:supervisor, (state, tx) => state.force_void(tx, :supervisor, 10))
     == "a merge is only struck out by parting its piles"
+}
+
+test "a merge's record has its source and weight" {
+  rule = "a merge's record has its source and weight"
+  expect broken_rule(:worker, (state, tx) => {
+    _ = yard.merge(edit state, tx, from: "cold", into: "hot", today: day(2))
+  }) == ""
+
+  // The first claims a merge that didn't happen, and the second repeats one.
+  for (from, into) in [("cold", "hot"), ("old", "cold")] {
+    expect broken_rule(:worker, (state, tx) => {
+      state.force(tx, :worker, into, :merge(Merge { from, kg: 0 }))
+    }) == rule
+  }
+
+  expect broken_rule(:worker, (state, tx) => {
+    state.force(tx, :worker, "hot", :merge(Merge { from: "cold", kg: 19 }))
+    state.shift("hot", Movement { merged_in: 1 })
+    _ = state.windrows.update("cold", windrow => { windrow.merged_into = "hot" })
+  }) == rule
+}
+
+test "a windrow that was merged away stays so, and takes no records" {
+  expect broken_rule(:worker, (state, tx) => {
+    state.force(tx, :worker, "old", :batch(Batch { kg: 1, material: "manure" }))
+    state.shift("cold", Movement { merged_in: 1 })
+  }) == "a windrow that was merged away takes no records"
+
+  expect broken_rule(:supervisor, (state, tx) => {
+    state.force_void(tx, :supervisor, 8)
+    state.shift("cold", Movement { merged_in: -10 })
+    _ = state.windrows.update("old", windrow => { windrow.merged_into = none })
+  }) == "piles are only parted by striking out their merge"
+}
+
+test "a windrow is never removed" {
+  expect broken_rule(:worker, (state, tx) => {
+    state.force(tx, :worker, "hot", :turn)
+    state.windrows.remove("empty")
+  }) == "a windrow is never removed"
 }
 
 test "only a sanitized pile is released, and that's final" {
