@@ -1,30 +1,60 @@
 // Tests of the whole server: against a model, under faults, and with generated requests.
+import json
 import tasks
+import time { Date }
 import server/access_test { Customer }
 import server/request_search
 import server/scenarios { Reply, TestClient, kill, power_loss, start }
-import ./model { Deed, Line, Pile, Yard }
+import ./model { Deed, Degrees, Line, Needs, Pile, Streak, Yard }
 import ./scenes {
   add_batch, add_loss, add_reading, add_turn, auditor, available, build_windrow, merge, next_day,
   release, reweigh, sanitize, set_celsius, set_policy, supervisor, void, with_server, worker,
 }
 
 type Load = Int where 1 <= it <= 6
+type Days = Int where 1 <= it <= 3
+type Turns = Int where 0 <= it <= 2
+type DaysAgo = Int where -1 <= it <= 4
+
+// Readings and policies both use these, so a reading is often just at the limit or just under it.
+table Heat | celsius: Degrees {
+  low      | 54.9
+  usual    | 55
+  high     | 55.1
+}
+
+// What may be given a day.
+type Chore = batch(Load) | loss(Load) | reading(Heat) | turn
 
 type Step =
-  | batch(Pile, Load)
-  | loss(Pile, Load)
+  | work(Pile, Chore)
+  | late_work(Pile, Chore, DaysAgo)  // by a supervisor
+  | late_work_by_worker(Pile, Chore, DaysAgo)
   | release(Pile, Load)
   | merge(Pile, Pile)
-  | reading(Pile, Bool)
-  | turn(Pile)
   | void(u8)
   | reweigh(u8, Load)
-  | hot_day  // Every pile gets a hot reading, and the day ends.
+  | set_celsius(u8, Heat)
+  | set_policy(Heat, Days, Turns)
+  | hot_day  // Every pile gets a reading that's just hot enough, and the day ends.
   | end_day
   | crash
 
 type Steps = List<Step> where it.size <= 24
+
+fn Chore.deed(self) -> Deed {
+  match self {
+    :batch(kg) => :batch(kg)
+    :loss(kg) => :loss(kg)
+    :reading(heat) => :reading(heat.celsius)
+    :turn => :turn
+  }
+}
+
+// The model's day 0 is the day that a scene starts.
+fn date_of(day: Int) -> Text {
+  "{Date.of(2027, 3, 1)?.plus_days(day) else panic("that's a date")}"
+}
 
 fn send(pile: Pile, deed: Deed) -> Reply {
   match deed {
@@ -32,31 +62,80 @@ fn send(pile: Pile, deed: Deed) -> Reply {
     :loss(kg) => add_loss(pile.name, kg)
     :release(kg) => release(pile.name, kg)
     :merge_from(other) => merge(from: other.name, into: pile.name)
-    :reading(is_hot) => add_reading(pile.name, if is_hot { "55" } else { "54.9" })
+    :reading(celsius) => add_reading(pile.name, "{celsius}")
     :turn => add_turn(pile.name)
   }
 }
 
-fn do_in_both(edit yard: Yard, pile: Pile, deed: Deed) {
-  reply = send(pile, deed)
-  if yard.allows(pile, deed) {
-    expect reply.status() == 201
-    yard.lines.push(Line { entry: reply.int_at("entry"), day: yard.today, pile, deed })
-  } else {
+fn send_for_day(client: TestClient, pile: Pile, chore: Chore, day: Int) -> Reply {
+  dated = json.object().put("day", date_of(day))
+  (kind, body) = match chore {
+    :batch(kg) => ("batches", dated.put("kg", kg).put("material", "leaves"))
+    :loss(kg) => ("losses", dated.put("kg", kg).put("reason", "screening"))
+    :reading(heat) => ("readings", dated.put("celsius", heat.celsius))
+    :turn => ("turns", dated)
+  }
+
+  client.post("/windrows/{pile}/{kind}", body.finish())
+}
+
+fn expect_streak(reply: Reply, path: Str, expected: Streak?) {
+  streak = expected else panic("the pile has material")
+  expect reply.text_at("{path}.first_day") == date_of(streak.first_day)
+  expect reply.int_at("{path}.days") == streak.days
+  expect reply.int_at("{path}.turns") == streak.turns
+}
+
+// Compares the server's reply to a deed with the model's, and then does the deed in the model.
+fn follow(edit yard: Yard, reply: Reply, pile: Pile, deed: Deed, day: Int) {
+  if not yard.allows(pile, deed) {
     expect reply.status() == if deed == :merge_from(pile) { 400 } else { 409 }
+    return
+  }
+
+  expect reply.status() == 201 and reply.text_at("day") == date_of(day)
+  if deed is :release(_) {
+    expect reply.json_at("fact.evidence.policy") == json.encode(yard.needs)
+    expect_streak(reply, "fact.evidence", yard.streak(pile))
+  }
+
+  yard.lines.push(Line { entry: reply.int_at("entry"), day, pile, deed })
+}
+
+fn do_in_both(edit yard: Yard, pile: Pile, deed: Deed) {
+  follow(edit yard, send(pile, deed), pile, deed, yard.today)
+}
+
+fn date_in_both(edit yard: Yard, pile: Pile, chore: Chore, days_ago: Int, is_supervisor: Bool) {
+  day = yard.today - days_ago
+  reply = send_for_day(if is_supervisor { supervisor() } else { worker() }, pile, chore, day)
+  if days_ago < 0 {
+    expect reply.status() == 400
+  } else if days_ago > 0 and not is_supervisor {
+    expect reply.status() == 403
+  } else {
+    follow(edit yard, reply, pile, chore.deed(), day)
   }
 }
 
-// Strikes out a line, counting back from the latest, or gives it a new weight.
-fn correct_in_both(edit yard: Yard, back: u8, kg: Int?) {
+type Fix = void | weight(Int) | celsius(Degrees)
+
+// Corrects a line, counting back from the latest.
+fn correct_in_both(edit yard: Yard, back: u8, fix: Fix) {
   if yard.lines.is_empty() { return }
   at = yard.lines.size - 1 - Int(back) % yard.lines.size
   line = yard.lines[at]
-  reply = if kg is some(new) { reweigh(line.entry, new) } else { void(line.entry) }
-  expected = match (line.deed, kg) {
-    (_, none) => yard.corrected(at, none)
-    (:batch(_), some(new)) => yard.corrected(at, :batch(new))
-    (:loss(_), some(new)) => yard.corrected(at, :loss(new))
+  reply = match fix {
+    :void => void(line.entry)
+    :weight(kg) => reweigh(line.entry, kg)
+    :celsius(celsius) => set_celsius(line.entry, celsius)
+  }
+
+  expected = match (line.deed, fix) {
+    (_, :void) => yard.corrected(at, none)
+    (:batch(_), :weight(kg)) => yard.corrected(at, :batch(kg))
+    (:loss(_), :weight(kg)) => yard.corrected(at, :loss(kg))
+    (:reading(_), :celsius(celsius)) => yard.corrected(at, :reading(celsius))
     else => none
   }
 
@@ -66,17 +145,22 @@ fn correct_in_both(edit yard: Yard, back: u8, kg: Int?) {
 
 fn take_step(edit yard: Yard, step: Step) {
   match step {
-    :batch(pile, kg) => do_in_both(edit yard, pile, :batch(kg))
-    :loss(pile, kg) => do_in_both(edit yard, pile, :loss(kg))
+    :work(pile, chore) => do_in_both(edit yard, pile, chore.deed())
+    :late_work(pile, chore, ago) => date_in_both(edit yard, pile, chore, ago, is_supervisor: true)
+    :late_work_by_worker(pile, chore, ago) =>
+      date_in_both(edit yard, pile, chore, ago, is_supervisor: false)
     :release(pile, kg) => do_in_both(edit yard, pile, :release(kg))
     :merge(from, into) => do_in_both(edit yard, into, :merge_from(from))
-    :reading(pile, is_hot) => do_in_both(edit yard, pile, :reading(is_hot))
-    :turn(pile) => do_in_both(edit yard, pile, :turn)
-    :void(back) => correct_in_both(edit yard, back, none)
-    :reweigh(back, kg) => correct_in_both(edit yard, back, kg)
+    :void(back) => correct_in_both(edit yard, back, :void)
+    :reweigh(back, kg) => correct_in_both(edit yard, back, :weight(kg))
+    :set_celsius(back, heat) => correct_in_both(edit yard, back, :celsius(heat.celsius))
+    :set_policy(heat, days, turns) => {
+      set_policy(days, turns, heat.celsius)
+      yard.needs = Needs { celsius: heat.celsius, days, turns }
+    }
     :hot_day | :end_day => {
       if step is :hot_day {
-        for pile in Pile.all { do_in_both(edit yard, pile, :reading(true)) }
+        for pile in Pile.all { do_in_both(edit yard, pile, :reading(yard.needs.celsius)) }
       }
 
       next_day()
@@ -89,35 +173,70 @@ fn take_step(edit yard: Yard, step: Step) {
   }
 }
 
+fn expect_same_piles(yard: Yard) {
+  for pile in Pile.all {
+    shown = auditor().get("/windrows/{pile}")
+    expect shown.int_at("kg.available") == if yard.is_gone(pile) { 0 } else { yard.weight(pile) }
+    expect (shown.text_at("sanitation.state") == "sanitized") == yard.is_sanitized(pile)
+    if yard.streak(pile) is some(streak) {
+      expect_streak(shown, "sanitation", streak)
+    } else {
+      expect shown.text_at("sanitation.state") == "no_material"
+    }
+  }
+}
+
 // These leave a sanitized, b short of a turn, and c short of a day.
 const first_steps: List<Step> = [
-  :batch(:a, 6),
-  :batch(:b, 6),
+  :work(:a, :batch(6)),
+  :work(:b, :batch(6)),
   :end_day,
-  :batch(:c, 6),
-  :turn(:a),
+  :work(:c, :batch(6)),
+  :work(:a, :turn),
   :hot_day,
-  :turn(:c),
+  :work(:c, :turn),
   :hot_day,
 ]
 
-test "the server agrees with a plain model of the yard" (steps: Steps) with scenarios {
-  set_time_limit(5m)
+fn compare_with_model(steps: [Step]) {
   with_server(() => {
     set_policy(days: 2, turns: 1)
     for pile in Pile.all { scenes.open_windrow(pile.name) }
-    var yard = Yard {}
+    var yard = Yard { needs: Needs { celsius: 55, days: 2, turns: 1 } }
     for step in first_steps { take_step(edit yard, step) }
     for step in steps {
       take_step(edit yard, step)
-      for pile in Pile.all {
-        shown = auditor().get("/windrows/{pile}")
-        expect shown.int_at("kg.available")
-          == if yard.is_gone(pile) { 0 } else { yard.weight(pile) }
-        expect (shown.text_at("sanitation.state") == "sanitized") == yard.is_sanitized(pile)
-      }
+      expect_same_piles(yard)
     }
   })
+}
+
+test "the server agrees with a plain model of the yard" (steps: Steps) with scenarios {
+  set_time_limit(5m)
+  compare_with_model(steps)
+}
+
+// Generated steps seldom line up like these, in which each change decides the release after it.
+test "late entries, new policies and corrected temperatures decide releases as in the model"
+    with scenarios {
+  compare_with_model([
+    :late_work_by_worker(:b, :turn, 1),
+    :release(:b, 1),
+    :late_work(:b, :turn, 1),
+    :release(:b, 1),
+    :late_work(:a, :reading(:low), 1),
+    :release(:a, 1),
+    :set_celsius(0, :high),
+    :release(:a, 1),
+    :set_policy(:high, 2, 1),
+    :release(:a, 1),
+    :set_policy(:low, 1, 0),
+    :release(:c, 1),
+    :late_work(:a, :batch(1), 4),
+    :release(:a, 1),
+    :late_work(:a, :reading(:usual), 2),
+    :release(:a, 1),
+  ])
 }
 
 fn release_once(key: Int) -> Reply {

@@ -1,18 +1,19 @@
 // A slow, plain yard for main.tests to compare the server with. It's written from SPEC.md and
-// NOTES.md, and calls none of the server's code. Its policy is two days and one turn.
+// NOTES.md, and calls none of the server's code.
+import json { Json }
 
 pub type Pile = a | b | c
 
-pub type Deed =
-  | batch(Int)
-  | loss(Int)
-  | release(Int)
-  | merge_from(Pile)
-  | reading(is_hot: Bool)
-  | turn
+pub type Degrees = Decimal(1)
+
+pub type Deed = batch(Int) | loss(Int) | release(Int) | merge_from(Pile) | reading(Degrees) | turn
 
 pub data Line { entry: Int, day: Int, pile: Pile, deed: Deed }
-pub data Yard { today: Int = 0, lines: List<Line> = [] }
+pub data Needs is Json { celsius: Degrees, days: Int, turns: Int }
+pub data Streak { first_day: Int, days: Int = 0, turns: Int = 0 }
+
+// `lines` are in the order that they were logged, which needn't be that of their days.
+pub data Yard { needs: Needs, today: Int = 0, lines: List<Line> = [] }
 
 pub fn Yard.is_gone(self, pile: Pile) -> Bool { @lines.any(line => line.deed == :merge_from(pile)) }
 
@@ -31,23 +32,46 @@ pub fn Yard.weight(self, pile: Pile) -> Int {
   kg
 }
 
-// Lives through the pile's days one at a time.
-pub fn Yard.is_sanitized(self, pile: Pile) -> Bool {
-  var has_material = false, is_done = false, days = 0, turns = 0
-  for day in 0..=@today {
-    deeds = @lines.filter(line => line.pile == pile and line.day == day).map(line => line.deed)
-    if deeds.any(deed => deed is :batch(_) | :merge_from(_)) {
-      (has_material, is_done, days, turns) = (true, false, 0, 0)
-    } else if day < @today and deeds.has(:reading(true)) and not deeds.has(:reading(false)) {
-      days += 1
-      turns += deeds.count(deed => deed is :turn)
-      if has_material and days >= 2 and turns >= 1 { is_done = true }
+// Lives through the pile's days one at a time, until it has a streak that's enough or reaches
+// today. Returns none if the pile has no material.
+pub fn Yard.streak(self, pile: Pile) -> Streak? {
+  if @is_gone(pile) { return none }
+  own = @lines.filter(line => line.pile == pile)
+  var filled_on = List<Int>(), since_filled = List<Line>()
+  for line in own {
+    if line.deed is :batch(_) | :merge_from(_) {
+      filled_on.push(line.day)
+      since_filled.clear()
     } else {
-      (days, turns) = (0, 0)
+      since_filled.push(line)
     }
   }
 
-  is_done and not @is_gone(pile)
+  start = (try filled_on.max()) + 1
+  var streak = Streak { first_day: start }
+  for day in start..@today {
+    was_cool = own.any(
+      line => line.day == day and line.deed is :reading(celsius) and celsius < @needs.celsius
+    )
+    deeds = since_filled.filter(line => line.day == day).map(line => line.deed)
+    if was_cool or not deeds.any(deed => deed is :reading(_)) {
+      streak = Streak { first_day: day + 1 }
+    } else {
+      streak.days += 1
+      streak.turns += deeds.count(deed => deed is :turn)
+      if @is_enough(streak) { break }
+    }
+  }
+
+  streak
+}
+
+fn Yard.is_enough(self, streak: Streak) -> Bool {
+  streak.days >= @needs.days and streak.turns >= @needs.turns
+}
+
+pub fn Yard.is_sanitized(self, pile: Pile) -> Bool {
+  @streak(pile) is some(streak) and @is_enough(streak)
 }
 
 pub fn Yard.allows(self, pile: Pile, deed: Deed) -> Bool {

@@ -3,6 +3,7 @@
 import json
 import server/scenarios { Reply, TestClient, as_user, day, move_clock }
 import ./main
+import ./model { Degrees }
 
 pub const token_settings: List<Text> = [
   "SUPERVISOR_TOKENS=sue:[REDACTED]sue,sam:[REDACTED]sam",
@@ -51,7 +52,7 @@ pub fn add_reading(name: Str, celsius: Str) -> Reply {
 
 pub fn add_turn(name: Str) -> Reply { worker().post("/windrows/{name}/turns", `{}`) }
 
-pub fn set_policy(days: Int, turns: Int, celsius: Int = 55) {
+pub fn set_policy(days: Int, turns: Int, celsius: Degrees = 55) {
   body = json.object().put("celsius", celsius).put("days", days).put("turns", turns).finish()
   expect supervisor().post("/policy", body).status() == 201
 }
@@ -90,7 +91,7 @@ pub fn void(entry: Int) -> Reply {
   supervisor().post("/history/{entry}/corrections", `{"void":true,"reason":"wrong windrow"}`)
 }
 
-pub fn set_celsius(entry: Int, celsius: Int) -> Reply {
+pub fn set_celsius(entry: Int, celsius: Degrees) -> Reply {
   body = json.object().put("celsius", celsius).put("reason", "misread").finish()
   supervisor().post("/history/{entry}/corrections", body)
 }
