@@ -1,5 +1,9 @@
-import server/scenarios { start_command }
+import server/scenarios { anonymous, checkpoint, count_files_containing, start_command }
+import server/two_worlds
 import ./main
+import ./scenes {
+  auditor, build_windrow, release, set_policy, signed_in, void, with_server, worker,
+}
 
 test "the server won't start with one token in two roles" with scenarios {
   shared_token = each(
@@ -15,5 +19,41 @@ test "the server won't start with one token in two roles" with scenarios {
   ]
   scenarios.run(main.main, autostart: false, settings: variables, () => {
     expect start_command("").wait_for_exit(5s) == 2
+  })
+}
+
+test "someone without a good token can't tell what's in the yard" with scenarios {
+  two_worlds.run(with_server, worlds => {
+    outsiders = [anonymous(), signed_in("eve")]
+    _ = worlds.secretly(owner: worker(), outsiders, () => {
+      set_policy(days: 2, turns: 1)
+      worker().post("/windrows", `{"name":"north"}`)
+    })
+
+    worlds.also_get(["/windrows/north", "/history/2"])
+    for outsider in outsiders {
+      _ = outsider.post("/history/2/corrections", `{"void":true,"reason":"guess"}`)
+    }
+  })
+}
+
+// Every role reads the history, so a token there would let an auditor approve releases.
+test "no token is saved, logged or shown" with scenarios {
+  with_server(() => {
+    since = checkpoint()
+    set_policy(days: 2, turns: 1)
+    batch = build_windrow("north", 10)
+    for reply in [
+      release("north", 1),
+      void(batch),
+      auditor().post("/windrows", `{"name":"south"}`),
+      signed_in("eve").get("/history"),
+      auditor().get("/history"),
+    ] {
+      expect not reply.contains("token-that")
+    }
+
+    expect count_files_containing("north") > 0 and count_files_containing("token-that") == 0
+    expect not since.was_logged("token-that")
   })
 }

@@ -19,6 +19,11 @@ import ./windrows
 import ./yard_work
 
 fn add_routes(edit router: http.Router<Text>) {
+  // Someone without a token can only ask whether the server is up.
+  claim before http.Router.adds(_, route, _) {
+    route.entry is :credential or route.text == "GET /healthz"
+  }
+
   policy.add_routes(edit router)
   windrows.add_routes(edit router)
   yard_work.add_routes(edit router)
