@@ -38,7 +38,8 @@ pub fn Mass.remaining(self) -> Int {
 
 // Returns none if more would have left the windrow than came into it.
 pub fn Mass.after(self, movement: Movement) -> Mass? {
-  claim (result is none) == (@remaining() + movement.net() < 0)
+  claim (result is none)
+    == (@remaining() + movement.input + movement.merged_in < movement.lost + movement.released)
 
   input = @input + movement.input
   merged_in = @merged_in + movement.merged_in
