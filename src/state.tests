@@ -3,7 +3,7 @@
 import settings
 import zone { Zone }
 import ./mass { Movement }
-import ./records { Batch, Correction, Kg, Merge, Opening, Reading, Release }
+import ./records { Batch, Correction, Kg, Loss, Merge, Opening, Reading, Release }
 import ./yard
 
 const one_day = Policy { celsius: 55, days: 1, turns: 0 }
@@ -37,6 +37,7 @@ fn sample_yard() -> State {
   expect yard.merge(edit state, tx, from: "old", into: "cold", today: day(1)) == 10
   expect yard.release(edit state, tx, "hot", day(2), 1, "farm") == 11
   _ = yard.open_windrow(edit state, tx, "empty")
+  _ = yard.record_work(edit state, tx, "hot", day(2), :loss(Loss { kg: 1, reason: "water" }))
   state
 }
 
@@ -99,6 +100,7 @@ test "a windrow's records come once each and in order, and a corrected one keeps
     :reading(Reading { celsius: 70 }),
     :reading(Reading { celsius: 60 }),
     release_of(1),
+    :loss(Loss { kg: 1, reason: "water" }),
     :turn,
   ]
 }
@@ -283,7 +285,7 @@ test "a corrected weight can't stop at a windrow that was merged away" {
 
 test "a correction changes only a weight or a temperature" {
   rule = "a correction changes only a weight or a temperature"
-  (batch, reading) = (3, 8)
+  (batch, reading, loss) = (3, 8, 13)
   expect broken_by_correction(batch, record => {
     record.fact = :batch(Batch { kg: 9, material: "leaves" })
   }) == ""
@@ -300,5 +302,13 @@ test "a correction changes only a weight or a temperature" {
   expect broken_by_correction(reading, record => { record.fact = :turn }) == rule
   expect broken_by_correction(batch, record => {
     record.fact = :batch(Batch { kg: 10, material: "manure" })
+  }) == rule
+
+  expect broken_by_correction(loss, record => {
+    record.fact = :loss(Loss { kg: 2, reason: "water" })
+  }) == ""
+
+  expect broken_by_correction(loss, record => {
+    record.fact = :loss(Loss { kg: 1, reason: "theft" })
   }) == rule
 }
