@@ -65,15 +65,9 @@ pub fn State.records_of(self, name: Str) -> List<Record> {
   // A proof knows the order of `to_list`, but not that of `values`.
   rows = @records.all_with_key(it => it.windrow, name).to_list()
   spec own = @rows_of(name)
-  spec numbers = rows.map(row => row.0)
   prove rows.strictly_sorted((a, b) => a.0 < b.0)
   prove own.strictly_sorted((a, b) => a.0 < b.0)
-  prove every row in rows { @records.row(row.0) == row.1 and row.1.windrow == name }
   prove every row in own { @records.row(row.0) == row.1 and row.1.windrow == name }
-  prove every row in own { numbers.has(row.0) }
-  prove every row in own { rows.has(row) }
-  prove every row in rows { @records.entries().has(row) }
-  prove every row in rows { own.has(row) }
   proof same_members_sorted(rows, own, (a, b) => a.0 < b.0)
 
   var found = List<Record>()
