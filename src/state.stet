@@ -62,16 +62,29 @@ pub fn State.records_of(self, name: Str) -> List<Record> {
   // fresh material.
   claim result == @rows_of(name).map(row => row.1)
 
-  // A proof knows the order of `to_list`, but not that of `values`.
-  rows = @records.all_with_key(it => it.windrow, name).to_list()
+  // A proof can follow the order of a loop, but not that of the walk's `values`.
   spec own = @rows_of(name)
-  prove rows.strictly_sorted((a, b) => a.0 < b.0)
+  spec var rows: [(Int, Record)] = []
+  var found = List<Record>()
+  for row in @records.all_with_key(it => it.windrow, name) {
+    invariant found == rows.map(done => done.1)
+    invariant rows.strictly_sorted((a, b) => a.0 < b.0)
+    invariant every done in rows { @records.row(done.0) == done.1 and done.1.windrow == name }
+    invariant every done in rows {
+      every number: Int {
+        if _rest.rows_left().has(number) { done.0 < number }
+      }
+    }
+
+    invariant every wanted in own { rows.has(wanted) or _rest.rows_left().has(wanted.0) }
+
+    spec rows = rows + [(row.key(), row.value())]
+    found.push(row.value())
+  }
+
   prove own.strictly_sorted((a, b) => a.0 < b.0)
   prove every row in own { @records.row(row.0) == row.1 and row.1.windrow == name }
   proof same_members_sorted(rows, own, (a, b) => a.0 < b.0)
-
-  var found = List<Record>()
-  for (_, record) in take rows { found.push(record) }
   found
 }
 
