@@ -22,6 +22,13 @@
 4. Only a supervisor approves a release, sets the requirements or corrects a record. An auditor
    changes nothing, and someone without a token sees nothing.
 5. Every change is in the history with who made it, and nothing there is ever altered or lost.
+   What the history says was done, was done.
+6. Nothing is for a later day. A release, a merge and a worker's record are always for today.
+7. A release is final, and keeps the policy and the run that it was approved on, even if a later
+   correction undoes that run.
+8. A correction changes a batch's or a loss's weight or a reading's temperature, or strikes out any
+   record but a release.
+9. A windrow that was merged away takes no new records, unless that merge is struck out.
 
 ## Other rules
 - No release is approved until a supervisor has set a policy. There's no default.
@@ -29,19 +36,16 @@
   even if several are on one day, but not one on a day that doesn't qualify.
 - A batch that's entered late still discards the hot readings and turns that were logged before it,
   so enter a paper log in order. A cool reading spoils its day whenever it was logged.
-- A release and a merge are always for today. Nothing can be for a later day, or before 2000.
+- A late entry can't be for a day before 2000.
 - Changing `TIME_ZONE` leaves recorded days as they are.
 - A weight is 1 to 1,000,000,000 whole kilograms. A temperature is -50 to 120 °C with at most one
   decimal, and a finer one is refused and not rounded. A text has at most 1,000 bytes.
 - A loss can't be more than the windrow has. Neither a loss nor a release restarts the count.
-- A windrow that was merged away takes no new records, and its name stays taken. One that's merely
-  empty can be filled again.
-- A correction changes a batch's or a loss's weight or a reading's temperature, or strikes out any
-  record but a release. To mend a day or a windrow, strike the record out and enter it again.
+- The name of a windrow that was merged away stays taken. One that's merely empty can be filled again.
+- To mend a record's day or windrow, strike it out and enter it again.
 - A corrected weight doesn't restart the count. It follows the material through later merges, and is
   refused if any windrow on the way would be left with less than nothing. Its entry is in the history
   of the record's own windrow, and the merges' entries keep the weights that they had at the time.
-- A release is final, and keeps the policy and the run that it was approved on, even if a later
-  correction undoes that run. Compost that comes back is a new batch.
+- Compost that comes back after a release is a new batch.
 - Once a windrow has 100,000 records, only a supervisor can add readings and turns to it.
 - The server won't start if one token is listed for two roles.

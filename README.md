@@ -64,24 +64,46 @@ Anyone with a token may read, and a supervisor may do whatever a worker may.
 - `GET /healthz` needs no token.
 
 ## What's proved
-These hold for every route, and rest on the server library's store working as it says.
+These hold for whatever any route saves. The rules on saved data are also checked at each change.
+
+**Sanitation**
 - A pile is judged sanitized exactly when its records show the run described above, with readings
-  and turns logged after its latest batch or merge. Every release is from a pile that's judged so,
-  on all of its own records, by the current policy and as of the release's day.
-- A merge always leaves the record that restarts the count, and that record is only struck out if
-  the piles are parted again.
+  and turns logged after its latest batch or merge. It's judged on all of its own records, each
+  once, in the order that they were logged.
+- Every release is from a pile that's judged so today, by the policy in force. Its evidence is that
+  policy and the run that was judged.
+- No record is for a later day. A worker's record, a merge and a release are always for today, and
+  a supervisor's late entry is from 2000 on.
+
+**Mass and merges**
 - No windrow has less than nothing, and together they have just what was weighed in, less what was
   lost and released. So releases never exceed input less losses, across merges and corrections.
-  Each windrow's input, losses and releases are the sums of its records, as corrected.
-- Only a supervisor releases, corrects or sets the policy, and an auditor changes nothing. A release
-  is never changed or struck out.
-- Every change adds an entry in its caller's name, and no entry is ever altered or removed.
+- The same holds for each windrow. Its input, losses and releases are the sums of its records, as
+  corrected, and what's merged into it is just what its sources had left, through any chain of merges.
+- A merge always leaves the record that restarts the count, with its true source and weight. Piles
+  are parted only by striking that record out, and striking it out always parts them.
+- A windrow that was merged away takes no new records, and no windrow is ever removed.
 
-**Checked on every change, but not proved:** the mass that's merged into a windrow equals what its
-sources had left.
+**Roles and the history**
+- Every route but `GET /healthz` needs a token. Only a supervisor releases, corrects or sets the
+  policy, and an auditor changes nothing.
+- A correction changes a batch's or a loss's weight or a reading's temperature, or strikes a record
+  out, and does nothing else to the record. A release is never changed or struck out.
+- Every change adds an entry in its caller's name, every entry took effect as it says, and no entry
+  is ever altered or removed.
 
-**Only tested:** signing in, which day it is and who may give an earlier one, that a windrow's
-records are read once each and in the order they were logged, that requests and replies carry the
-right values, and that fair requests succeed. So are simultaneous approvals, retries, crashes and
-disk faults. The tests also compare the server with a plain model, and fill a windrow with 100,000
-records.
+### Where the proofs stop
+- They rest on the server library's routes and store working as they say, including its indexes.
+- "Today" is what `calendar.date_at` makes of the machine's clock and `TIME_ZONE`. The routes and
+  the rules both ask it, and it's only tested. Nothing notices a clock that's wrong.
+- They're about what's saved, and not about requests or replies. They don't say that a fair request
+  succeeds, that a change finishes, or that a reading or a weight is honest.
+
+**Checked at run time, but not proved:** that a merge's source is still in that pile when the merge
+is struck out, and that a windrow's totals stay within 10^18 kg. Otherwise the change saves nothing.
+
+**Only tested:** which person and role a token stands for, that strangers learn nothing from a
+refusal, and that no token is saved, logged or shown. So are that requests and replies carry the
+right values, including an unfinished run's progress, that fair requests succeed, and simultaneous
+approvals, retries, crashes and disk faults. The tests compare the server with a plain model, through
+late entries, new policies and every kind of correction, and they fill a windrow with 100,000 records.
