@@ -92,6 +92,22 @@ test "a merge can't be struck out once its mass has gone" with scenarios {
   })
 }
 
+test "fresh material can't stand in for a merge's mass that has gone" with scenarios {
+  with_policy(() => {
+    _ = (build_windrow("a", 100), build_windrow("b", 50))
+    sanitize(["b"])
+    merged = merge(from: "b", into: "a").int_at("entry")
+    sanitize(["a"])
+    expect release("a", 150).status() == 201
+
+    // This is all that's in the yard, and it has never been hot.
+    _ = add_batch("a", 50)
+    undone = void(merged)
+    expect release("b", 50).status() == 409
+    expect refusal(undone) == "409 not_enough_mass" and (available("a"), available("b")) == (50, 0)
+  })
+}
+
 test "a release is final, and a correction has to fit its record" with scenarios {
   with_policy(() => {
     batch = build_windrow("a", 100)
