@@ -88,5 +88,18 @@ pub fn Yard.corrected(self, at: Int, deed: Deed?) -> Yard? {
   if @lines[at].deed is :release(_) { return none }
   var yard = copy self
   if deed is some(new) { yard.lines[at].deed = new } else { _ = yard.lines.remove(at) }
-  if Pile.all.all(pile => yard.weight(pile) >= 0) { yard } else { none }
+  if Pile.all.any(pile => yard.weight(pile) < 0) { return none }
+
+  // A merge can't have been a mistake if, at any time since, some pile needed its mass.
+  if @lines[at].deed is :merge_from(_) {
+    for count in at..=yard.lines.size {
+      (merged, apart) = (@as_of(count + 1), yard.as_of(count))
+      if Pile.all.any(pile => apart.weight(pile) < min(merged.weight(pile), 0)) { return none }
+    }
+  }
+
+  yard
 }
+
+// The yard when it had only its first `count` lines.
+fn Yard.as_of(self, count: Int) -> Yard { Yard { ..self, lines: @lines[..count] } }

@@ -93,6 +93,40 @@ spec fn State.rows_of(self, name: Str) -> [(Int, Record)] {
   @records.entries().filter(row => row.1.windrow == name)
 }
 
+// Whether what a windrow handed on can still be there: each pile that it has been part of has had
+// at least that much ever since. What a pile has now doesn't tell, since it may have been refilled.
+pub fn State.can_hand_back(self, source: Str) -> Bool {
+  kg = @windrow(source).merged_out()
+  if kg == 0 { return true }
+  var part: Text = source
+  while @windrow(part).merged_into is some(pile) {
+    if @least_since_merge(part, pile) < kg { return false }
+    part = pile
+  }
+
+  true
+}
+
+// Works back from what the pile has now, through its records as corrected.
+fn State.least_since_merge(self, source: Str, pile: Str) -> Int {
+  var kg = @windrow(pile).mass.remaining(), least = kg
+  for row in @records.all_with_key(it => it.windrow, pile).reversed() {
+    kg -= match row.value().fact {
+      :merge(merge) if merge.from == source => return least
+      :merge(merge) => @windrow(merge.from).merged_out()
+      fact => fact.movement().net()
+    }
+
+    least = min(least, kg)
+  }
+
+  panic("a merge is recorded on its pile")
+}
+
+fn State.windrow(self, name: Str) -> Windrow {
+  @windrows.get(name) else panic("a windrow is never removed")
+}
+
 // Adds a change's entry to the history, and returns its number.
 pub fn State.log(edit self, tx: Tx, role: Role, take event: Event) -> Int {
   number = @history.size() + 1
@@ -260,6 +294,15 @@ pub State is saved_state.Stored {
     kept_restarts_stay =
       tx.keeps_rule("a merge is only struck out by parting its piles", restarts_stay)
     proved require kept_restarts_stay
+
+    // The source gets its run back, so material that came later mustn't pass for its own.
+    parts_remain = records.all_old_rows(before.records, record => {
+      if record.fact is :merge(merge) { before.can_hand_back(merge.from) } else { true }
+    })
+
+    kept_parts_remain =
+      tx.keeps_rule("a merge is only struck out while its mass is still there", parts_remain)
+    proved require kept_parts_remain
 
     releases_stay = records.all_old_rows(before.records, record => record.fact is not :release(_))
     kept_releases_stay = tx.keeps_rule("a release is final", releases_stay)

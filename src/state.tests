@@ -43,7 +43,10 @@ fn sample_yard() -> State {
 
 // Returns the name of the rule that this change to the sample breaks, or "" if it's allowed.
 fn broken_rule<E>(role: Role, change: fn(edit State, Tx) fails E) -> Text {
-  before = sample_yard()
+  broken_rule_from(sample_yard(), role, change)
+}
+
+fn broken_rule_from<E>(before: State, role: Role, change: fn(edit State, Tx) fails E) -> Text {
   var after = copy before, tx = tx_for(role)
   change(edit after, tx)
   saved_state.run_rules(before, after, edit tx)
@@ -216,6 +219,23 @@ test "a windrow that was merged away stays so, and takes no records" {
     state.shift("cold", Movement { merged_in: -10 })
     _ = state.windrows.update("old", windrow => { windrow.merged_into = none })
   }) == "piles are only parted by striking out their merge"
+}
+
+test "a merge is only struck out while its mass is still there" {
+  tx = tx_for(:supervisor)
+  for (lost, broken) in [
+    (Kg(10), ""),
+    (Kg(11), "a merge is only struck out while its mass is still there"),
+  ] {
+    var refilled = sample_yard()
+    refilled.force(tx, :supervisor, "cold", :loss(Loss { kg: lost, reason: "water" }))
+    refilled.force(tx, :supervisor, "cold", :batch(Batch { kg: 10, material: "manure" }))
+    expect broken_rule_from(refilled, :supervisor, (state, _) => {
+      state.force_void(tx, :supervisor, 10)
+      state.shift("cold", Movement { merged_in: -10 })
+      _ = state.windrows.update("old", windrow => { windrow.merged_into = none })
+    }) == broken
+  }
 }
 
 test "a windrow is never removed" {

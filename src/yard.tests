@@ -1,0 +1,88 @@
+// Tests that call the yard's changes with no server, and so can try many more cases than a scene.
+import settings
+import zone { Zone }
+import server/saved_state
+import ./model { Deed, Line, Needs, Pile, Yard }
+
+with settings.Given = settings.give(Zone.new_utc())
+
+// Days are counted from the first that a record may have.
+fn day(number: Int) -> Date {
+  Date.of(2000, 1, 1)?.plus_days(number) else panic("that's a date")
+}
+
+fn tx_for(role: Role, today: Int = 0) -> Tx {
+  saved_state.fake_tx(role.name, day(today).start_of_day(), role.rank)
+}
+
+type Load = Int where 1 <= it <= 3
+type Rest = Int where 0 <= it <= 2
+
+type Move =
+  | batch(Pile, Load)
+  | refill(Pile, keeping: Rest, Load)  // All but a little is lost, and then a batch comes.
+  | merge(Pile, into: Pile)
+  | reweigh(u8, Load)
+
+type Moves = List<Move> where it.size <= 12
+
+fn do_in_both(edit state: State, edit yard: Yard, pile: Pile, deed: Deed) {
+  if not yard.allows(pile, deed) { return }
+  tx = tx_for(:worker)
+  entry = match deed {
+    :batch(kg) =>
+      record_work(edit state, tx, pile.name, day(0), :batch(Batch { kg, material: "leaves" }))
+    :loss(kg) => record_work(edit state, tx, pile.name, day(0), :loss(Loss { kg, reason: "water" }))
+    :merge_from(source) => merge(edit state, tx, from: source.name, into: pile.name, today: day(0))
+    else => panic("no move does that")
+  }
+
+  yard.lines.push(Line { entry, day: 0, pile, deed })
+}
+
+fn move_in_both(edit state: State, edit yard: Yard, move: Move) {
+  match move {
+    :batch(pile, kg) => do_in_both(edit state, edit yard, pile, :batch(kg))
+    :refill(pile, keeping, kg) => {
+      lost = yard.weight(pile) - keeping
+      if lost > 0 { do_in_both(edit state, edit yard, pile, :loss(lost)) }
+      do_in_both(edit state, edit yard, pile, :batch(kg))
+    }
+    :merge(source, pile) => do_in_both(edit state, edit yard, pile, :merge_from(source))
+    :reweigh(pick, kg) => {
+      at = Int(pick) % yard.lines.size
+      if yard.lines[at].deed is :batch(_) and yard.corrected(at, :batch(kg)) is some(corrected) {
+        _ = correct(edit state, tx_for(:supervisor), yard.lines[at].entry, :weight(kg), "typo")
+        yard = corrected
+      }
+    }
+  }
+}
+
+fn is_struck_out(take state: State, entry: Int) -> Bool {
+  _ = correct(
+    edit state,
+    tx_for(:supervisor),
+    entry,
+    :void,
+    "wrong windrow",
+  ) catch error.Error { status: 409, .. } {
+    return false
+  }
+
+  true
+}
+
+test "a merge can be struck out just when no pile has needed its mass since" (moves: Moves) {
+  var state = State {}, yard = Yard { needs: Needs { celsius: 55, days: 1, turns: 0 } }
+  for pile in Pile.all { _ = open_windrow(edit state, tx_for(:worker), pile.name) }
+  first_moves: List<Move> = [:batch(:a, 2), :batch(:b, 2), :merge(:a, into: :b)]
+  for move in first_moves + moves {
+    move_in_both(edit state, edit yard, move)
+    for at, line in yard.lines {
+      if line.deed is :merge_from(_) {
+        expect is_struck_out(copy state, line.entry) == (yard.corrected(at, none) is not none)
+      }
+    }
+  }
+}
