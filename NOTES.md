@@ -29,6 +29,8 @@
 8. A correction changes a batch's or a loss's weight or a reading's temperature, or strikes out any
    record but a release.
 9. A windrow that was merged away takes no new records, unless that merge is struck out.
+10. A merge is struck out only if every pile that the source has been part of has had at least the
+    source's mass ever since. Material that came later can't pass for the source's.
 
 ## Other rules
 - No release is approved until a supervisor has set a policy. There's no default.

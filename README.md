@@ -82,6 +82,8 @@ These hold for whatever any route saves. The rules on saved data are also checke
   corrected, and what's merged into it is just what its sources had left, through any chain of merges.
 - A merge always leaves the record that restarts the count, with its true source and weight. Piles
   are parted only by striking that record out, and striking it out always parts them.
+- A merge is struck out only after a check that the source's mass has been in the pile ever since.
+  What that check answers is only tested.
 - A windrow that was merged away takes no new records, and no windrow is ever removed.
 
 **Roles and the history**

@@ -101,6 +101,11 @@ fn add_record(edit state: State, tx: Tx, role: Role, record: Record) -> Int {
 pub type Fix = weight(Kg) | temperature(Celsius) | void
 
 pub fn correct(edit state: State, tx: Tx, entry: Int, fix: Fix, reason: Words) -> Int {
+  // The proof of the rule on striking out merges needs this.
+  claim if succeeds and (old state).records.row(entry)?.fact is some(:merge(struck)) {
+    (old state).can_hand_back(struck.from)
+  }
+
   role = access.require_role(tx, :supervisor)
   if not state.history.has(entry) { fail error.not_found("no entry has that number") }
   was = state.records.get(entry) else fail error.conflict(
@@ -109,6 +114,13 @@ pub fn correct(edit state: State, tx: Tx, entry: Int, fix: Fix, reason: Words) -
   )
 
   now = fixed(was.fact, fix).map(fact => Record { ..was, fact })
+  if was.fact is :merge(merged) and not state.can_hand_back(merged.from) {
+    fail error.conflict(
+      "since that merge, the pile has had less than it would have to hand back",
+      code: "not_enough_mass",
+    )
+  }
+
   if now is some(record) {
     state.records.put(entry, record)
     correct_totals(
