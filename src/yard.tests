@@ -86,3 +86,23 @@ test "a merge can be struck out just when no pile has needed its mass since" (mo
     }
   }
 }
+
+fn add_reading(edit state: State, role: Role, today: Int, celsius: Celsius) {
+  _ = record_work(edit state, tx_for(role, today), "a", day(today), :reading(Reading { celsius }))
+}
+
+test "a probe that fills its windrow can still report that the pile has cooled" {
+  set_time_limit(2m)
+  var state = State {}
+  tx = tx_for(:supervisor)
+  _ = set_policy(edit state, tx, Policy { celsius: 55, days: 1, turns: 0 })
+  _ = open_windrow(edit state, tx, "a")
+  _ = record_work(edit state, tx, "a", day(0), :batch(Batch { kg: 1, material: "leaves" }))
+  for _ in 1..max_records_per_windrow { add_reading(edit state, :worker, today: 1, celsius: 60) }
+
+  add_reading(edit state, :worker, today: 1, celsius: 30) catch _ {}  // A probe doesn't look.
+  expect release(edit state, tx_for(:supervisor, 2), "a", day(2), 1, "farm") fails error.Error {
+    status: 409,
+    ..,
+  }
+}
