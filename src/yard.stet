@@ -50,13 +50,20 @@ const max_records_per_windrow = 100_000
 // Merges and releases have checks of their own, below.
 pub type Work = Fact where it is not :merge(_) | :release(_)
 
-pub fn record_work(edit state: State, tx: Tx, name: Str, day: Date, work: Work) -> Int {
+pub fn record_work(
+  edit state: State,
+  tx: Tx,
+  name: Str,
+  day: Date,
+  work: Work,
+  max_records: Int = max_records_per_windrow,
+) -> Int {
   role = access.require_role(tx, :worker)
   _ = find_standing_windrow(state, name)
-  is_full = state.records.count_by(it => it.windrow, name) >= max_records_per_windrow
+  is_full = state.records.count_by(it => it.windrow, name) >= max_records
   if is_full and role is not :supervisor and work is :reading(_) | :turn {
     fail error.conflict(
-      "the windrow has {max_records_per_windrow} records, so only a supervisor can add this",
+      "the windrow has {max_records} records, so only a supervisor can add this",
       code: "windrow_full",
     )
   }

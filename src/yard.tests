@@ -2,6 +2,7 @@
 import settings
 import zone { Zone }
 import server/saved_state
+import ./sanitation
 import ./model { Deed, Line, Needs, Pile, Yard }
 
 with settings.Given = settings.give(Zone.new_utc())
@@ -105,4 +106,54 @@ test "a probe that fills its windrow can still report that the pile has cooled" 
     status: 409,
     ..,
   }
+}
+
+table Heat | celsius: Celsius {
+  low      | 54.9
+  usual    | 55
+  high     | 55.1
+}
+
+// The two windrows are there so that one's records can't be taken for the other's.
+type Chore = batch | reading(Heat) | reading_elsewhere(Heat) | turn | end_day
+type Chores = List<Chore> where it.size <= 30
+type FewRecords = Int where 0 <= it <= 5
+
+// Returns the yard after a worker has tried each chore, and the day that it has got to.
+fn after_chores(chores: [Chore], max_records: Int) -> (State, Int) {
+  var state = State {}, today = 0
+  for name in ["a", "b"] { _ = open_windrow(edit state, tx_for(:worker), name) }
+  first_chores: List<Chore> = [:batch, :end_day]
+  for chore in first_chores + chores {
+    (name, work) = match chore {
+      :batch => ("a", Fact.batch(Batch { kg: 1, material: "leaves" }))
+      :reading(heat) => ("a", Fact.reading(Reading { celsius: heat.celsius }))
+      :reading_elsewhere(heat) => ("b", Fact.reading(Reading { celsius: heat.celsius }))
+      :turn => ("a", Fact.turn)
+      :end_day => {
+        today += 1
+        continue
+      }
+    }
+
+    _ = record_work(
+      edit state,
+      tx_for(:worker, today),
+      name,
+      day(today),
+      work,
+      max_records,
+    ) catch error.Error { status: 409, .. } {}
+  }
+
+  (state, today)
+}
+
+test "the limit on records changes no verdict, by any policy" (chores: Chores, limit: FewRecords) {
+  (limited, last_day) = after_chores(chores, limit)
+  (unlimited, _) = after_chores(chores, max_records: 1000)
+  policy = Policy { celsius: each(Heat.all).celsius, days: each(1, 2), turns: each(0, 2) }
+  tomorrow = day(last_day + 1).day_number()
+  expect sanitation.judge(policy, limited.records_of("a"), tomorrow)
+    == sanitation.judge(policy, unlimited.records_of("a"), tomorrow)
 }
