@@ -49,5 +49,6 @@
   refused if any windrow on the way would be left with less than nothing. Its entry is in the history
   of the record's own windrow, and the merges' entries keep the weights that they had at the time.
 - Compost that comes back after a release is a new batch.
-- Once a windrow has 100,000 records, only a supervisor can add readings and turns to it.
+- Once a windrow has 100,000 records, a worker's reading is refused if the windrow already has that
+  temperature for that day. Nothing else is held back, so a full windrow can still be found cool.
 - The server won't start if one token is listed for two roles.

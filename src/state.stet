@@ -5,7 +5,7 @@ import server/store
 import ./access { Role }
 import ./calendar
 import ./mass { Mass }
-import ./records { Entry, Event, Evidence, Fact, Policy, Record }
+import ./records { Celsius, Entry, Event, Evidence, Fact, Policy, Record }
 import ./sanitation { Run }
 
 // A windrow that was merged into another keeps its totals, and what remains of them is what it
@@ -32,14 +32,22 @@ pub ByWindrow is store.Indexes<Int, Entry> {
   }
 }
 
-pub ByWindrow is store.Indexes<Int, Record> {
-  fn add_keys(edit self, _number: Int, record: Record) { @windrow.add(record.windrow) }
+// A reading is found by its windrow, its day and its temperature in tenths of a degree.
+pub data RecordIndexes { windrow: store.Index<Text>, reading: store.Index<(Text, Date, Int)> }
+
+pub RecordIndexes is store.Indexes<Int, Record> {
+  fn add_keys(edit self, _number: Int, record: Record) {
+    @windrow.add(record.windrow)
+    if record.fact is :reading(reading) {
+      @reading.add((record.windrow, record.day, reading.celsius.units))
+    }
+  }
 }
 
 pub type State {
   pub policy: Policy? = none,
   // What has happened to the windrows, as corrected, by the number of the entry that recorded it.
-  pub records: store.Table<Int, Record, store.InMemory, ByWindrow> = store.Table(),
+  pub records: store.Table<Int, Record, store.InMemory, RecordIndexes> = store.Table(),
   pub windrows: Windrows = store.Table(),
   // Entries are numbered from 1 with no gaps, so that an auditor can see that none is missing.
   pub history: store.Table<Int, Entry, store.InMemory, ByWindrow> = store.Table(),
@@ -91,6 +99,10 @@ pub fn State.records_of(self, name: Str) -> List<Record> {
 // A windrow's records with their entries' numbers, lowest first. This doesn't use the index.
 spec fn State.rows_of(self, name: Str) -> [(Int, Record)] {
   @records.entries().filter(row => row.1.windrow == name)
+}
+
+pub fn State.has_reading(self, name: Str, day: Date, celsius: Celsius) -> Bool {
+  @records.count_by(it => it.reading, (name, day, celsius.units)) > 0
 }
 
 // Whether what a windrow handed on can still be there: each pile that it has been part of has had

@@ -43,8 +43,8 @@ pub fn open_windrow(edit state: State, tx: Tx, name: WindrowName) -> Int {
 }
 
 // Judging a windrow reads all of its records, so this keeps a runaway probe from stalling releases.
-// It never holds back a weight, since the balance would then be wrong. Nor does it hold back a
-// supervisor, so that a cool reading can always be put on record.
+// It only holds back a worker's reading that repeats one of that day's, since anything else could
+// change the verdict or the balance.
 const max_records_per_windrow = 100_000
 
 // Merges and releases have checks of their own, below.
@@ -61,9 +61,10 @@ pub fn record_work(
   role = access.require_role(tx, :worker)
   _ = find_standing_windrow(state, name)
   is_full = state.records.count_by(it => it.windrow, name) >= max_records
-  if is_full and role is not :supervisor and work is :reading(_) | :turn {
+  is_repeat = work is :reading(reading) and state.has_reading(name, day, reading.celsius)
+  if is_full and is_repeat and role is not :supervisor {
     fail error.conflict(
-      "the windrow has {max_records} records, so only a supervisor can add this",
+      "the windrow has {max_records} records, and already has this reading for today",
       code: "windrow_full",
     )
   }

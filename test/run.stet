@@ -70,9 +70,13 @@ fn fill_windrow(api: web.Client) {
 }
 
 fn add_to_full_windrow(api: web.Client, worker: web.Client) {
-  refused = post(worker, "/windrows/full/readings", `{"celsius":60}`)
+  // Midnight may come between two of these, but then not between the other two.
+  replies = [1, 2, 3].map(_ => post(worker, "/windrows/full/readings", `{"celsius":40}`))
+  if replies[0].status != 201 { panic("a cool reading is held back") }
+  refused = replies.first_where(reply => reply.status != 201) else panic("the windrow isn't full")
   if refused.json().at("error").text() != "windrow_full" { panic("the windrow isn't full") }
   _ = save(api, "/windrows/full/readings", `{"celsius":40}`)
+  _ = save(worker, "/windrows/full/turns", `{}`)
   _ = save(worker, "/windrows/full/losses", `{"kg":1,"reason":"water"}`)
 }
 
