@@ -2,7 +2,7 @@ import tasks
 import server/scenarios
 import ./scenes {
   add_batch, add_loss, add_reading, add_turn, auditor, available, build_windrow, next_day,
-  open_windrow, refusal, release, sanitize, set_policy, signed_in, with_server, worker,
+  open_windrow, refusal, release, sanitize, set_policy, signed_in, supervisor, with_server, worker,
 }
 
 test "a release waits for sanitation, and each refusal says what's missing" with scenarios {
@@ -70,6 +70,18 @@ test "fresh material holds back the whole pile until it's sanitized again" with 
     expect refusal(release("a", 1)) == "409 not_sanitized"
     sanitize(["a"])
     expect release("a", 1001).status() == 201
+  })
+}
+
+test "a refusal says so if a late batch has discarded the readings" with scenarios {
+  with_sanitized_pile(10, () => {
+    late = `{"kg":1,"material":"leaves","day":"2027-03-01"}`
+    expect supervisor().post("/windrows/a/batches", late).status() == 201
+    expect release("a", 1)
+      .text_at("message")
+      .starts_with(
+        "2027-03-03 had readings, but they were logged before the latest batch or merge,"
+      )
   })
 }
 
