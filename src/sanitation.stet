@@ -60,6 +60,15 @@ pub spec fn sanitizes(
     and turns_during(since_restart(records), first_day, end) >= policy.turns
 }
 
+// Whether someone who looks up that day in the log will find what `setback` says.
+spec fn explains(setback: Setback, policy: Policy, records: [Record], day: Int) -> Bool {
+  match setback {
+    :material_added => any record in records { restarts_count(record) and day_of(record) == day }
+    :cool_day => is_cool(policy, records, day)
+    :no_readings => not is_read(records, day)
+  }
+}
+
 // `records` are one windrow's, in the order that they were logged.
 pub fn judge(policy: Policy, records: [Record], today: Int) -> Verdict {
   claim if result is :sanitized(run) {
@@ -92,6 +101,11 @@ pub fn judge(policy: Policy, records: [Record], today: Int) -> Verdict {
     }
   }
 
+  // A refusal gives a true reason.
+  claim if result is :counting(run, setback) {
+    explains(setback, policy, records, run.first_day - 1)
+  }
+
   last_restart =
     records.find_last_where(record => record.fact.adds_material()) else return :no_material
   recent = records[last_restart + 1..]
@@ -103,6 +117,7 @@ pub fn judge(policy: Policy, records: [Record], today: Int) -> Verdict {
     invariant start <= run.first_day and run.first_day + run.days == day and run.days >= 0
     invariant every earlier in run.first_day..day { qualifies(policy, records, earlier) }
     invariant run.first_day == start or not qualifies(policy, records, run.first_day - 1)
+    invariant explains(setback, policy, records, run.first_day - 1)
     invariant run.turns == turns_during(recent, run.first_day, day)
     invariant every first_day: Int {
       every end: Int {
