@@ -37,7 +37,8 @@
 - A run that's long enough but short of turns goes on until it has them. Each recorded turn counts,
   even if several are on one day, but not one on a day that doesn't qualify.
 - A batch that's entered late still discards the hot readings and turns that were logged before it,
-  so enter a paper log in order. A cool reading spoils its day whenever it was logged.
+  so enter a paper log in order. The windrow then shows `readings_discarded`, and a supervisor can
+  enter them again. A cool reading spoils its day whenever it was logged.
 - A late entry can't be for a day before 2000.
 - Changing `TIME_ZONE` leaves recorded days as they are.
 - A weight is 1 to 1,000,000,000 whole kilograms. A temperature is -50 to 120 °C with at most one

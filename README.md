@@ -72,6 +72,7 @@ These hold for whatever any route saves. The rules on saved data are also checke
   once, in the order that they were logged.
 - Every release is from a pile that's judged so today, by the policy in force. Its evidence is that
   policy and the run that was judged.
+- When a run has been set back, the cause that's found for it is true of the records.
 - No record is for a later day. A worker's record, a merge and a release are always for today, and
   a supervisor's late entry is from 2000 on.
 

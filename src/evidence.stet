@@ -27,6 +27,8 @@ fn shortfall(policy: Policy, run: Run, setback: Setback) -> Sentence {
     :material_added => "material was added on {day}"
     :cool_day => "{day} had a cool reading"
     :no_readings => "{day} had no readings"
+    :readings_discarded =>
+      "{day} had readings, but they were logged before the latest batch or merge"
   }
 
   "{cause}, and since then the pile has {run.days} of {policy.days} whole hot days and {run.turns} of {policy.turns} turns"

@@ -6,7 +6,7 @@ import ./records { Policy, Record }
 pub data Run { first_day: Int, days: Int, turns: Int }
 
 // What happened on the day before a run's first, which kept it from starting sooner.
-pub type Setback = material_added | cool_day | no_readings
+pub type Setback = material_added | cool_day | no_readings | readings_discarded
 
 pub type Verdict =
   | no_material
@@ -66,6 +66,7 @@ spec fn explains(setback: Setback, policy: Policy, records: [Record], day: Int) 
     :material_added => any record in records { restarts_count(record) and day_of(record) == day }
     :cool_day => is_cool(policy, records, day)
     :no_readings => not is_read(records, day)
+    :readings_discarded => is_read(records, day) and not is_read(since_restart(records), day)
   }
 }
 
@@ -110,6 +111,7 @@ pub fn judge(policy: Policy, records: [Record], today: Int) -> Verdict {
     records.find_last_where(record => record.fact.adds_material()) else return :no_material
   recent = records[last_restart + 1..]
   (read, cool, turns) = (days_read(recent), cool_days(policy, records), turns_by_day(recent))
+  ever_read = days_read(records)
 
   start = last_day_of_adding(records) + 1
   var run = Run { first_day: start, days: 0, turns: 0 }, setback = Setback.material_added
@@ -128,7 +130,12 @@ pub fn judge(policy: Policy, records: [Record], today: Int) -> Verdict {
     proof turns_add_up(recent, run.first_day, day, day + 1)
     if cool.has(day) or not read.has(day) {
       run = Run { first_day: day + 1, days: 0, turns: 0 }
-      setback = if cool.has(day) { :cool_day } else { :no_readings }
+      setback = match (cool.has(day), ever_read.has(day)) {
+        (true, _) => :cool_day
+        (false, true) => :readings_discarded
+        (false, false) => :no_readings
+      }
+
       continue
     }
 

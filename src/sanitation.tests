@@ -49,7 +49,7 @@ test "a sanitized pile stays so as it cools and loses weight" {
 
 test "fresh material starts the count over, whatever day it's given" {
   expect judge(policy, enough() + [batch(4)], 4) == :counting(run(5, 0, 0), :material_added)
-  expect judge(policy, enough() + [batch(0)], 4) == :counting(run(4, 0, 0), :no_readings)
+  expect judge(policy, enough() + [batch(0)], 4) == :counting(run(4, 0, 0), :readings_discarded)
   expect judge(policy, [batch(3)] + enough(), 4) == :counting(run(4, 0, 0), :material_added)
 }
 
