@@ -1,5 +1,6 @@
-// Tries the built server on real sockets and files, with a windrow that's full and a long chain of
-// merges. It runs in an empty folder, with the program's path in PROGRAM and its address in URL.
+// Tries the built server on real sockets and files, with a windrow that's full, one of many batches
+// and a long chain of merges. It runs in an empty folder, with the program's path in PROGRAM and
+// its address in URL.
 import exec
 import json
 import settings
@@ -8,6 +9,7 @@ import time { Date }
 import web
 
 const max_records = 100_000
+const wordy_batches = 140_000  // Two copies of their text are more than a request's memory.
 const chain_length = 2000
 
 // Starts the server, and waits until it says that it's ready.
@@ -88,6 +90,26 @@ fn release_all_at_once(api: web.Client) {
   }
 }
 
+// Nothing limits a windrow's batches, so they mustn't keep it from being judged.
+fn release_after_many_batches(api: web.Client) {
+  _ = save(api, "/windrows", `{"name":"wordy"}`)
+  batch =
+    json.object().put("kg", 1).put("material", "a".repeat(1000)).put("day", "2020-01-01").finish()
+  _ = tasks.map_index(
+    wordy_batches,
+    max_tasks: 64,
+    _ => save(api, "/windrows/wordy/batches", batch),
+  )
+  _ = save(api, "/windrows/wordy/turns", `{"day":"2020-01-02"}`)
+  for day in 2..=16 {
+    reading = json.object().put("celsius", 60).put("day", "2020-01-{day.zero_pad(2)}")
+    _ = save(api, "/windrows/wordy/readings", reading.finish())
+  }
+
+  _ = save(api, "/windrows/wordy/releases", `{"kg":1,"destination":"farm"}`)
+  if available(api, "wordy") != wordy_batches - 1 { panic("a batch is lost") }
+}
+
 fn correct_through_chain(api: web.Client) {
   _ = tasks.map_index(chain_length + 1, max_tasks: 64, i => {
     save(api, "/windrows", json.object().put("name", "w{i}").finish())
@@ -109,6 +131,7 @@ fn main() {
   fill_windrow(api)
   add_to_full_windrow(api, worker)
   release_all_at_once(api)
+  release_after_many_batches(api)
   correct_through_chain(api)
 
   // All of that is really on the disk.
