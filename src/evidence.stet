@@ -8,7 +8,7 @@ import ./state { State }
 pub fn find(state: State, name: Str, today: Date) -> Evidence {
   policy =
     state.policy else fail error.conflict("no supervisor has set the policy yet", code: "no_policy")
-  match sanitation.judge(policy, state.records_of(name), today.day_number()) {
+  match sanitation.judge(policy, state.marks_of(name), today.day_number()) {
     :no_material => fail error.conflict("the windrow has no material", code: "no_material")
     :counting(run, setback) =>
       fail error.conflict(shortfall(policy, run, setback), code: "not_sanitized")

@@ -51,9 +51,35 @@ pub Fact is Json { tag = :member("type") }
 pub data Record { windrow: Text, day: Date, fact: Fact }
 pub Record is Json
 
-pub table Fact.adds_material(self) -> Bool {
-  :batch(_) or :merge(_)                          => true
-  :reading(_) or :turn or :loss(_) or :release(_) => false
+// All that sanitation needs of a record. A windrow is judged on every record that it has ever had,
+// so this leaves out their text.
+pub data Mark { day: Date, kind: Kind }
+pub type Kind = batch | reading(Reading) | turn | merge | loss | release
+
+pub fn Record.mark(self) -> Mark {
+  // Nothing that's judged is lost or made up on the way.
+  claim result.day == @day
+  claim (result.kind is :batch | :merge) == (@fact is :batch(_) | :merge(_))
+  claim (result.kind is :turn) == (@fact is :turn)
+  claim every reading: Reading {
+    (result.kind == :reading(reading)) == (@fact == :reading(reading))
+  }
+
+  kind: Kind = match @fact {
+    :batch(_) => :batch
+    :reading(reading) => :reading(reading)
+    :turn => :turn
+    :merge(_) => :merge
+    :loss(_) => :loss
+    :release(_) => :release
+  }
+
+  Mark { day: @day, kind }
+}
+
+pub table Kind.adds_material(self) -> Bool {
+  :batch or :merge                          => true
+  :reading(_) or :turn or :loss or :release => false
 }
 
 pub fn Fact.movement(self) -> Movement {

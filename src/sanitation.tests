@@ -1,21 +1,21 @@
 import time { Date, DayNumber }
-import ./records { Batch, Celsius, Fact, Loss, Reading }
+import ./records { Batch, Celsius, Fact, Loss, Reading, Record }
 
 const policy = Policy { celsius: 55, days: 3, turns: 2 }
 
-fn on(day: DayNumber, fact: Fact) -> Record {
-  Record { windrow: "a", day: Date.from_day_number(day), fact }
+fn on(day: DayNumber, fact: Fact) -> Mark {
+  Record { windrow: "a", day: Date.from_day_number(day), fact }.mark()
 }
 
-fn batch(day: DayNumber) -> Record { on(day, :batch(Batch { kg: 1, material: "leaves" })) }
-fn reading(day: DayNumber, celsius: Celsius) -> Record { on(day, :reading(Reading { celsius })) }
-fn hot(day: DayNumber) -> Record { reading(day, 55) }
-fn cool(day: DayNumber) -> Record { reading(day, 54.9) }
-fn turn(day: DayNumber) -> Record { on(day, :turn) }
+fn batch(day: DayNumber) -> Mark { on(day, :batch(Batch { kg: 1, material: "leaves" })) }
+fn reading(day: DayNumber, celsius: Celsius) -> Mark { on(day, :reading(Reading { celsius })) }
+fn hot(day: DayNumber) -> Mark { reading(day, 55) }
+fn cool(day: DayNumber) -> Mark { reading(day, 54.9) }
+fn turn(day: DayNumber) -> Mark { on(day, :turn) }
 fn run(first_day: Int, days: Int, turns: Int) -> Run { Run { first_day, days, turns } }
 
 // This is just enough, from day 4 on.
-fn enough() -> List<Record> { [batch(0), hot(1), turn(1), hot(2), hot(3), turn(3)] }
+fn enough() -> List<Mark> { [batch(0), hot(1), turn(1), hot(2), hot(3), turn(3)] }
 
 test "a run counts once its last day is over" {
   expect judge(policy, enough(), 3) == :counting(run(1, 2, 1), :material_added)

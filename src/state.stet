@@ -5,7 +5,7 @@ import server/store
 import ./access { Role }
 import ./calendar
 import ./mass { Mass }
-import ./records { Celsius, Entry, Event, Evidence, Fact, Policy, Record }
+import ./records { Celsius, Entry, Event, Evidence, Fact, Mark, Policy, Record }
 import ./sanitation { Run }
 
 // A windrow that was merged into another keeps its totals, and what remains of them is what it
@@ -57,25 +57,23 @@ pub State is store.Tables
 
 pub const database = saved_state.Database<State>.new()
 
-// Returns a windrow's records, in the order that they were logged.
-pub fn State.records_of(self, name: Str) -> List<Record> {
-  // No record is missed, such as a cool reading, and none is another windrow's.
+// Returns the marks of a windrow's records, in the order that they were logged.
+pub fn State.marks_of(self, name: Str) -> List<Mark> {
+  // No record is missed, such as a cool reading.
   claim every number: Int {
-    if @records.row(number) is some(record) and record.windrow == name { result.has(record) }
+    if @records.row(number) is some(record) and record.windrow == name { result.has(record.mark()) }
   }
 
-  claim every record in result { record.windrow == name }
-
-  // Each comes once, so a turn can't count twice, and in order, so an old reading can't count for
-  // fresh material.
-  claim result == @rows_of(name).map(row => row.1)
+  // None is another windrow's. Each comes once, so a turn can't count twice, and in order, so an
+  // old reading can't count for fresh material.
+  claim result == @rows_of(name).map(row => row.1.mark())
 
   // A proof can follow the order of a loop, but not that of the walk's `values`.
   spec own = @rows_of(name)
   spec var rows: [(Int, Record)] = []
-  var found = List<Record>()
+  var found = List<Mark>()
   for row in @records.all_with_key(it => it.windrow, name) {
-    invariant found == rows.map(done => done.1)
+    invariant found == rows.map(done => done.1.mark())
     invariant rows.strictly_sorted((a, b) => a.0 < b.0)
     invariant every done in rows { @records.row(done.0) == done.1 and done.1.windrow == name }
     invariant every done in rows {
@@ -87,7 +85,7 @@ pub fn State.records_of(self, name: Str) -> List<Record> {
     invariant every wanted in own { rows.has(wanted) or _rest.rows_left().has(wanted.0) }
 
     spec rows = rows + [(row.key(), row.value())]
-    found.push(row.value())
+    found.push(row.read(record => record.mark()))
   }
 
   prove own.strictly_sorted((a, b) => a.0 < b.0)
@@ -425,7 +423,7 @@ fn State.bears_out(self, evidence: Evidence, name: Str, today: Date) -> Bool {
   claim if result {
     sanitation.sanitizes(
       evidence.policy,
-      @rows_of(name).map(row => row.1),
+      @rows_of(name).map(row => row.1.mark()),
       today.day_number(),
       first_day,
       first_day + evidence.days,
@@ -433,7 +431,7 @@ fn State.bears_out(self, evidence: Evidence, name: Str, today: Date) -> Bool {
   }
 
   @policy == evidence.policy
-    and sanitation.judge(evidence.policy, @records_of(name), today.day_number()) == :sanitized(Run {
+    and sanitation.judge(evidence.policy, @marks_of(name), today.day_number()) == :sanitized(Run {
       first_day: evidence.first_day.day_number(),
       days: evidence.days,
       turns: evidence.turns,

@@ -92,18 +92,18 @@ fn release_of(kg: Kg, evidence: Evidence = true_evidence()) -> Fact {
   :release(Release { kg, destination: "farm", evidence })
 }
 
-// The proof of `records_of` takes the store's word for its index, so this tries the real one.
+// The proof of `marks_of` takes the store's word for its index, so this tries the real one.
 test "a windrow's records come once each and in order, and a corrected one keeps its place" {
   var state = sample_yard()
   tx = tx_for(:supervisor)
   _ = yard.correct(edit state, tx, 8, :temperature(70), "misread")
   _ = yard.record_work(edit state, tx, "hot", day(0), :turn)
-  expect state.records_of("hot").map(record => record.fact) == [
-    :batch(Batch { kg: 10, material: "leaves" }),
+  expect state.marks_of("hot").map(mark => mark.kind) == [
+    :batch,
     :reading(Reading { celsius: 70 }),
     :reading(Reading { celsius: 60 }),
-    release_of(1),
-    :loss(Loss { kg: 1, reason: "water" }),
+    :release,
+    :loss,
     :turn,
   ]
 }

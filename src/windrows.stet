@@ -69,7 +69,7 @@ SanitationView is Json { tag = :member("state") }
 fn sanitation_view(state: State, name: Str, today: Date) -> SanitationView {
   if yard.find_windrow(state, name).merged_into is not none { return :no_material }
   policy = state.policy else return :no_policy
-  match sanitation.judge(policy, state.records_of(name), today.day_number()) {
+  match sanitation.judge(policy, state.marks_of(name), today.day_number()) {
     :no_material => :no_material
     :counting(run, setback) => :counting(Counting {
       first_day: Date.from_day_number(run.first_day),

@@ -155,8 +155,8 @@ test "the limit on records changes no verdict, by any policy" (chores: Chores, l
   (unlimited, _) = after_chores(chores, max_records: 1000)
   policy = Policy { celsius: each(Heat.all).celsius, days: each(1, 2), turns: each(0, 2) }
   tomorrow = day(last_day + 1).day_number()
-  expect sanitation.judge(policy, limited.records_of("a"), tomorrow)
-    == sanitation.judge(policy, unlimited.records_of("a"), tomorrow)
+  expect sanitation.judge(policy, limited.marks_of("a"), tomorrow)
+    == sanitation.judge(policy, unlimited.marks_of("a"), tomorrow)
 }
 
 // Judging goes through all that a windrow has ever had, within a request's 256 MiB. At this rate,
