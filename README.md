@@ -58,7 +58,8 @@ Anyone with a token may read, and a supervisor may do whatever a worker may.
 - A batch, a reading, a turn or a loss is for today, unless a supervisor gives an earlier `day`.
 - A write answers 201 with its entry in the history. To retry one safely, send an
   `Idempotency-Key` header, which is remembered for a day.
-- A list takes `limit`, of up to 200, and `from`, which is the previous page's `next`.
+- A list takes `limit`, of up to 200, and `from`, which is the previous page's `next`. Any other
+  `from`, such as an entry's number, gets the first page.
 - A refusal has a code and a reason, as in `{"error":"not_sanitized","message":"2027-01-03 had a
   cool reading, and since then the pile has 0 of 2 whole hot days and 0 of 1 turns"}`.
 - `GET /healthz` needs no token.
@@ -99,14 +100,17 @@ These hold for whatever any route saves. The rules on saved data are also checke
 - They rest on the server library's routes and store working as they say, including its indexes.
 - "Today" is what `calendar.date_at` makes of the machine's clock and `TIME_ZONE`. The routes and
   the rules both ask it, and it's only tested. Nothing notices a clock that's wrong.
+- They assume that a request's memory and time don't run out. If they do, it saves nothing.
 - They're about what's saved, and not about requests or replies. They don't say that a fair request
   succeeds, that a change finishes, or that a reading or a weight is honest.
 
 **Checked at run time, but not proved:** that a merge's source is still in that pile when the merge
-is struck out, and that a windrow's totals stay within 10^18 kg. Otherwise the change saves nothing.
+is struck out, that each later merge of that pile has its record, and that a windrow's totals stay
+within 10^18 kg. Otherwise the change saves nothing.
 
 **Only tested:** which person and role a token stands for, that strangers learn nothing from a
 refusal, and that no token is saved, logged or shown. So are that requests and replies carry the
 right values, including an unfinished run's progress, that fair requests succeed, and simultaneous
-approvals, retries, crashes and disk faults. The tests compare the server with a plain model, through
-late entries, new policies and every kind of correction, and they fill a windrow with 100,000 records.
+approvals, retries, crashes and disk faults, and that a full windrow refuses nothing that would change
+its verdict. The tests compare the server with a plain model, through late entries, new policies and
+every kind of correction. They fill one windrow with 100,000 readings, and another with 140,000 batches.
