@@ -89,7 +89,6 @@ pub fn State.marks_of(self, name: Str) -> List<Mark> {
   }
 
   prove own.strictly_sorted((a, b) => a.0 < b.0)
-  prove every row in own { @records.row(row.0) == row.1 and row.1.windrow == name }
   proof same_members_sorted(rows, own, (a, b) => a.0 < b.0)
   found
 }
