@@ -75,7 +75,8 @@ fn is_struck_out(take state: State, entry: Int) -> Bool {
   true
 }
 
-test "a merge can be struck out just when no pile has needed its mass since" (moves: Moves) {
+// After each move, this tries striking out each merge, on a copy.
+fn compare_with_model(moves: List<Move>) {
   var state = State {}, yard = Yard { needs: Needs { celsius: 55, days: 1, turns: 0 } }
   for pile in Pile.all { _ = open_windrow(edit state, tx_for(:worker), pile.name) }
   first_moves: List<Move> = [:batch(:a, 2), :batch(:b, 2), :merge(:a, into: :b)]
@@ -87,6 +88,23 @@ test "a merge can be struck out just when no pile has needed its mass since" (mo
       }
     }
   }
+}
+
+test "a merge can be struck out just when no pile has needed its mass since" (moves: Moves) {
+  compare_with_model(moves)
+}
+
+test "a later merge's corrected weight doesn't hide that an earlier one's mass has gone" {
+  compare_with_model([
+    :refill(:b, keeping: 1, 1),
+    :batch(:c, 1),
+    :merge(:c, into: :b),
+    :reweigh(5, 3),
+  ])
+}
+
+test "a merge of nothing can be struck out, even if a correction has left the pile short since" {
+  compare_with_model([:merge(:c, into: :b), :refill(:b, keeping: 0, 3), :reweigh(0, 1)])
 }
 
 fn add_reading(edit state: State, role: Role, today: Int, celsius: Celsius) {
