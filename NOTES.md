@@ -69,6 +69,7 @@
 - Compost that comes back after a release is a new batch.
 - Once a windrow has 100,000 records, a worker's reading is refused if the windrow already has that
   temperature for that day. Nothing else is held back, so a full windrow can still be found cool.
+  Correcting a reading there also stands for its repeats, which weren't kept.
 - A release reads all that its windrow has ever had. Somewhere past a million records, that takes too
   long, and it's refused with 422. Merge the pile into a new windrow, which starts the count over.
 - The server won't start if one token is listed for two roles.

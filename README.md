@@ -111,6 +111,7 @@ within 10^18 kg. Otherwise the change saves nothing.
 **Only tested:** which person and role a token stands for, that strangers learn nothing from a
 refusal, and that no token is saved, logged or shown. So are that requests and replies carry the
 right values, including an unfinished run's progress, that fair requests succeed, and simultaneous
-approvals, retries, crashes and disk faults, and that a full windrow refuses nothing that would change
-its verdict. The tests compare the server with a plain model, through late entries, new policies and
-every kind of correction. They fill one windrow with 100,000 readings, and another with 140,000 batches.
+approvals, retries, crashes and disk faults, and that workers' records get the same verdict from a
+full windrow as from any other. The tests compare the server with a plain model, through late
+entries, new policies and every kind of correction. They fill one windrow with 100,000 readings, and
+another with 140,000 batches.

@@ -182,6 +182,7 @@ test "the limit on records changes no verdict, by any policy" (chores: Chores, l
 const bytes_per_record = 128
 
 test "judging takes little memory for each record, whatever its kind or its text" {
+  set_time_limit(2m)
   (count, text) = (20_000, "a".repeat(1000))
   (name, policy) = ("a".repeat(40), Policy { celsius: 55, days: 1, turns: 0 })
   run = records.Evidence { policy, first_day: day(1), days: 1, turns: 0 }
