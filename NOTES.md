@@ -1,35 +1,5 @@
 # Notes
 
-## Open questions about the spec
-1. **Does a sanitized pile stay sanitized once it cools?** Here it does, since compost cures before
-   it leaves. A cool or unread day only breaks a run that isn't finished.
-2. **Do parts of days count?** Not here. The day that material arrives doesn't count, and nor does
-   today, since a cool reading may still come. So three days means three whole calendar days.
-3. **Which requirements apply after they change?** The current ones, to every pile and all of its
-   readings. So raising them can take sanitation away, and lowering them can grant it: a typo of 5.5
-   for 55 makes cold piles releasable at once. The alternative is to judge each day by the stricter
-   of the current policy and the one that was in force that day.
-4. **May a mistaken batch or merge be struck out?** Here a supervisor may, and the piles get back
-   what they had earned. Unless the mass has gone since, the service can't tell that from striking
-   out a real one. It keeps who did it and why, for an auditor to judge. The alternative is to start
-   the count over anyway.
-5. **May supervisors do yard work, and may workers read the history?** Here both may. So one
-   supervisor can record the readings that they then approve a release on, even for past days. The
-   alternative is to require a second supervisor for such a release.
-6. **Is a weight that's corrected upward fresh material?** Not here. So a supervisor can correct a
-   sanitized batch of 1 kg to 1,000,000 kg, even after it has left, and release the rest at once. The
-   alternative is to start the count over, or to require a second supervisor.
-7. **May a correction leave an earlier release short?** Here it may, if later batches cover the total.
-   Release a batch of 100 kg, add another, and the first can be struck out. That only ever lowers
-   what can be released. The alternative is to refuse it, which would keep a wrong weight on record.
-8. **Do several turns on one day each count?** Here they do, and so does one that's sent twice without
-   an `Idempotency-Key`. The alternative is to count one a day.
-9. **Should a pile's history show corrections to the piles that were merged into it?** Here it doesn't,
-   though they change its mass. An auditor has to follow each merge to its source's history.
-10. **What if the machine's clock is wrong?** Nothing notices. Readings that are logged while it's
-    ahead count for those days when they come, and a batch holds its pile back until its day, unless
-    it's struck out. The alternative is to refuse changes while the latest entry is in the future.
-
 ## What must always hold
 1. No compost leaves without an unbroken run of hot days that has the required turns. A cool day or
    a day without readings breaks the run.
@@ -48,24 +18,50 @@
 9. A windrow that was merged away takes no new records, unless that merge is struck out.
 10. A merge is struck out only if every pile that the source has been part of has had at least the
     source's mass ever since. Material that came later can't pass for the source's.
+11. However many turns are logged for one day, they count as one. Logging a turn again never makes a
+    pile releasable if that day already had one that counted.
+12. Nobody can set a required temperature below 40 °C.
 
 ## Other rules
+- A sanitized pile stays so as it cools, since compost cures before it leaves. A cool or unread day
+  only breaks a run that isn't finished.
+- Only whole calendar days count. The day that material arrives doesn't, and nor does today, since a
+  cool reading may still come.
 - No release is approved until a supervisor has set a policy. There's no default.
-- A run that's long enough but short of turns goes on until it has them. A turn on a day that doesn't
-  qualify doesn't count.
+- The current policy applies to every pile and all of its past days. So raising it can take
+  sanitation away, and lowering it can grant it.
+- A supervisor's policy below 40 °C gets 400 `bad_request`, with the `field` `celsius` and the limit.
+  Anyone else's gets 403. A colder one that's already saved is shown as it was written, and if it's
+  the current one, it stays in force until a supervisor sets another.
+- A run's turns are the number of its days that have a turn that counts. A further turn that day is
+  accepted and kept in the history, and the day stays turned while any that counts isn't struck out.
+- Piles that were logged when every turn counted are judged at one a day too. Their earlier releases
+  keep their evidence, which may show more turns than that.
+- A run that's long enough but short of turns goes on until it has them, so a policy may ask for more
+  turns than days. A turn on a day that doesn't qualify doesn't count.
+- Nothing takes a second supervisor. One may do yard work, enter past days, and then approve a release
+  on those records. Workers may read the history.
+- A supervisor may strike out a batch or a merge, and the piles get back what they had earned.
 - A batch that's entered late still discards the hot readings and turns that were logged before it,
   so enter a paper log in order. The windrow then shows `readings_discarded`, and a supervisor can
   enter them again. A cool reading spoils its day whenever it was logged.
 - A late entry can't be for a day before 2000.
+- The machine's clock is trusted. Readings that are logged while it's ahead count for those days when
+  they come, and a batch holds its pile back until its day, unless it's struck out.
 - Changing `TIME_ZONE` leaves recorded days as they are.
-- A weight is 1 to 1,000,000,000 whole kilograms. A temperature is -50 to 120 °C with at most one
-  decimal, and a finer one is refused and not rounded. A text has at most 1,000 bytes.
+- A weight is 1 to 1,000,000,000 whole kilograms. A reading is -50 to 120 °C, and a policy 40 to
+  120 °C. Either has at most one decimal, and a finer one is refused and not rounded. A text has at
+  most 1,000 bytes.
 - A loss can't be more than the windrow has. Neither a loss nor a release restarts the count.
 - The name of a windrow that was merged away stays taken. One that's merely empty can be filled again.
 - To mend a record's day or windrow, strike it out and enter it again.
-- A corrected weight doesn't restart the count. It follows the material through later merges, and is
-  refused if any windrow on the way would be left with less than nothing. Its entry is in the history
-  of the record's own windrow, and the merges' entries keep the weights that they had at the time.
+- A corrected weight doesn't restart the count, even if it's higher. It follows the material through
+  later merges, and is refused if any windrow on the way would be left with less than nothing. The
+  merges' entries keep the weights that they had at the time.
+- A correction may leave an earlier release short, if the totals hold. So a batch that was released
+  can be struck out once later batches cover it.
+- A correction is in the history of its record's own windrow, and not of the piles that it was later
+  merged into. An auditor follows each merge to its source's history.
 - Compost that comes back after a release is a new batch.
 - Once a windrow has 100,000 records, a worker's reading is refused if the windrow already has that
   temperature for that day. Nothing else is held back, so a full windrow can still be found cool.

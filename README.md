@@ -6,7 +6,11 @@ only after an unbroken sanitation period and within the mass that's there.
 A day qualifies if it has a reading, and its lowest reading is at least the required temperature.
 Only whole days count: not today, and not the day of a batch or a merge, which starts the count
 over. A pile is sanitized once it has had enough qualifying days in a row, with enough turns during
-them. NOTES.md has the finer points, and the questions that the spec leaves open.
+them. NOTES.md has the finer points.
+
+Supervisors are trusted. One alone can enter past days, strike out a batch or a merge, raise a weight
+or lower the policy, and then approve a release on that. The history is the check on them: it keeps
+each of those with who did it and when, and everyone with a token can read it.
 
 ## Running it
 
