@@ -5,8 +5,8 @@ only after an unbroken sanitation period and within the mass that's there.
 
 A day qualifies if it has a reading, and its lowest reading is at least the required temperature.
 Only whole days count: not today, and not the day of a batch or a merge, which starts the count
-over. A pile is sanitized once it has had enough qualifying days in a row, with enough turns during
-them. NOTES.md has the finer points.
+over. A pile is sanitized once it has had enough qualifying days in a row, and was turned on enough of
+them. However many turns a day has, they count as one. NOTES.md has the finer points.
 
 Supervisors are trusted. One alone can enter past days, strike out a batch or a merge, raise a weight
 or lower the policy, and then approve a release on that. The history is the check on them: it keeps

@@ -1,8 +1,8 @@
 import server/scenarios
 import ./scenes {
-  add_batch, add_loss, add_reading, add_turn, auditor, available, build_windrow, merge, next_day,
-  refusal, release, sanitize, set_celsius, set_policy, supervisor, void, reweigh, with_server,
-  worker,
+  add_batch, add_loss, add_reading, add_turn, auditor, available, build_windrow,
+  heat_for_three_days, merge, next_day, progress_of, refusal, release, reweigh, sanitize,
+  set_celsius, set_policy, supervisor, void, with_server, worker,
 }
 
 fn with_policy(scene: fn()) {
@@ -128,5 +128,17 @@ test "a release is final, and a correction has to fit its record" with scenarios
     for body in [`{"kg":200}`, `{"reason":"typo"}`, `{"kg":200,"void":true,"reason":"typo"}`] {
       expect supervisor().post(path, body).status() == 400
     }
+  })
+}
+
+test "a day stays turned until the last of its turns is struck out" with scenarios {
+  with_server(() => {
+    set_policy(days: 3, turns: 2)
+    turns = heat_for_three_days("a", turns: [2, 0, 3])
+    expect progress_of("a") == "sanitized from 2027-03-02, days 3, turns 2"
+    expect void(turns[0]).status() == 201
+    expect progress_of("a") == "sanitized from 2027-03-02, days 3, turns 2"
+    expect void(turns[1]).status() == 201
+    expect progress_of("a") == "counting from 2027-03-02, days 3, turns 1"
   })
 }

@@ -239,6 +239,20 @@ test "late entries, new policies and corrected temperatures decide releases as i
   ])
 }
 
+test "turns that are repeated, entered late and struck out count as in the model" with scenarios {
+  compare_with_model([
+    :set_policy(:usual, 2, 2),
+    :late_work(:a, :turn, 2),
+    :release(:a, 1),
+    :late_work(:a, :turn, 1),
+    :late_work(:a, :turn, 1),
+    :void(1),
+    :release(:a, 1),
+    :void(1),
+    :release(:a, 1),
+  ])
+}
+
 fn release_once(key: Int) -> Reply {
   supervisor()
     .with_header("idempotency-key", "key-{key}")

@@ -58,7 +58,7 @@ pub fn Yard.streak(self, pile: Pile) -> Streak? {
       streak = Streak { first_day: day + 1 }
     } else {
       streak.days += 1
-      streak.turns += deeds.count(deed => deed is :turn)
+      if deeds.has(:turn) { streak.turns += 1 }
       if @is_enough(streak) { break }
     }
   }

@@ -1,5 +1,8 @@
 import server/scenarios
-import ./scenes { auditor, refusal, set_policy, supervisor, with_server, worker }
+import ./scenes {
+  add_reading, add_turn, auditor, heat_for_three_days, next_day, progress_of, refusal, set_policy,
+  supervisor, with_server, worker,
+}
 
 test "there's no policy until a supervisor sets one, and each is kept in the history"
     with scenarios {
@@ -25,5 +28,20 @@ test "a policy needs all three of its parts, and at least a day" with scenarios 
     ] {
       expect supervisor().post("/policy", body).status() == 400
     }
+  })
+}
+
+test "a policy may ask for more turns than days, and the run goes on until it has them"
+    with scenarios {
+  with_server(() => {
+    set_policy(days: 3, turns: 5)
+    _ = heat_for_three_days("a", turns: [2, 2, 2])
+    expect progress_of("a") == "counting from 2027-03-02, days 3, turns 3"
+    for _ in 0..2 {
+      _ = (add_reading("a", "60"), add_turn("a"), add_turn("a"))
+      next_day()
+    }
+
+    expect progress_of("a") == "sanitized from 2027-03-02, days 5, turns 5"
   })
 }

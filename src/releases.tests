@@ -1,8 +1,9 @@
 import tasks
 import server/scenarios
 import ./scenes {
-  add_batch, add_loss, add_reading, add_turn, auditor, available, build_windrow, next_day,
-  open_windrow, refusal, release, sanitize, set_policy, signed_in, supervisor, with_server, worker,
+  add_batch, add_loss, add_reading, add_turn, auditor, available, build_windrow,
+  heat_for_three_days, next_day, open_windrow, progress_of, refusal, release, sanitize, set_policy,
+  signed_in, supervisor, with_server, worker,
 }
 
 test "a release waits for sanitation, and each refusal says what's missing" with scenarios {
@@ -103,5 +104,43 @@ test "simultaneous approvals and losses can't take the same compost" with scenar
     }))
 
     expect statuses.sorted() == [201, 201, 409] and available("a") == 20
+  })
+}
+
+test "a turn that's logged twice is kept twice and counts once" with scenarios {
+  with_server(() => {
+    set_policy(days: 3, turns: 2)
+    turns = heat_for_three_days("a", turns: [2, 0, 0])
+    expect turns.size == 2 and turns[0] != turns[1]
+    for entry in turns {
+      expect auditor().get("/history/{entry}").text_at("fact.type") == "turn"
+    }
+
+    expect progress_of("a") == "counting from 2027-03-02, days 3, turns 1"
+    refused = release("a", 10)
+    expect refusal(refused) == "409 not_sanitized"
+    expect refused.text_at("message").ends_with("3 of 3 whole hot days and 1 of 2 turns")
+
+    expect add_reading("a", "60").status() == 201 and add_turn("a").status() == 201
+    expect refusal(release("a", 10)) == "409 not_sanitized"
+    next_day()
+    released = release("a", 10)
+    expect released.status() == 201
+    expect released.json_at("fact.evidence")
+      == `{"policy":{"celsius":55.0,"days":3,"turns":2},"first_day":"2027-03-02","days":4,"turns":2}`
+  })
+}
+
+test "turns that are logged at the same time count once" with scenarios {
+  with_server(() => {
+    set_policy(days: 1, turns: 2)
+    _ = build_windrow("a", 100)
+    next_day()
+    _ = add_reading("a", "60")
+    statuses = simulate(only: [], () => tasks.map_index(2, _ => add_turn("a").status()))
+    expect statuses == [201, 201]
+    next_day()
+    expect refusal(release("a", 1)) == "409 not_sanitized"
+    expect progress_of("a") == "counting from 2027-03-02, days 1, turns 1"
   })
 }

@@ -2,7 +2,7 @@
 // proofs. Days here are numbered, as by `Date.day_number`.
 import ./records { Mark, Policy }
 
-// Consecutive qualifying days, and the number of turns during them.
+// Consecutive qualifying days, and how many of them had a turn.
 pub data Run { first_day: Int, days: Int, turns: Int }
 
 // What happened on the day before a run's first, which kept it from starting sooner.
@@ -39,8 +39,13 @@ spec fn qualifies(policy: Policy, marks: [Mark], day: Int) -> Bool {
   is_read(since_restart(marks), day) and not is_cool(policy, marks, day)
 }
 
+spec fn is_turned(marks: [Mark], day: Int) -> Bool {
+  any mark in marks { mark.kind is :turn and day_of(mark) == day }
+}
+
+// However many turns a day has, they count as one.
 spec fn turns_during(marks: [Mark], first_day: Int, end: Int) -> Int {
-  marks.count(mark => mark.kind is :turn and first_day <= day_of(mark) < end)
+  range_list(first_day, end).count(day => is_turned(marks, day))
 }
 
 // Whether the days from `first_day` up to `end`, which isn't one of them, sanitized the pile.
@@ -101,7 +106,7 @@ pub fn judge(policy: Policy, marks: [Mark], today: Int) -> Verdict {
 
   last_restart = marks.find_last_where(mark => mark.kind.adds_material()) else return :no_material
   recent = marks[last_restart + 1..]
-  (read, cool, turns) = (days_read(recent), cool_days(policy, marks), turns_by_day(recent))
+  (read, cool, turned) = (days_read(recent), cool_days(policy, marks), days_turned(recent))
   ever_read = days_read(marks)
 
   start = last_day_of_adding(marks) + 1
@@ -131,7 +136,7 @@ pub fn judge(policy: Policy, marks: [Mark], today: Int) -> Verdict {
     }
 
     run.days += 1
-    if turns.get(day) is some(count) { run.turns += count }
+    if turned.has(day) { run.turns += 1 }
     if run.days >= policy.days and run.turns >= policy.turns { return :sanitized(run) }
 
     // No run that ends here could have begun before this one, and a later start earns no more.
@@ -150,9 +155,7 @@ proof fn turns_add_up(marks: [Mark], first_day: Int, middle: Int, end: Int) {
   claim turns_during(marks, first_day, end)
     == turns_during(marks, first_day, middle) + turns_during(marks, middle, end)
 
-  if marks.size > 0 {
-    turns_add_up(marks[..marks.size - 1], first_day, middle, end)
-  }
+  if middle < end { turns_add_up(marks, first_day, middle, end - 1) }
 }
 
 fn last_day_of_adding(marks: [Mark]) -> Int {
@@ -190,15 +193,13 @@ fn cool_days(policy: Policy, marks: [Mark]) -> Set<Int> {
   days
 }
 
-fn turns_by_day(marks: [Mark]) -> Map<Int, Int> {
-  claim every day: Int {
-    (result.get(day) else 0) == turns_during(marks, day, day + 1)
-  }
+fn days_turned(marks: [Mark]) -> Set<Int> {
+  claim every day: Int { result.has(day) == is_turned(marks, day) }
 
-  var turns = Map<Int, Int>()
+  var days = Set<Int>()
   for mark in marks {
-    if mark.kind is :turn { turns.increment(mark.day.day_number()) }
+    if mark.kind is :turn { days.add(mark.day.day_number()) }
   }
 
-  turns
+  days
 }

@@ -38,8 +38,13 @@ test "a day without readings breaks the run, even if the pile was turned" {
 }
 
 test "a run goes on until it has its turns" {
-  records = [batch(0), hot(1), hot(2), hot(3), hot(4), turn(4), turn(4), hot(5)]
+  records = [batch(0), hot(1), hot(2), hot(3), turn(3), hot(4), turn(4), hot(5)]
   expect judge(policy, records, 6) == :sanitized(run(1, 4, 2))
+}
+
+test "a day's turns count as one" {
+  records = [batch(0), hot(1), hot(2), hot(3), hot(4), turn(4), turn(4), hot(5)]
+  expect judge(policy, records, 6) == :counting(run(1, 5, 1), :material_added)
 }
 
 test "a sanitized pile stays so as it cools and loses weight" {

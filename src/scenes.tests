@@ -73,6 +73,34 @@ pub fn sanitize(names: [Str]) {
   next_day()
 }
 
+// Opens a windrow with 100 kg on 1 March, and goes on to 5 March. It's read at 60 degrees on the
+// three days between, and turned as often as `turns` says. Returns the turns' entries.
+pub fn heat_for_three_days(name: Str, turns: [Int; 3]) -> List<Int> {
+  _ = build_windrow(name, 100)
+  next_day()
+  var entries = List<Int>()
+  for count in turns {
+    expect add_reading(name, "60").status() == 201
+    for _ in 0..count {
+      turn = add_turn(name)
+      expect turn.status() == 201
+      entries.push(turn.int_at("entry"))
+    }
+
+    next_day()
+  }
+
+  entries
+}
+
+// Returns how far a windrow has got, as in "counting from 2027-03-02, days 3, turns 1".
+pub fn progress_of(name: Str) -> Text {
+  shown = auditor().get("/windrows/{name}")
+  (state, first_day) = (shown.text_at("sanitation.state"), shown.text_at("sanitation.first_day"))
+  (days, turns) = (shown.int_at("sanitation.days"), shown.int_at("sanitation.turns"))
+  "{state} from {first_day}, days {days}, turns {turns}"
+}
+
 pub fn release(name: Str, kg: Int) -> Reply {
   body = json.object().put("kg", kg).put("destination", "farm").finish()
   supervisor().post("/windrows/{name}/releases", body)

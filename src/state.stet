@@ -64,8 +64,8 @@ pub fn State.marks_of(self, name: Str) -> List<Mark> {
     if @records.row(number) is some(record) and record.windrow == name { result.has(record.mark()) }
   }
 
-  // None is another windrow's. Each comes once, so a turn can't count twice, and in order, so an
-  // old reading can't count for fresh material.
+  // None is another windrow's. Each comes once and in order, so an old reading can't count for
+  // fresh material.
   claim result == @rows_of(name).map(row => row.1.mark())
 
   // A proof can follow the order of a loop, but not that of the walk's `values`.

@@ -43,8 +43,8 @@ pub fn open_windrow(edit state: State, tx: Tx, name: WindrowName) -> Int {
 }
 
 // Judging a windrow reads all of its records, so this keeps a runaway probe from stalling releases.
-// It only holds back a worker's reading that repeats one of that day's, since anything else could
-// change the verdict or the balance.
+// It only holds back a worker's reading that repeats one of that day's, which can't change the
+// verdict or the balance.
 const max_records_per_windrow = 100_000
 
 // Merges and releases have checks of their own, below.

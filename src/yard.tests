@@ -171,7 +171,7 @@ fn after_chores(chores: [Chore], max_records: Int) -> (State, Int) {
 test "the limit on records changes no verdict, by any policy" (chores: Chores, limit: FewRecords) {
   (limited, last_day) = after_chores(chores, limit)
   (unlimited, _) = after_chores(chores, max_records: 1000)
-  policy = Policy { celsius: each(Heat.all).celsius, days: each(1, 2), turns: each(0, 2) }
+  policy = Policy { celsius: each(Heat.all).celsius, days: each(1, 2), turns: each(0..=2) }
   tomorrow = day(last_day + 1).day_number()
   expect sanitation.judge(policy, limited.marks_of("a"), tomorrow)
     == sanitation.judge(policy, unlimited.marks_of("a"), tomorrow)
