@@ -52,7 +52,7 @@ Anyone with a token may read, and a supervisor may do whatever a worker may.
 | `POST /windrows/:name/losses` | worker | `kg`, `reason` |
 | `POST /windrows/:name/merges` | worker | `from`, a windrow that goes wholly into this one |
 | `POST /windrows/:name/releases` | supervisor | `kg`, `destination` |
-| `POST /policy` | supervisor | `celsius`, `days`, `turns` |
+| `POST /policy` | supervisor | `celsius`, from 40 to 120, `days`, `turns` |
 | `POST /history/:entry/corrections` | supervisor | `reason`, and one of `kg`, `celsius` and `"void":true` |
 | `GET /policy` | anyone | The current requirements |
 | `GET /windrows` | anyone | Each windrow's mass balance |

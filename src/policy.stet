@@ -3,7 +3,7 @@ import error
 import server/http { Request, Response, SignedIn }
 import server/verbs { Verbs }
 import ./history
-import ./records { Policy }
+import ./records { NewPolicy, Policy }
 import ./state { database }
 import ./yard
 
@@ -18,9 +18,9 @@ fn show(_: SignedIn<Text>) -> Policy {
   database.state().policy else fail error.not_found("no supervisor has set the policy yet")
 }
 
-fn set(caller: SignedIn<Text>, request: Request, policy: Policy) -> Response {
+fn set(caller: SignedIn<Text>, request: Request, new: NewPolicy) -> Response {
   database.write(request, caller, (state, tx) => {
-    number = yard.set_policy(edit state, tx, policy)
+    number = yard.set_policy(edit state, tx, new)
     history.created(state, number)
   })
 }

@@ -189,6 +189,14 @@ pub State is saved_state.Stored {
     kept_is_allowed = tx.keeps_rule("each entry is made in a role that allows it", is_allowed)
     proved require kept_is_allowed
 
+    // This looks only at new entries, so a colder policy that's already saved stays in force.
+    is_hot_enough = history.all_changes(before.history, (_, _, entry) => {
+      if entry?.event is some(:set_policy(set)) { set.celsius >= 40 } else { true }
+    })
+
+    kept_is_hot_enough = tx.keeps_rule("a new policy requires at least 40 degrees", is_hot_enough)
+    proved require kept_is_hot_enough
+
     totals_add_up = is_total(
       before,
       after,

@@ -3,7 +3,7 @@
 import settings
 import zone { Zone }
 import ./mass { Movement }
-import ./records { Batch, Correction, Kg, Loss, Merge, Opening, Reading, Release }
+import ./records { Batch, Correction, Kg, Loss, Merge, NewPolicy, Opening, Reading, Release }
 import ./yard
 
 const one_day = Policy { celsius: 55, days: 1, turns: 0 }
@@ -24,7 +24,7 @@ fn tx_for(role: Role) -> Tx {
 fn sample_yard() -> State {
   var state = State {}
   tx = tx_for(:supervisor)
-  _ = yard.set_policy(edit state, tx, one_day)
+  _ = yard.set_policy(edit state, tx, NewPolicy { celsius: 55, days: 1, turns: 0 })
   for name in ["hot", "cold", "old"] {
     _ = yard.open_windrow(edit state, tx, name)
     _ = yard.record_work(edit state, tx, name, day(0), :batch(Batch { kg: 10, material: "leaves" }))
@@ -161,6 +161,23 @@ test "each entry is made in a role that allows it" {
   expect broken_rule(:worker, (state, tx) => state.force_void(tx, :worker, 8)) == rule
   expect broken_rule(:worker, (state, tx) => { _ = state.log(tx, :worker, :set_policy(one_day)) })
     == rule
+}
+
+fn State.force_policy(edit self, tx: Tx, celsius: Celsius) {
+  policy = Policy { ..one_day, celsius }
+  @policy = policy
+  _ = @log(tx, :supervisor, :set_policy(policy))
+}
+
+test "a new policy requires at least 40 degrees, even if the current one is colder" {
+  rule = "a new policy requires at least 40 degrees"
+  var before = sample_yard()
+  before.force_policy(tx_for(:supervisor), each(55, 5.5))
+  expect broken_rule_from(before, :supervisor, (state, tx) => state.force_policy(tx, 5.5)) == rule
+  expect broken_rule_from(before, :supervisor, (state, tx) => state.force_policy(tx, 39.9)) == rule
+  expect broken_rule_from(before, :supervisor, (state, tx) => state.force_policy(tx, 40)) == ""
+  expect broken_rule_from(before, :worker, (state, tx) => state.force(tx, :worker, "hot", :turn))
+    == ""
 }
 
 // The rule on the whole yard follows from these two, so no change breaks it alone.

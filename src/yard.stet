@@ -7,8 +7,8 @@ import ./access { Role }
 import ./evidence
 import ./mass { Mass, Movement }
 import ./records {
-  Batch, Celsius, Correction, Fact, Kg, Loss, Merge, Opening, Policy, Reading, Record, Release,
-  WindrowName, Words,
+  Batch, Celsius, Correction, Fact, Kg, Loss, Merge, NewPolicy, Opening, Policy, Reading, Record,
+  Release, WindrowName, Words,
 }
 import ./state { State, Windrow, Windrows, available_in, unexplained_kg }
 
@@ -26,8 +26,13 @@ pub fn find_standing_windrow(state: State, name: Str) -> Windrow {
   windrow
 }
 
-pub fn set_policy(edit state: State, tx: Tx, policy: Policy) -> Int {
+pub fn set_policy(edit state: State, tx: Tx, new: NewPolicy) -> Int {
   role = access.require_role(tx, :supervisor)
+  if new.celsius < 40 {
+    fail error.with_field(error.bad_request("must be 40 to 120"), "celsius")
+  }
+
+  policy = Policy { celsius: Celsius.units(new.celsius.units), days: new.days, turns: new.turns }
   state.policy = policy
   state.log(tx, role, :set_policy(policy))
 }

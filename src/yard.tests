@@ -115,7 +115,7 @@ test "a probe that fills its windrow can still report that the pile has cooled" 
   set_time_limit(2m)
   var state = State {}
   tx = tx_for(:supervisor)
-  _ = set_policy(edit state, tx, Policy { celsius: 55, days: 1, turns: 0 })
+  _ = set_policy(edit state, tx, NewPolicy { celsius: 55, days: 1, turns: 0 })
   _ = open_windrow(edit state, tx, "a")
   _ = record_work(edit state, tx, "a", day(0), :batch(Batch { kg: 1, material: "leaves" }))
   for _ in 1..max_records_per_windrow { add_reading(edit state, :worker, today: 1, celsius: 60) }
