@@ -1,0 +1,58 @@
+// Opens data that was saved at commit e9bbeef, when every turn counted and a policy could be as
+// cold as a reading. Only the zeros that padded the end of state.1 have been cut off.
+//
+// Its policy is 5.5 degrees, 3 days and 2 turns. Windrow "a" got 100 kg on 1 March, two turns on
+// 2 March and 60 degrees on 2 to 4 March, and released 10 kg on 5 March, which is entry 9.
+import server/scenarios { day, move_clock, start }
+import ./main
+import ./scenes {
+  add_reading, add_turn, auditor, available, next_day, progress_of, refusal, release, set_policy,
+  supervisor, token_settings,
+}
+
+const saved_files: [(Str, [u8])] = embed "../test/old_data/saved/"
+
+// What that version answered to GET /history.
+const old_history: Str = embed "../test/old_data/history.json"
+
+const cold_policy = `{"celsius":5.5,"days":3,"turns":2}`
+
+// Starts on 5 March, a day after the last reading.
+fn with_old_data(scene: fn()) {
+  scenarios.run(main.main, autostart: false, settings: token_settings, files: saved_files, () => {
+    move_clock(4 * day + 1h)
+    start([])
+    scene()
+  })
+}
+
+test "old data is shown as it was written, and its piles are judged at one turn a day"
+    with scenarios {
+  with_old_data(() => {
+    expect auditor().get("/policy").body == cold_policy
+    expect auditor().get("/history").body == old_history
+    released = auditor().get("/history/9")
+    expect released.json_at("fact.evidence.policy") == cold_policy
+    expect released.int_at("fact.evidence.days") == 3
+      and released.int_at("fact.evidence.turns") == 2
+
+    expect available("a") == 90
+    expect progress_of("a") == "counting from 2027-03-02, days 3, turns 1"
+    expect refusal(release("a", 10)) == "409 not_sanitized"
+  })
+}
+
+test "a cold policy that's already saved stays in force until another is set" with scenarios {
+  with_old_data(() => {
+    old_release = auditor().get("/history/9").body
+    expect refusal(supervisor().post("/policy", cold_policy)) == "400 bad_request"
+    expect add_reading("a", "20").status() == 201 and add_turn("a").status() == 201
+    next_day()
+    expect release("a", 10).json_at("fact.evidence.policy") == cold_policy
+
+    set_policy(days: 3, turns: 2, celsius: 40)
+    expect refusal(release("a", 10)) == "409 not_sanitized"
+    start([])
+    expect auditor().get("/history/9").body == old_release
+  })
+}
