@@ -5,12 +5,12 @@ only after an unbroken sanitation period and within the mass that's there.
 
 A day qualifies if it has a reading, and its lowest reading is at least the required temperature.
 Only whole days count: not today, and not the day of a batch or a merge, which starts the count
-over. A pile is sanitized once it has had enough qualifying days in a row, and was turned on enough of
-them. However many turns a day has, they count as one. NOTES.md has the finer points.
+over. A pile is sanitized once it has had enough qualifying days in a row, and was turned on enough
+of them. However many turns a day has, they count as one. NOTES.md has the finer points.
 
-Supervisors are trusted. One alone can enter past days, strike out a batch or a merge, raise a weight
-or lower the policy, and then approve a release on that. The history is the check on them: it keeps
-each of those with who did it and when, and everyone with a token can read it.
+Supervisors are trusted. One alone can enter past days, strike out a batch or a merge, raise a
+weight or lower the policy, and then approve a release on that. The history is the check on them: it
+keeps each of those with who did it and when, and everyone with a token can read it.
 
 ## Running it
 
@@ -75,8 +75,12 @@ These hold for whatever any route saves. The rules on saved data are also checke
 - A pile is judged sanitized exactly when its records show the run described above, with readings
   and turns logged after its latest batch or merge. It's judged on all of its own records, each
   once, in the order that they were logged.
+- No run is judged to have more turns than days. A pile that's judged sanitized with a turn logged
+  twice is judged so without the second, unless a batch or a merge came between them.
 - Every release is from a pile that's judged so today, by the policy in force. Its evidence is that
   policy and the run that was judged.
+- No policy is set below 40 °C, though an older one may still be in force. What the refusal says,
+  and that 40 to 120 °C is accepted, are only tested.
 - When a run has been set back, the cause that's found for it is true of the records.
 - No record is for a later day. A worker's record, a merge and a release are always for today, and
   a supervisor's late entry is from 2000 on.
@@ -118,4 +122,5 @@ right values, including an unfinished run's progress, that fair requests succeed
 approvals, retries, crashes and disk faults, and that workers' records get the same verdict from a
 full windrow as from any other. The tests compare the server with a plain model, through late
 entries, new policies and every kind of correction. They fill one windrow with 100,000 readings, and
-another with 140,000 batches.
+another with 140,000 batches. They also open data from when every turn counted and a policy could be
+below 40 °C.

@@ -94,6 +94,9 @@ pub fn judge(policy: Policy, marks: [Mark], today: Int) -> Verdict {
       }
   }
 
+  // No day is made to stand for two turns, however many were logged.
+  claim if result is :sanitized(run) | :counting(run, _) { run.turns <= run.days }
+
   // No pile is held back that has earned its release.
   claim if result is not :sanitized(_) {
     every first_day: Int {
@@ -113,6 +116,7 @@ pub fn judge(policy: Policy, marks: [Mark], today: Int) -> Verdict {
   var run = Run { first_day: start, days: 0, turns: 0 }, setback = Setback.material_added
   for day in start..today {
     invariant start <= run.first_day and run.first_day + run.days == day and run.days >= 0
+    invariant run.turns <= run.days
     invariant every earlier in run.first_day..day { qualifies(policy, marks, earlier) }
     invariant run.first_day == start or not qualifies(policy, marks, run.first_day - 1)
     invariant explains(setback, policy, marks, run.first_day - 1)
@@ -150,10 +154,45 @@ pub fn judge(policy: Policy, marks: [Mark], today: Int) -> Verdict {
   :counting(run, setback)
 }
 
+// A turn that's sent twice, or logged by two people, never lets a pile out, then or later. `twice`
+// is `once` with the turn at `first` logged again at `again`, and no batch or merge between them.
+pub proof fn repeated_turn_earns_nothing(
+  policy: Policy,
+  once: [Mark],
+  twice: [Mark],
+  first: Int,
+  again: Int,
+  today: Int,
+) {
+  require 0 <= first < again <= once.size and once[first].kind is :turn
+  require twice == once[..again] + [once[first]] + once[again..]
+  require every i in first..again { once[i].kind is not :batch | :merge }
+  claim if judge(policy, twice, today) is :sanitized(_) {
+    judge(policy, once, today) is :sanitized(_)
+  }
+
+  if judge(policy, twice, today) is :sanitized(run) {
+    (before, after) = (since_restart(once), since_restart(twice))
+    end = run.first_day + run.days
+    prove every mark in once { twice.has(mark) }
+    prove every mark in twice { once.has(mark) }
+    prove every mark in after { before.has(mark) }
+    prove every mark in before { after.has(mark) }
+    prove every day: Int { is_turned(after, day) == is_turned(before, day) }
+    count_same(
+      range_list(run.first_day, end),
+      day => is_turned(after, day),
+      day => is_turned(before, day),
+    )
+    prove sanitizes(policy, once, today, run.first_day, end)
+  }
+}
+
 proof fn turns_add_up(marks: [Mark], first_day: Int, middle: Int, end: Int) {
   require first_day <= middle <= end
   claim turns_during(marks, first_day, end)
     == turns_during(marks, first_day, middle) + turns_during(marks, middle, end)
+  decreases end - middle
 
   if middle < end { turns_add_up(marks, first_day, middle, end - 1) }
 }
