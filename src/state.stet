@@ -88,6 +88,7 @@ pub fn State.marks_of(self, name: Str) -> List<Mark> {
     found.push(row.read(record => record.mark()))
   }
 
+  // Two lists in the same strict order that have the same members are equal.
   prove own.strictly_sorted((a, b) => a.0 < b.0)
   proof same_members_sorted(rows, own, (a, b) => a.0 < b.0)
   found
