@@ -6,8 +6,8 @@
 2. Fresh material or a merge starts the count over, whatever the parts had earned.
 3. No more is released than was weighed in, less what was lost, even across merges, corrections and
    simultaneous approvals.
-4. Only a supervisor approves a release, sets the requirements or corrects a record. An auditor
-   changes nothing, and someone without a token sees nothing.
+4. Only a supervisor approves or recalls a release, sets the requirements or corrects a record. An
+   auditor changes nothing, and someone without a token sees nothing.
 5. Every change is in the history with who made it, and nothing there is ever altered or lost.
    What the history says was done, was done.
 6. Nothing is for a later day. A release, a merge and a worker's record are always for today.
@@ -21,6 +21,13 @@
 11. However many turns are logged for one day, they count as one. Logging a turn again never makes a
     pile releasable if that day already had one that counted.
 12. Nobody can set a required temperature below 40 °C.
+13. A release is shown as sound exactly when its windrow's records, as now corrected, show a run that
+    sanitized the pile by the release's day, under its evidence's policy. The records that count are
+    those logged before the release, and those logged since for a day before its own. So a new
+    policy, passing days and material added for its day or later never change its standing.
+14. A release lists a batch exactly when that batch's filter lists the release, and no merge loses a
+    batch whose pile still had mass.
+15. A release is recalled once at most. Neither doubt nor a recall alters its entry or frees its mass.
 
 ## Other rules
 - A sanitized pile stays so as it cools, since compost cures before it leaves. A cool or unread day
@@ -62,6 +69,15 @@
   can be struck out once later batches cover it.
 - A correction is in the history of its record's own windrow, and not of the piles that it was later
   merged into. An auditor follows each merge to its source's history.
+- Tracing follows a windrow's records as now corrected, in the order logged. So a loss that's entered
+  late lowers the balance where it was logged, and a merge weighs what its source is now found to
+  have had left, whatever its entry says.
+- A balance that a correction has left below 0 kg keeps its batches, as one above does. A merge that
+  arrives at exactly 0 kg begins a new pile, even if it brings nothing.
+- A batch that's logged after a release, for that same day, isn't in it and raises no doubt.
+- Any release can be recalled, sound or not, and even if its windrow was merged away. A recall can't
+  be corrected or struck out, and changes no mass, sanitation or standing.
+- A filter with an empty value, as in `?batch=`, is malformed and gets 400.
 - Compost that comes back after a release is a new batch.
 - Once a windrow has 100,000 records, a worker's reading is refused if the windrow already has that
   temperature for that day. Nothing else is held back, so a full windrow can still be found cool.
