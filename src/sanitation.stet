@@ -1,5 +1,6 @@
 // Judges whether a windrow is sanitized. The spec functions say what that means, and are only for
 // proofs. Days here are numbered, as by `Date.day_number`.
+import ./diary { Day, Diary }
 import ./records { Mark, Policy }
 
 // Consecutive qualifying days, and how many of them had a turn.
@@ -107,12 +108,22 @@ pub fn judge(policy: Policy, marks: [Mark], today: Int) -> Verdict {
   // A refusal gives a true reason.
   claim if result is :counting(run, setback) { explains(setback, policy, marks, run.first_day - 1) }
 
-  last_restart = marks.find_last_where(mark => mark.kind.adds_material()) else return :no_material
-  recent = marks[last_restart + 1..]
-  (read, cool, turned) = (days_read(recent), cool_days(policy, marks), days_turned(recent))
-  ever_read = days_read(marks)
+  judge_as_of(policy, Diary(marks), marks.size, today)
+}
 
-  start = last_day_of_adding(marks) + 1
+// What bears on a decision that was made on `today`, when only `logged` of the marks were there:
+// those, and any that were logged since for an earlier day.
+pub spec fn as_of(marks: [Mark], logged: Int, today: Int) -> [Mark] {
+  if not 0 <= logged <= marks.size { return marks }
+  marks[..logged] + marks[logged..].filter(mark => day_of(mark) < today)
+}
+
+fn judge_as_of(policy: Policy, diary: Diary, logged: Size, today: Int) -> Verdict {
+  spec marks = as_of(diary.marks, logged, today)
+  spec recent = since_restart(marks)
+
+  restart = latest_restart(diary, logged, today) else return :no_material
+  start = restart.day + 1
   var run = Run { first_day: start, days: 0, turns: 0 }, setback = Setback.material_added
   for day in start..today {
     invariant start <= run.first_day and run.first_day + run.days == day and run.days >= 0
@@ -128,19 +139,15 @@ pub fn judge(policy: Policy, marks: [Mark], today: Int) -> Verdict {
     }
 
     proof turns_add_up(recent, run.first_day, day, day + 1)
-    if cool.has(day) or not read.has(day) {
+    noted = diary.on(day)
+    if setback_on(noted, policy, restart) is some(cause) {
       run = Run { first_day: day + 1, days: 0, turns: 0 }
-      setback = match (cool.has(day), ever_read.has(day)) {
-        (true, _) => :cool_day
-        (false, true) => :readings_discarded
-        (false, false) => :no_readings
-      }
-
+      setback = cause
       continue
     }
 
     run.days += 1
-    if turned.has(day) { run.turns += 1 }
+    if noted.is_turned_after(restart.position) { run.turns += 1 }
     if run.days >= policy.days and run.turns >= policy.turns { return :sanitized(run) }
 
     // No run that ends here could have begun before this one, and a later start earns no more.
@@ -152,6 +159,27 @@ pub fn judge(policy: Policy, marks: [Mark], today: Int) -> Verdict {
   }
 
   :counting(run, setback)
+}
+
+// The last position and the last day of any batch or merge. If one was entered late, they may be
+// those of different records.
+data Restart { position: Int, day: Int }
+
+fn latest_restart(diary: Diary, logged: Size, today: Int) -> Restart? {
+  var latest: Restart? = none
+  for added in diary.additions {
+    if added.position >= logged and added.day >= today { continue }
+    latest = Restart { position: added.position, day: max(added.day, latest?.day else added.day) }
+  }
+
+  latest
+}
+
+// Returns none if the day qualifies.
+fn setback_on(day: Day, policy: Policy, restart: Restart) -> Setback? {
+  if day.is_below(policy.celsius) { return :cool_day }
+  if day.is_read_after(restart.position) { return none }
+  if day.last_reading is none { :no_readings } else { :readings_discarded }
 }
 
 // A turn that's sent twice, or logged by two people, never lets a pile out, then or later. `twice`
@@ -195,50 +223,4 @@ proof fn turns_add_up(marks: [Mark], first_day: Int, middle: Int, end: Int) {
   decreases end - middle
 
   if middle < end { turns_add_up(marks, first_day, middle, end - 1) }
-}
-
-fn last_day_of_adding(marks: [Mark]) -> Int {
-  claim every mark in marks {
-    if restarts_count(mark) { day_of(mark) <= result }
-  }
-
-  claim any mark in marks { restarts_count(mark) and day_of(mark) == result }
-
-  additions = marks.filter(mark => mark.kind.adds_material())
-  additions.map(mark => mark.day.day_number()).max() else panic("the windrow has material")
-}
-
-fn days_read(marks: [Mark]) -> Set<Int> {
-  claim every day: Int { result.has(day) == is_read(marks, day) }
-
-  var days = Set<Int>()
-  for mark in marks {
-    if mark.kind is :reading(_) { days.add(mark.day.day_number()) }
-  }
-
-  days
-}
-
-fn cool_days(policy: Policy, marks: [Mark]) -> Set<Int> {
-  claim every day: Int { result.has(day) == is_cool(policy, marks, day) }
-
-  var days = Set<Int>()
-  for mark in marks {
-    if mark.kind is :reading(reading) and reading.celsius < policy.celsius {
-      days.add(mark.day.day_number())
-    }
-  }
-
-  days
-}
-
-fn days_turned(marks: [Mark]) -> Set<Int> {
-  claim every day: Int { result.has(day) == is_turned(marks, day) }
-
-  var days = Set<Int>()
-  for mark in marks {
-    if mark.kind is :turn { days.add(mark.day.day_number()) }
-  }
-
-  days
 }

@@ -67,3 +67,16 @@ test "readings may be logged in any order, and prove nothing without material" {
   expect judge(policy, enough()[1..], 4) == :no_material
   expect judge(policy, [], 4) == :no_material
 }
+
+test "an earlier decision is judged with what was logged since, but only for days before its own" {
+  logged = enough().size
+  for (since, verdict) in [
+    (batch(4), Verdict.sanitized(run(1, 3, 2))),
+    (cool(4), Verdict.sanitized(run(1, 3, 2))),
+    (batch(3), Verdict.counting(run(4, 0, 0), :material_added)),
+    (batch(0), Verdict.counting(run(4, 0, 0), :readings_discarded)),
+    (cool(3), Verdict.counting(run(4, 0, 0), :cool_day)),
+  ] {
+    expect judge_as_of(policy, Diary(enough() + [since]), logged, 4) == verdict
+  }
+}
