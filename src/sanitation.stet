@@ -1,7 +1,7 @@
 // Judges whether a windrow is sanitized. The spec functions say what that means, and are only for
 // proofs. Days here are numbered, as by `Date.day_number`.
 import ./diary { Day, Diary }
-import ./records { Mark, Policy }
+import ./records { Evidence, Mark, Policy }
 
 // Consecutive qualifying days, and how many of them had a turn.
 pub data Run { first_day: Int, days: Int, turns: Int }
@@ -13,6 +13,9 @@ pub type Verdict =
   | no_material
   | counting(Run, Setback)  // The run reaches to the end of yesterday, and may have no days yet.
   | sanitized(Run)
+
+// Why a release's records no longer show a run that sanitized the pile.
+pub type Doubt = no_material | set_back(Setback, day: Int) | too_few_turns
 
 spec fn day_of(mark: Mark) -> Int { mark.day.day_number() }
 
@@ -159,6 +162,22 @@ fn judge_as_of(policy: Policy, diary: Diary, logged: Size, today: Int) -> Verdic
   }
 
   :counting(run, setback)
+}
+
+// Judges a release again. It was approved on `today`, after `logged` of the diary's marks. Returns
+// none if any run sanitizes the pile, even one that isn't the evidence's.
+pub fn find_doubt(evidence: Evidence, diary: Diary, logged: Size, today: Int) -> Doubt? {
+  if judge_as_of(evidence.policy, diary, logged, today) is :sanitized(_) { return none }
+  restart = latest_restart(diary, logged, today) else return :no_material
+  first_day = evidence.first_day.day_number()
+  if restart.day >= first_day { return :set_back(:material_added, restart.day) }
+  for day in first_day..first_day + evidence.days {
+    if setback_on(diary.on(day), evidence.policy, restart) is some(cause) {
+      return :set_back(cause, day)
+    }
+  }
+
+  :too_few_turns
 }
 
 // The last position and the last day of any batch or merge. If one was entered late, they may be

@@ -123,3 +123,53 @@ pub fn set_celsius(entry: Int, celsius: Degrees) -> Reply {
   body = json.object().put("celsius", celsius).put("reason", "misread").finish()
   supervisor().post("/history/{entry}/corrections", body)
 }
+
+// Goes on to 7 March, when "north" releases 40 of its 100 kg to Hill Farm, on a run from 2 to
+// 4 March with turns on its first and last days. The scene gets the batch's and the release's
+// entries.
+pub fn with_release(scene: fn(Int, Int)) {
+  with_server(() => {
+    set_policy(days: 3, turns: 2)
+    _ = heat_for_three_days("north", turns: [1, 0, 1])
+    move_clock(2 * day)
+    released = supervisor().post("/windrows/north/releases", `{"kg":40,"destination":"Hill Farm"}`)
+    scene(3, released.int_at("entry"))
+  })
+}
+
+// These are entries that `with_release` makes.
+pub const reading_of_3_march = 6
+pub const turn_of_4_march = 8
+
+// Has a supervisor enter a record in "north" for a day of March, and returns its entry.
+fn enter_late(kind: Str, of_march: Int, take body: json.Writer) -> Int {
+  dated = body.put("day", "2027-03-{of_march.zero_pad(2)}").finish()
+  supervisor().post("/windrows/north/{kind}", dated).int_at("entry")
+}
+
+pub fn enter_batch(of_march: Int) -> Int {
+  enter_late("batches", of_march, json.object().put("kg", 10).put("material", "manure"))
+}
+
+pub fn enter_reading(of_march: Int, celsius: Degrees) {
+  _ = enter_late("readings", of_march, json.object().put("celsius", celsius))
+}
+
+pub fn enter_turn(of_march: Int) { _ = enter_late("turns", of_march, json.object()) }
+
+// Returns "sound", or else the release's doubt as JSON.
+pub fn standing_of(entry: Int) -> Text {
+  shown = auditor().get("/releases/{entry}")
+  if shown.text_at("standing") == "in_doubt" { return shown.json_at("doubt") }
+  expect not shown.contains("doubt")
+  shown.text_at("standing")
+}
+
+// Returns the entries of the items on a page.
+pub fn entries_in(page: Reply, list: Str) -> List<Int> {
+  List.filled_by(page.int_at("{list}.size"), i => page.int_at("{list}.{i}.entry"))
+}
+
+pub fn releases_with(filter: Str) -> List<Int> {
+  entries_in(auditor().get("/releases?{filter}"), "releases")
+}

@@ -33,11 +33,16 @@ pub ByWindrow is store.Indexes<Int, Entry> {
 }
 
 // A reading is found by its windrow, its day and its temperature in tenths of a degree.
-pub data RecordIndexes { windrow: store.Index<Text>, reading: store.Index<(Text, Date, Int)> }
+pub data RecordIndexes {
+  windrow: store.Index<Text>,
+  reading: store.Index<(Text, Date, Int)>,
+  release: store.Index<Int>,  // by its own number
+}
 
 pub RecordIndexes is store.Indexes<Int, Record> {
-  fn add_keys(edit self, _number: Int, record: Record) {
+  fn add_keys(edit self, number: Int, record: Record) {
     @windrow.add(record.windrow)
+    if record.fact is :release(_) { @release.add(number) }
     if record.fact is :reading(reading) {
       @reading.add((record.windrow, record.day, reading.celsius.units))
     }
@@ -97,6 +102,11 @@ pub fn State.marks_of(self, name: Str) -> List<Mark> {
 // A windrow's records with their entries' numbers, lowest first. This doesn't use the index.
 spec fn State.rows_of(self, name: Str) -> [(Int, Record)] {
   @records.entries().filter(row => row.1.windrow == name)
+}
+
+// Returns how many of a windrow's records were logged before that entry.
+pub fn State.count_before(self, name: Str, entry: Int) -> Size {
+  @records.all_with_key(it => it.windrow, name).before(entry).count()
 }
 
 pub fn State.has_reading(self, name: Str, day: Date, celsius: Celsius) -> Bool {

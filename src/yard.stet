@@ -26,6 +26,11 @@ pub fn find_standing_windrow(state: State, name: Str) -> Windrow {
   windrow
 }
 
+pub fn find_release(state: State, entry: Int) -> Record {
+  if state.records.get(entry) is some(record) and record.fact is :release(_) { return record }
+  fail error.not_found("no release has that number")
+}
+
 pub fn set_policy(edit state: State, tx: Tx, new: NewPolicy) -> Int {
   role = access.require_role(tx, :supervisor)
   if new.celsius < 40 {
