@@ -13,6 +13,7 @@ import ./corrections
 import ./history
 import ./merges
 import ./policy
+import ./recalls
 import ./releases
 import ./state { database }
 import ./windrows
@@ -29,6 +30,7 @@ fn add_routes(edit router: http.Router<Text>) {
   yard_work.add_routes(edit router)
   merges.add_routes(edit router)
   releases.add_routes(edit router)
+  recalls.add_routes(edit router)
   corrections.add_routes(edit router)
   history.add_routes(edit router)
   router.health("/healthz", () => true)

@@ -8,7 +8,8 @@ import server/scenarios { Reply, TestClient, kill, power_loss, start }
 import ./model { Deed, Degrees, Line, Needs, Pile, Streak, Yard }
 import ./scenes {
   add_batch, add_loss, add_reading, add_turn, auditor, available, build_windrow, merge, next_day,
-  release, reweigh, sanitize, set_celsius, set_policy, supervisor, void, with_server, worker,
+  release, reweigh, sanitize, send_recall, set_celsius, set_policy, supervisor, void, with_server,
+  worker,
 }
 
 type Load = Int where 1 <= it <= 6
@@ -294,13 +295,15 @@ fn set_up_yard(name: Str) -> Customer {
   reading = add_reading(pile, "6").int_at("entry")
   _ = (set_celsius(reading, 60), void(reading))
   sanitize([pile])
-  expect release(pile, 1).status() == 201
+  released = release(pile, 1)
+  expect released.status() == 201 and send_recall(released.int_at("entry")).status() == 201
   Customer {
     people: [supervisor(), worker(), auditor()],
     refused: [
       (auditor(), "POST PUT PATCH DELETE /*"),
       (worker(), "POST /policy"),
       (worker(), "POST /windrows/:name/releases"),
+      (worker(), "POST /releases/:entry/recalls"),
       (worker(), "POST /history/:entry/corrections"),
     ],
   }

@@ -6,8 +6,8 @@
 import server/scenarios { day, move_clock, start }
 import ./main
 import ./scenes {
-  add_reading, add_turn, auditor, available, next_day, progress_of, refusal, release, set_policy,
-  supervisor, token_settings,
+  add_reading, add_turn, auditor, available, next_day, progress_of, refusal, release, send_recall,
+  set_policy, standing_of, supervisor, token_settings,
 }
 
 const saved_files: [(Str, [u8])] = embed "../test/old_data/saved/"
@@ -54,5 +54,21 @@ test "a cold policy that's already saved stays in force until another is set" wi
     expect refusal(release("a", 10)) == "409 not_sanitized"
     start([])
     expect auditor().get("/history/9").body == old_release
+  })
+}
+
+test "an old release that rests on two turns of one day is in doubt, and can be recalled"
+    with scenarios {
+  with_old_data(() => {
+    listed = auditor().get("/releases")
+    expect listed.int_at("releases.size") == 1 and listed.int_at("releases.0.entry") == 9
+    expect listed.json_at("releases.0.evidence")
+      == auditor().get("/history/9").json_at("fact.evidence")
+    expect standing_of(9) == `{"cause":"too_few_turns"}`
+    expect auditor().get("/history").body == old_history
+
+    expect send_recall(9).status() == 201
+    start([])
+    expect auditor().get("/releases/9").int_at("recall") == 10
   })
 }

@@ -108,8 +108,17 @@ pub data Opening { windrow: WindrowName }
 // `corrects` is the number of the record's own entry. A record that was struck out has no `now`.
 pub data Correction { corrects: Int, reason: Words, was: Record, now: Record? }
 
+// The customer was told not to use a load. `release` is the number of that release's entry.
+pub data Recall { release: Int, windrow: Text, reason: Words }
+
 // What one change did.
-pub type Event = set_policy(Policy) | opened(Opening) | recorded(Record) | corrected(Correction)
+pub type Event =
+  | set_policy(Policy)
+  | opened(Opening)
+  | recorded(Record)
+  | corrected(Correction)
+  | recalled(Recall)
+
 pub Event is Json { tag = :member("action") }
 
 pub data Entry { at: Moment, by: Text, role: Role, event: Event }
@@ -121,5 +130,6 @@ pub fn Event.windrows(self) -> List<Text> {
     :opened(opening) => [opening.windrow]
     :recorded(record) => record.windrows()
     :corrected(correction) => correction.was.windrows()
+    :recalled(recall) => [recall.windrow]
   }
 }

@@ -48,6 +48,7 @@ data ReleaseView is Json {
   evidence: Evidence,
   standing: Standing,
   doubt: DoubtView?,
+  recall: Int?,
 }
 
 fn view(edit review: Review, entry: Int, record: Record) -> ReleaseView {
@@ -62,6 +63,7 @@ fn view(edit review: Review, entry: Int, record: Record) -> ReleaseView {
     evidence: release.evidence,
     standing: if doubt is none { :sound } else { :in_doubt },
     doubt: doubt.map(doubt_view),
+    recall: review.state.recall_of(entry),
   }
 }
 
@@ -72,8 +74,11 @@ fn show(_: SignedIn<Text>, request: Request, entry: Int) -> ReleaseView {
   })
 }
 
+// A query's Bool would also take other spellings, such as 1.
+type Flag = Text where it == "true" or it == "false", "has to be true or false"
+
 // An empty value is refused, or a blank that was meant to be filled would list every release.
-data Filter { standing: Standing? }
+data Filter { standing: Standing?, recalled: Flag? }
 Filter is http.Query { null_is_none = false }
 
 data ReleasePage is Json { releases: List<ReleaseView>, next: Text? }
@@ -83,6 +88,8 @@ fn list(_: SignedIn<Text>, request: Request, filter: Filter, wanted: Wanted) -> 
     var review = Review(state)
     releases = state.records.all_by(it => it.release)
     page = releases.page<ReleaseView>(wanted.from, wanted.limit, (entry, record) => {
+      is_recalled = state.recall_of(entry) is not none
+      if filter.recalled is some(asked) and (asked == "true") != is_recalled { return none }
       shown = view(edit review, entry, record)
       if filter.standing is some(asked) and asked != shown.standing { return none }
       shown

@@ -106,6 +106,10 @@ pub fn release(name: Str, kg: Int) -> Reply {
   supervisor().post("/windrows/{name}/releases", body)
 }
 
+pub fn send_recall(entry: Int, client: TestClient = supervisor()) -> Reply {
+  client.post("/releases/{entry}/recalls", `{"reason":"glass"}`)
+}
+
 pub fn merge(from: Str, into: Str) -> Reply {
   worker().post("/windrows/{into}/merges", json.object().put("from", from).finish())
 }

@@ -24,11 +24,13 @@ pub fn Windrow.available(self) -> Int {
 
 pub type Windrows = store.Table<Text, Windrow>  // by name
 
-pub data ByWindrow { windrow: store.Index<Text> }
+// A recall is found by its release's number.
+pub data HistoryIndexes { windrow: store.Index<Text>, recall: store.Index<Int> }
 
-pub ByWindrow is store.Indexes<Int, Entry> {
+pub HistoryIndexes is store.Indexes<Int, Entry> {
   fn add_keys(edit self, _number: Int, entry: Entry) {
     for name in entry.event.windrows() { @windrow.add(name) }
+    if entry.event is :recalled(recall) { @recall.add_unique(recall.release) }
   }
 }
 
@@ -55,7 +57,7 @@ pub type State {
   pub records: store.Table<Int, Record, store.InMemory, RecordIndexes> = store.Table(),
   pub windrows: Windrows = store.Table(),
   // Entries are numbered from 1 with no gaps, so that an auditor can see that none is missing.
-  pub history: store.Table<Int, Entry, store.InMemory, ByWindrow> = store.Table(),
+  pub history: store.Table<Int, Entry, store.InMemory, HistoryIndexes> = store.Table(),
 }
 
 pub State is store.Tables
@@ -107,6 +109,12 @@ spec fn State.rows_of(self, name: Str) -> [(Int, Record)] {
 // Returns how many of a windrow's records were logged before that entry.
 pub fn State.count_before(self, name: Str, entry: Int) -> Size {
   @records.all_with_key(it => it.windrow, name).before(entry).count()
+}
+
+// Returns the number of the entry that recalled a release.
+pub fn State.recall_of(self, release: Int) -> Int? {
+  (number, _) = try @history.find(it => it.recall, release)
+  number
 }
 
 pub fn State.has_reading(self, name: Str, day: Date, celsius: Celsius) -> Bool {
@@ -187,7 +195,7 @@ pub State is saved_state.Stored {
       some(:recorded(record)) => records.get(key) == record
       some(:corrected(correction)) => before.records.get(correction.corrects) == correction.was
         and records.get(correction.corrects) == correction.now
-      none => true
+      some(:recalled(_)) | none => true
     })
 
     kept_took_effect = tx.keeps_rule("every entry in the history took effect", took_effect)
@@ -365,6 +373,18 @@ pub State is saved_state.Stored {
     kept_is_sanitized =
       tx.keeps_rule("only a sanitized pile is released, with true evidence", is_sanitized)
     proved require kept_is_sanitized
+
+    recalled_once = history.all_changes(before.history, (_, _, entry) => {
+      some(:recalled(recall)) = entry?.event else return true
+      before.records.get(recall.release) is some(record)
+        and record.fact is :release(_)
+        and record.windrow == recall.windrow
+        and before.recall_of(recall.release) is none
+    })
+
+    kept_recalled_once =
+      tx.keeps_rule("a recall is of a release that hasn't been recalled", recalled_once)
+    proved require kept_recalled_once
   }
 }
 

@@ -3,7 +3,9 @@
 import settings
 import zone { Zone }
 import ./mass { Movement }
-import ./records { Batch, Correction, Kg, Loss, Merge, NewPolicy, Opening, Reading, Release }
+import ./records {
+  Batch, Correction, Kg, Loss, Merge, NewPolicy, Opening, Reading, Recall, Release,
+}
 import ./yard
 
 const one_day = Policy { celsius: 55, days: 1, turns: 0 }
@@ -348,4 +350,36 @@ test "a correction changes only a weight or a temperature" {
   expect broken_by_correction(loss, record => {
     record.fact = :loss(Loss { kg: 1, reason: "theft" })
   }) == rule
+}
+
+fn State.force_recall(edit self, tx: Tx, role: Role, release: Int, windrow: Str) {
+  _ = @log(tx, role, :recalled(Recall { release, windrow, reason: "glass" }))
+}
+
+test "a recall is of a release that hasn't been recalled" {
+  rule = "a recall is of a release that hasn't been recalled"
+  for (entry, name, broken) in [
+    (11, "hot", ""),
+    (11, "cold", rule),
+    (3, "hot", rule),
+    (99, "hot", rule),
+  ] {
+    expect broken_rule(:supervisor, (state, tx) => state.force_recall(tx, :supervisor, entry, name))
+      == broken
+  }
+
+  var recalled = sample_yard()
+  recalled.force_recall(tx_for(:supervisor), :supervisor, 11, "hot")
+  expect broken_rule_from(recalled, :supervisor, (state, tx) => {
+    state.force_recall(tx, :supervisor, 11, "hot")
+  }) == rule
+}
+
+test "a recall takes a supervisor, and frees no mass" {
+  expect broken_rule(:worker, (state, tx) => state.force_recall(tx, :worker, 11, "hot"))
+    == "each entry is made in a role that allows it"
+  expect broken_rule(:supervisor, (state, tx) => {
+    state.force_recall(tx, :supervisor, 11, "hot")
+    state.shift("hot", Movement { released: -1 })
+  }) == "a windrow's totals are the sums of its records"
 }

@@ -7,8 +7,8 @@ import ./access { Role }
 import ./evidence
 import ./mass { Mass, Movement }
 import ./records {
-  Batch, Celsius, Correction, Fact, Kg, Loss, Merge, NewPolicy, Opening, Policy, Reading, Record,
-  Release, WindrowName, Words,
+  Batch, Celsius, Correction, Fact, Kg, Loss, Merge, NewPolicy, Opening, Policy, Reading, Recall,
+  Record, Release, WindrowName, Words,
 }
 import ./state { State, Windrow, Windrows, available_in, unexplained_kg }
 
@@ -107,6 +107,20 @@ pub fn release(
   _ = find_standing_windrow(state, name)
   fact = Fact.release(Release { kg, destination, evidence: evidence.find(state, name, today) })
   add_record(edit state, tx, role, Record { windrow: name, day: today, fact })
+}
+
+pub fn recall(edit state: State, tx: Tx, entry: Int, reason: Words) -> Int {
+  // No mass comes back, and no record changes.
+  claim identical(state.records, old state.records)
+    and identical(state.windrows, old state.windrows)
+
+  role = access.require_role(tx, :supervisor)
+  released = find_release(state, entry)
+  if state.recall_of(entry) is some(earlier) {
+    fail error.conflict("entry {earlier} has recalled that release", code: "already_recalled")
+  }
+
+  state.log(tx, role, :recalled(Recall { release: entry, windrow: released.windrow, reason }))
 }
 
 fn add_record(edit state: State, tx: Tx, role: Role, record: Record) -> Int {

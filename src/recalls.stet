@@ -1,0 +1,21 @@
+// The route that records that a customer was told not to use a load.
+import json { Json }
+import server/http { Request, Response, SignedIn }
+import server/verbs { Verbs }
+import ./history
+import ./records { Words }
+import ./state { database }
+import ./yard
+
+pub fn add_routes(edit router: http.Router<Text>) {
+  router.write("POST /releases/:entry/recalls", recall)
+}
+
+data NewRecall is Json { reason: Words }
+
+fn recall(caller: SignedIn<Text>, request: Request, entry: Int, new: NewRecall) -> Response {
+  database.write(request, caller, (state, tx) => {
+    number = yard.recall(edit state, tx, entry, new.reason)
+    history.created(state, number)
+  })
+}

@@ -1,0 +1,96 @@
+import tasks
+import server/scenarios { Reply, kill, power_loss, start }
+import ./scenes {
+  auditor, available, entries_in, reading_of_3_march, refusal, release, releases_with, send_recall,
+  set_celsius, signed_in, standing_of, supervisor, void, with_release, worker,
+}
+
+test "a release is recalled once, by a supervisor, and that's final" with scenarios {
+  with_release((_, first) => {
+    second = release("north", 10).int_at("entry")
+    _ = set_celsius(reading_of_3_march, 45)
+    to_recall = "standing=in_doubt&recalled=false"
+    expect releases_with(to_recall) == [first, second]
+    for client in [worker(), auditor()] {
+      expect refusal(send_recall(first, client)) == "403 not_allowed"
+    }
+
+    supervisors = [signed_in("sue"), signed_in("sam")]
+    replies = simulate(only: [], () => tasks.map_index(2, i => send_recall(first, supervisors[i])))
+      .sorted_by(reply => reply.status())
+    expect replies[0].status() == 201 and refusal(replies[1]) == "409 already_recalled"
+
+    recalled = replies[0].int_at("entry")
+    for _ in 0..2 {
+      expect releases_with(to_recall) == [second]
+      expect releases_with("{to_recall}&limit=1") == [second]
+      expect releases_with("recalled=true") == [first]
+      expect releases_with("recalled=true&standing=sound") == []
+      expect standing_of(first) == `{"cause":"cool_day","day":"2027-03-03"}`
+      expect auditor().get("/releases/{first}").int_at("recall") == recalled
+      expect available("north") == 50
+      expect refusal(void(recalled)) == "409 not_correctable"
+      expect refusal(send_recall(first)) == "409 already_recalled"
+      kill()
+      start([])
+    }
+  })
+}
+
+test "a recall is in its windrow's history, and changes nothing else" with scenarios {
+  with_release((_, released) => {
+    paths: List<Text> = ["/windrows/north", "/history/{released}"]
+    before = paths.map(path => auditor().get(path).body)
+    reply = send_recall(released)
+    expect reply.status() == 201 and reply.text_at("action") == "recalled"
+    expect reply.body.ends_with(
+      `"role":"supervisor","release":9,"windrow":"north","reason":"glass"}`
+    )
+    expect auditor().get("/history/10").body == reply.body
+    expect entries_in(auditor().get("/windrows/north/history"), "entries").last() == 10
+
+    expect paths.map(path => auditor().get(path).body) == before
+    expect standing_of(released) == "sound"
+    expect refusal(release("north", 61)) == "409 not_enough_mass"
+    expect release("north", 60).status() == 201
+  })
+}
+
+test "a recall needs a release and a reason" with scenarios {
+  with_release((batch, released) => {
+    for body in [`{}`, `{"reason":" "}`] {
+      expect supervisor().post("/releases/{released}/recalls", body).status() == 400
+    }
+
+    for entry in [batch, 1, 9999, send_recall(released).int_at("entry")] {
+      expect refusal(send_recall(entry)) == "404 not_found"
+    }
+  })
+}
+
+test "the filter on recalls is true or false" with scenarios {
+  with_release((_, _) => {
+    for value in ["", "bad", "1", "0", "on", "off", "yes", "True"] {
+      expect auditor().get("/releases?recalled={value}").status() == 400
+    }
+  })
+}
+
+fn recall_once(entry: Int) -> Reply {
+  send_recall(entry, supervisor().with_header("idempotency-key", "key"))
+}
+
+test "whatever fails, a recall that's retried is saved once and kept" with scenarios {
+  set_time_limit(5m)
+  with_release((_, released) => {
+    first = simulate(() => recall_once(released))
+    again = recall_once(released)
+    expect again.status() == 201
+    if first.end is :status(201) { expect again.body == first.body }
+
+    power_loss()
+    start([])
+    expect auditor().get("/releases/{released}").int_at("recall") == 10
+    expect auditor().get("/history").int_at("entries.size") == 10
+  })
+}
