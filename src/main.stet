@@ -8,6 +8,7 @@ import server/config
 import server/http
 import server/saved_state
 import ./access
+import ./batches
 import ./calendar
 import ./corrections
 import ./history
@@ -31,6 +32,7 @@ fn add_routes(edit router: http.Router<Text>) {
   merges.add_routes(edit router)
   releases.add_routes(edit router)
   recalls.add_routes(edit router)
+  batches.add_routes(edit router)
   corrections.add_routes(edit router)
   history.add_routes(edit router)
   router.health("/healthz", () => true)

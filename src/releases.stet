@@ -9,6 +9,7 @@ import ./records { Evidence, Kg, Record, Words }
 import ./sanitation { Doubt }
 import ./standing { Review }
 import ./state { database }
+import ./tracing { Tracer }
 import ./yard
 
 pub fn add_routes(edit router: http.Router<Text>) {
@@ -78,16 +79,18 @@ fn show(_: SignedIn<Text>, request: Request, entry: Int) -> ReleaseView {
 type Flag = Text where it == "true" or it == "false", "has to be true or false"
 
 // An empty value is refused, or a blank that was meant to be filled would list every release.
-data Filter { standing: Standing?, recalled: Flag? }
+data Filter { standing: Standing?, recalled: Flag?, batch: Int? }
 Filter is http.Query { null_is_none = false }
 
 data ReleasePage is Json { releases: List<ReleaseView>, next: Text? }
 
 fn list(_: SignedIn<Text>, request: Request, filter: Filter, wanted: Wanted) -> ReleasePage {
   database.read(request, state => {
-    var review = Review(state)
+    var review = Review(state), tracer = Tracer(state)
+    trail = filter.batch.map(entry => tracer.trail(entry, yard.find_batch(state, entry)))
     releases = state.records.all_by(it => it.release)
     page = releases.page<ReleaseView>(wanted.from, wanted.limit, (entry, record) => {
+      if trail is some(asked) and not asked.reaches(entry, record) { return none }
       is_recalled = state.recall_of(entry) is not none
       if filter.recalled is some(asked) and (asked == "true") != is_recalled { return none }
       shown = view(edit review, entry, record)

@@ -39,12 +39,14 @@ pub data RecordIndexes {
   windrow: store.Index<Text>,
   reading: store.Index<(Text, Date, Int)>,
   release: store.Index<Int>,  // by its own number
+  merge: store.Index<Text>,   // by its source
 }
 
 pub RecordIndexes is store.Indexes<Int, Record> {
   fn add_keys(edit self, number: Int, record: Record) {
     @windrow.add(record.windrow)
     if record.fact is :release(_) { @release.add(number) }
+    if record.fact is :merge(merge) { @merge.add_unique(merge.from) }
     if record.fact is :reading(reading) {
       @reading.add((record.windrow, record.day, reading.celsius.units))
     }
@@ -117,6 +119,9 @@ pub fn State.recall_of(self, release: Int) -> Int? {
   number
 }
 
+// Returns the merge that took a windrow away, and its entry's number.
+pub fn State.merge_of(self, source: Str) -> (Int, Record)? { @records.find(it => it.merge, source) }
+
 pub fn State.has_reading(self, name: Str, day: Date, celsius: Celsius) -> Bool {
   @records.count_by(it => it.reading, (name, day, celsius.units)) > 0
 }
@@ -151,7 +156,7 @@ fn State.least_since_merge(self, source: Str, pile: Str) -> Int {
   panic("a merge is recorded on its pile")
 }
 
-fn State.windrow(self, name: Str) -> Windrow {
+pub fn State.windrow(self, name: Str) -> Windrow {
   @windrows.get(name) else panic("a windrow is never removed")
 }
 

@@ -26,6 +26,11 @@ pub fn find_standing_windrow(state: State, name: Str) -> Windrow {
   windrow
 }
 
+pub fn find_batch(state: State, entry: Int) -> Record {
+  if state.records.get(entry) is some(record) and record.fact is :batch(_) { return record }
+  fail error.not_found("no batch has that number, or it has been struck out")
+}
+
 pub fn find_release(state: State, entry: Int) -> Record {
   if state.records.get(entry) is some(record) and record.fact is :release(_) { return record }
   fail error.not_found("no release has that number")

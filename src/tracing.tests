@@ -1,0 +1,122 @@
+import server/scenarios
+import ./scenes {
+  add_batch, add_loss, add_reading, add_turn, auditor, build_windrow, enter_batch, merge, next_day,
+  open_windrow, reading_of_3_march, refusal, release, releases_with, reweigh, send_recall,
+  set_celsius, standing_of, void, with_release,
+}
+
+fn now_in(batch: Int) -> Text? {
+  shown = auditor().get("/batches/{batch}")
+  expect shown.status() == 200
+  if shown.contains("now_in") { shown.text_at("now_in") } else { none }
+}
+
+fn releases_of(batch: Int) -> List<Int> { releases_with("batch={batch}") }
+
+// Reads and turns the pile on the next three days, and releases 10 kg on the fourth.
+fn heat_and_release(name: Str) -> Int {
+  for _ in 0..3 {
+    next_day()
+    _ = (add_reading(name, "60"), add_turn(name))
+  }
+
+  next_day()
+  release(name, 10).int_at("entry")
+}
+
+test "a release holds the batches that were in its pile, and none that came later" with scenarios {
+  with_release((batch, released) => {
+    expect reweigh(batch, 90).status() == 201
+    shown = `{"entry":3,"windrow":"north","day":"2027-03-01","kg":90,"material":"leaves","now_in":"north"}`
+    expect auditor().get("/batches/{batch}").body == shown
+
+    later = add_batch("north", 10).int_at("entry")
+    expect releases_of(batch) == [released]
+    expect auditor().get("/releases?batch={later}").body == `{"releases":[]}`
+  })
+}
+
+test "a release holds a batch that's entered late for an earlier day" with scenarios {
+  with_release((batch, released) => {
+    held = [batch, enter_batch(of_march: 1), enter_batch(of_march: 6)]
+    for entry in held { expect releases_of(entry) == [released] }
+    expect releases_of(enter_batch(of_march: 7)) == []
+  })
+}
+
+test "a batch is followed through a chain of merges" with scenarios {
+  with_release((north_batch, first) => {
+    south_batch = build_windrow("south", 50)
+    open_windrow("east")
+    _ = (merge(from: "north", into: "south"), merge(from: "south", into: "east"))
+    second = heat_and_release("east")
+    expect releases_of(north_batch) == [first, second] and releases_of(south_batch) == [second]
+    expect auditor().get("/batches/{north_batch}").text_at("windrow") == "north"
+    expect now_in(north_batch) == "east"
+
+    _ = set_celsius(reading_of_3_march, 45)
+    expect standing_of(first) == `{"cause":"cool_day","day":"2027-03-03"}`
+    expect standing_of(second) == "sound"
+    expect send_recall(first).status() == 201
+    expect releases_with("batch={north_batch}&standing=sound&limit=1") == [second]
+    expect releases_with("batch={north_batch}&standing=in_doubt&recalled=true") == [first]
+    expect releases_with("batch={south_batch}&recalled=true") == []
+  })
+}
+
+test "a batch begins a new pile only at exactly 0 kg, as corrected" with scenarios {
+  with_release((old_batch, first) => {
+    loss = add_loss("north", 60).int_at("entry")
+    expect now_in(old_batch) is none
+    new_batch = add_batch("north", 50).int_at("entry")
+    second = heat_and_release("north")
+    expect releases_of(old_batch) == [first] and releases_of(new_batch) == [second]
+    expect now_in(old_batch) is none
+
+    // These leave 1 kg and -1 kg.
+    expect reweigh(loss, each(59, 61)).status() == 201
+    expect releases_of(old_batch) == [first, second] and now_in(old_batch) == "north"
+  })
+}
+
+test "a merge brings its source's last pile, unless the source had nothing left" with scenarios {
+  with_release((old_batch, first) => {
+    _ = add_loss("north", 60)
+    last_batch = add_batch("north", 5).int_at("entry")
+    loss = add_loss("north", 5).int_at("entry")
+    south_batch = build_windrow("south", 50)
+    _ = merge(from: "north", into: "south")
+    second = heat_and_release("south")
+    expect releases_of(last_batch) == [] and now_in(last_batch) is none
+    expect releases_of(south_batch) == [second]
+
+    expect reweigh(loss, 4).status() == 201
+    expect releases_of(last_batch) == [second] and now_in(last_batch) == "south"
+    expect releases_of(old_batch) == [first] and now_in(old_batch) is none
+  })
+}
+
+test "a merge that's struck out carries nothing, and its source can go elsewhere" with scenarios {
+  with_release((batch, _) => {
+    for name in ["south", "east"] { open_windrow(name) }
+    expect void(merge(from: "north", into: "south").int_at("entry")).status() == 201
+    expect now_in(batch) == "north"
+    expect merge(from: "north", into: "east").status() == 201
+    expect now_in(batch) == "east"
+  })
+}
+
+test "an entry that isn't a batch, or is struck out, never reads as having gone nowhere"
+    with scenarios {
+  with_release((batch, released) => {
+    expect add_batch("north", 100).status() == 201 and void(batch).status() == 201
+    for entry in [batch, released, 1, 9999] {
+      expect refusal(auditor().get("/batches/{entry}")) == "404 not_found"
+      expect refusal(auditor().get("/releases?batch={entry}")) == "404 not_found"
+    }
+
+    for value in ["", "A", "3.0", "3,10"] {
+      expect auditor().get("/releases?batch={value}").status() == 400
+    }
+  })
+}
