@@ -3,12 +3,16 @@ import json { Json }
 import time { Date }
 import server/http { Request, SignedIn }
 import server/verbs { Verbs }
+import ./history { Wanted }
 import ./records { Record }
 import ./state { database }
-import ./tracing { Tracer }
+import ./tracing { Load, Tracer }
 import ./yard
 
-pub fn add_routes(edit router: http.Router<Text>) { router.read("GET /batches/:entry", show) }
+pub fn add_routes(edit router: http.Router<Text>) {
+  router.read("GET /batches/:entry", show)
+  router.read("GET /releases/:entry/batches", list_for_release)
+}
 
 data BatchView is Json {
   entry: Int,
@@ -36,5 +40,20 @@ fn show(_: SignedIn<Text>, request: Request, entry: Int) -> BatchView {
   database.read(request, state => {
     var tracer = Tracer(state)
     view(edit tracer, entry, yard.find_batch(state, entry))
+  })
+}
+
+data BatchPage is Json { batches: List<BatchView>, next: Text? }
+
+fn list_for_release(_: SignedIn<Text>, request: Request, entry: Int, wanted: Wanted) -> BatchPage {
+  database.read(request, state => {
+    load = Load(state, entry, yard.find_release(state, entry))
+    var tracer = Tracer(state)
+    batches = state.records.all_by(it => it.batch)
+    page = batches.page<BatchView>(wanted.from, wanted.limit, (number, record) => {
+      if load.has(number, record) { view(edit tracer, number, record) } else { none }
+    })
+
+    BatchPage { batches: page.items, next: page.next }
   })
 }

@@ -19,6 +19,13 @@ pub fn arrivals(state: State, name: Str) -> List<Arrival> {
   found
 }
 
+// Returns the entries of the batches and merges that made up the windrow's pile just before `at`.
+pub fn pile_before(state: State, name: Str, at: Int) -> List<Int> {
+  earlier = arrivals(state, name).filter(arrival => arrival.entry < at)
+  start = earlier.find_last_where(arrival => arrival.begins_pile) else 0
+  earlier[start..].map(arrival => arrival.entry)
+}
+
 // A merge's record keeps the weight that it had at the time, which corrections may have changed.
 fn kg_added(state: State, fact: Fact) -> Int {
   if fact is :merge(merge) { state.windrow(merge.from).merged_out() } else { fact.movement().net() }

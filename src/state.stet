@@ -38,6 +38,7 @@ pub HistoryIndexes is store.Indexes<Int, Entry> {
 pub data RecordIndexes {
   windrow: store.Index<Text>,
   reading: store.Index<(Text, Date, Int)>,
+  batch: store.Index<Int>,    // by its own number
   release: store.Index<Int>,  // by its own number
   merge: store.Index<Text>,   // by its source
 }
@@ -45,6 +46,7 @@ pub data RecordIndexes {
 pub RecordIndexes is store.Indexes<Int, Record> {
   fn add_keys(edit self, number: Int, record: Record) {
     @windrow.add(record.windrow)
+    if record.fact is :batch(_) { @batch.add(number) }
     if record.fact is :release(_) { @release.add(number) }
     if record.fact is :merge(merge) { @merge.add_unique(merge.from) }
     if record.fact is :reading(reading) {

@@ -63,3 +63,28 @@ fn carried_on(state: State, stay: Stay) -> (Int, Record)? {
   has_mass = state.windrow(stay.windrow).merged_out() > 0
   if has_mass and stay.covers(stay.windrow, entry) { (entry, merge) } else { none }
 }
+
+// All that went into a release. `arrivals` has the entries of its pile's batches and merges, and of
+// those that each merge brought.
+pub type Load { entry: Int, release: Record, arrivals: Set<Int> }
+
+pub fn Load.new(state: State, entry: Int, release: Record) -> Load {
+  var arrivals = Set<Int>(), pending = piles.pile_before(state, release.windrow, entry)
+  while pending.pop() is some(arrival) {
+    arrivals.add(arrival)
+    pending.append(brought_by(state, arrival))
+  }
+
+  Load { entry, release, arrivals }
+}
+
+pub fn Load.has(self, entry: Int, batch: Record) -> Bool {
+  is_late_for(entry, batch, @entry, @release) or @arrivals.has(entry)
+}
+
+// Returns the last pile of a merge's source. A batch brings only itself.
+fn brought_by(state: State, arrival: Int) -> List<Int> {
+  some(:merge(merge)) = state.records.get(arrival)?.fact else return []
+  if state.windrow(merge.from).merged_out() == 0 { return [] }
+  piles.pile_before(state, merge.from, arrival)
+}

@@ -1,8 +1,8 @@
 import server/scenarios
 import ./scenes {
-  add_batch, add_loss, add_reading, add_turn, auditor, build_windrow, enter_batch, merge, next_day,
-  open_windrow, reading_of_3_march, refusal, release, releases_with, reweigh, send_recall,
-  set_celsius, standing_of, void, with_release,
+  add_batch, add_loss, add_reading, add_turn, auditor, build_windrow, enter_batch, entries_in,
+  merge, next_day, open_windrow, reading_of_3_march, refusal, release, releases_with, reweigh,
+  send_recall, set_celsius, standing_of, void, with_release,
 }
 
 fn now_in(batch: Int) -> Text? {
@@ -12,6 +12,10 @@ fn now_in(batch: Int) -> Text? {
 }
 
 fn releases_of(batch: Int) -> List<Int> { releases_with("batch={batch}") }
+
+fn batches_in(released: Int) -> List<Int> {
+  entries_in(auditor().get("/releases/{released}/batches"), "batches")
+}
 
 // Reads and turns the pile on the next three days, and releases 10 kg on the fourth.
 fn heat_and_release(name: Str) -> Int {
@@ -31,6 +35,7 @@ test "a release holds the batches that were in its pile, and none that came late
     expect auditor().get("/batches/{batch}").body == shown
 
     later = add_batch("north", 10).int_at("entry")
+    expect auditor().get("/releases/{released}/batches").json_at("batches") == "[{shown}]"
     expect releases_of(batch) == [released]
     expect auditor().get("/releases?batch={later}").body == `{"releases":[]}`
   })
@@ -41,6 +46,7 @@ test "a release holds a batch that's entered late for an earlier day" with scena
     held = [batch, enter_batch(of_march: 1), enter_batch(of_march: 6)]
     for entry in held { expect releases_of(entry) == [released] }
     expect releases_of(enter_batch(of_march: 7)) == []
+    expect batches_in(released) == held
   })
 }
 
@@ -53,6 +59,7 @@ test "a batch is followed through a chain of merges" with scenarios {
     expect releases_of(north_batch) == [first, second] and releases_of(south_batch) == [second]
     expect auditor().get("/batches/{north_batch}").text_at("windrow") == "north"
     expect now_in(north_batch) == "east"
+    expect batches_in(first) == [north_batch] and batches_in(second) == [north_batch, south_batch]
 
     _ = set_celsius(reading_of_3_march, 45)
     expect standing_of(first) == `{"cause":"cool_day","day":"2027-03-03"}`
@@ -71,11 +78,12 @@ test "a batch begins a new pile only at exactly 0 kg, as corrected" with scenari
     new_batch = add_batch("north", 50).int_at("entry")
     second = heat_and_release("north")
     expect releases_of(old_batch) == [first] and releases_of(new_batch) == [second]
-    expect now_in(old_batch) is none
+    expect now_in(old_batch) is none and batches_in(second) == [new_batch]
 
     // These leave 1 kg and -1 kg.
     expect reweigh(loss, each(59, 61)).status() == 201
     expect releases_of(old_batch) == [first, second] and now_in(old_batch) == "north"
+    expect batches_in(second) == [old_batch, new_batch]
   })
 }
 
@@ -88,11 +96,12 @@ test "a merge brings its source's last pile, unless the source had nothing left"
     _ = merge(from: "north", into: "south")
     second = heat_and_release("south")
     expect releases_of(last_batch) == [] and now_in(last_batch) is none
-    expect releases_of(south_batch) == [second]
+    expect releases_of(south_batch) == [second] and batches_in(second) == [south_batch]
 
     expect reweigh(loss, 4).status() == 201
     expect releases_of(last_batch) == [second] and now_in(last_batch) == "south"
     expect releases_of(old_batch) == [first] and now_in(old_batch) is none
+    expect batches_in(second) == [last_batch, south_batch]
   })
 }
 
@@ -110,6 +119,7 @@ test "an entry that isn't a batch, or is struck out, never reads as having gone 
     with scenarios {
   with_release((batch, released) => {
     expect add_batch("north", 100).status() == 201 and void(batch).status() == 201
+    expect batches_in(released) == []
     for entry in [batch, released, 1, 9999] {
       expect refusal(auditor().get("/batches/{entry}")) == "404 not_found"
       expect refusal(auditor().get("/releases?batch={entry}")) == "404 not_found"
@@ -117,6 +127,22 @@ test "an entry that isn't a batch, or is struck out, never reads as having gone 
 
     for value in ["", "A", "3.0", "3,10"] {
       expect auditor().get("/releases?batch={value}").status() == 400
+    }
+  })
+}
+
+test "a release's batches come in pages, lowest entry first" with scenarios {
+  with_release((first, _) => {
+    (second, third) = (build_windrow("south", 5), add_batch("north", 5).int_at("entry"))
+    _ = (build_windrow("east", 5), merge(from: "north", into: "south"))
+    path = "/releases/{heat_and_release("south")}/batches?limit=2"
+    page = auditor().get(path)
+    expect entries_in(page, "batches") == [first, second]
+    rest = auditor().get("{path}&from={page.text_at("next")}")
+    expect entries_in(rest, "batches") == [third] and not rest.contains("next")
+
+    for entry in [first, 9999] {
+      expect refusal(auditor().get("/releases/{entry}/batches")) == "404 not_found"
     }
   })
 }
