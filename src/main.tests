@@ -5,11 +5,11 @@ import time { Date }
 import server/access_test { Customer }
 import server/request_search
 import server/scenarios { Reply, TestClient, kill, power_loss, start }
-import ./model { Deed, Degrees, Line, Needs, Pile, Streak, Yard }
+import ./model { Approval, Deed, Degrees, Line, Needs, Pile, Streak, Yard }
 import ./scenes {
-  add_batch, add_loss, add_reading, add_turn, auditor, available, build_windrow, merge, next_day,
-  release, reweigh, sanitize, send_recall, set_celsius, set_policy, supervisor, void, with_server,
-  worker,
+  add_batch, add_loss, add_reading, add_turn, auditor, available, build_windrow, entries_in, merge,
+  next_day, release, releases_with, reweigh, sanitize, send_recall, set_celsius, set_policy,
+  supervisor, void, with_server, worker,
 }
 
 type Load = Int where 1 <= it <= 6
@@ -32,6 +32,8 @@ type Step =
   | late_work(Pile, Chore, DaysAgo)  // by a supervisor
   | late_work_by_worker(Pile, Chore, DaysAgo)
   | release(Pile, Load)
+  | recall(u8)
+  | clear(Pile)  // All that it has is lost.
   | merge(Pile, Pile)
   | void(u8)
   | reweigh(u8, Load)
@@ -98,6 +100,8 @@ fn follow(edit yard: Yard, reply: Reply, pile: Pile, deed: Deed, day: Int) {
   if deed is :release(_) {
     expect reply.json_at("fact.evidence.policy") == json.encode(yard.needs)
     expect_streak(reply, "fact.evidence", yard.streak(pile))
+    streak = yard.streak(pile) else panic("the pile is sanitized")
+    yard.approvals[reply.int_at("entry")] = Approval { needs: yard.needs, streak }
   }
 
   yard.lines.push(Line { entry: reply.int_at("entry"), day, pile, deed })
@@ -144,6 +148,15 @@ fn correct_in_both(edit yard: Yard, back: u8, fix: Fix) {
   if expected is some(corrected) { yard = corrected }
 }
 
+fn recall_in_both(edit yard: Yard, pick: u8) {
+  if yard.approvals.is_empty() { return }
+  entry = yard.approvals.keys()[Int(pick) % yard.approvals.size]
+  edit approval = yard.approvals.get(entry) else panic("that's one of its keys")
+  reply = send_recall(entry)
+  expect reply.status() == if approval.recall is none { 201 } else { 409 }
+  if approval.recall is none { approval.recall = reply.int_at("entry") }
+}
+
 fn take_step(edit yard: Yard, step: Step) {
   match step {
     :work(pile, chore) => do_in_both(edit yard, pile, chore.deed())
@@ -151,6 +164,10 @@ fn take_step(edit yard: Yard, step: Step) {
     :late_work_by_worker(pile, chore, ago) =>
       date_in_both(edit yard, pile, chore, ago, is_supervisor: false)
     :release(pile, kg) => do_in_both(edit yard, pile, :release(kg))
+    :recall(pick) => recall_in_both(edit yard, pick)
+    :clear(pile) => if yard.weight(pile) > 0 {
+      do_in_both(edit yard, pile, :loss(yard.weight(pile)))
+    }
     :merge(from, into) => do_in_both(edit yard, into, :merge_from(from))
     :void(back) => correct_in_both(edit yard, back, :void)
     :reweigh(back, kg) => correct_in_both(edit yard, back, :weight(kg))
@@ -187,6 +204,38 @@ fn expect_same_piles(yard: Yard) {
   }
 }
 
+fn expect_same_release(yard: Yard, line: Line, approval: Approval) {
+  shown = auditor().get("/releases/{line.entry}")
+  if yard.doubt(line, approval) is some((cause, day)) {
+    expect shown.text_at("standing") == "in_doubt" and shown.text_at("doubt.cause") == cause
+    if day is some(number) { expect shown.text_at("doubt.day") == date_of(number) }
+  } else {
+    expect shown.text_at("standing") == "sound"
+  }
+
+  expect approval.recall == if shown.contains("recall") { shown.int_at("recall") } else { none }
+  expect entries_in(auditor().get("/releases/{line.entry}/batches"), "batches")
+    == yard.batches_in(line)
+}
+
+fn expect_same_batch(yard: Yard, batch: Int) {
+  shown = auditor().get("/batches/{batch}")
+  expect yard.now_in(batch)
+    == if shown.contains("now_in") { Pile.from_name(shown.text_at("now_in")) } else { none }
+
+  holders = yard.lines.filter(line => line.deed is :release(_) and yard.batches_in(line).has(batch))
+  expect releases_with("batch={batch}") == holders.map(line => line.entry)
+}
+
+fn expect_same_traces(yard: Yard) {
+  for line in yard.lines {
+    if line.deed is :batch(_) { expect_same_batch(yard, line.entry) }
+    if yard.approvals.get(line.entry) is some(approval) {
+      expect_same_release(yard, line, approval)
+    }
+  }
+}
+
 // These leave a sanitized, b short of a turn, and c short of a day.
 const first_steps: List<Step> = [
   :work(:a, :batch(6)),
@@ -209,12 +258,24 @@ fn compare_with_model(steps: [Step]) {
       take_step(edit yard, step)
       expect_same_piles(yard)
     }
+
+    expect_same_traces(yard)
   })
 }
 
 test "the server agrees with a plain model of the yard" (steps: Steps) with scenarios {
   set_time_limit(5m)
   compare_with_model(steps)
+}
+
+// Drawn steps seldom reach a release, so this has every pile that can release before and after
+// them.
+test "standing, tracing and recalls agree with the model" (steps: Steps) with scenarios {
+  set_time_limit(5m)
+  releases = Pile.all.map(pile => Step.release(pile, 1))
+  before: List<Step> = [:work(:b, :turn), :hot_day]
+  after: List<Step> = [:set_policy(:usual, 1, 0), :end_day, :hot_day]
+  compare_with_model(before + releases + steps + after + releases)
 }
 
 // Generated steps seldom line up like these, in which each change decides the release after it.

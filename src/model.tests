@@ -12,8 +12,16 @@ pub data Line { entry: Int, day: Int, pile: Pile, deed: Deed }
 pub data Needs is Json { celsius: Degrees, days: Int, turns: Int }
 pub data Streak { first_day: Int, days: Int = 0, turns: Int = 0 }
 
+// What a release was approved on, and the entry that recalled it.
+pub data Approval { needs: Needs, streak: Streak, recall: Int? = none }
+
 // `lines` are in the order that they were logged, which needn't be that of their days.
-pub data Yard { needs: Needs, today: Int = 0, lines: List<Line> = [] }
+pub data Yard {
+  needs: Needs,
+  today: Int = 0,
+  lines: List<Line> = [],
+  approvals: Map<Int, Approval> = Map(),
+}
 
 pub fn Yard.is_gone(self, pile: Pile) -> Bool { @lines.any(line => line.deed == :merge_from(pile)) }
 
@@ -103,3 +111,63 @@ pub fn Yard.corrected(self, at: Int, deed: Deed?) -> Yard? {
 
 // The yard when it had only its first `count` lines.
 fn Yard.as_of(self, count: Int) -> Yard { Yard { ..self, lines: @lines[..count] } }
+
+// Returns the cause of a release's doubt and its day, or none if it's sound.
+pub fn Yard.doubt(self, release: Line, approval: Approval) -> (Text, Int?)? {
+  lines = @lines.filter(line => {
+    line.pile == release.pile and (line.entry < release.entry or line.day < release.day)
+  })
+
+  then = Yard { needs: approval.needs, today: release.day, lines }
+  if then.is_sanitized(release.pile) { return none }
+
+  fillings = lines.filter(line => line.deed is :batch(_) | :merge_from(_))
+  last_filled = fillings.map(line => line.day).max() else return ("no_material", none)
+  first_day = approval.streak.first_day
+  if last_filled >= first_day { return ("material_added", last_filled) }
+  for day in first_day..first_day + approval.streak.days {
+    readings = lines.filter(line => line.day == day and line.deed is :reading(_))
+    if readings.any(line => line.deed is :reading(celsius) and celsius < approval.needs.celsius) {
+      return ("cool_day", day)
+    }
+
+    last = readings.last() else return ("no_readings", day)
+    if fillings.any(line => line.entry > last.entry) { return ("readings_discarded", day) }
+  }
+
+  ("too_few_turns", none)
+}
+
+// Returns the batches that the pile had just before the entry `until`.
+fn Yard.contents(self, pile: Pile, until: Int = Int.max_value()) -> List<Int> {
+  var batches = List<Int>(), kg = 0
+  for line in @lines.filter(line => line.pile == pile and line.entry < until) {
+    if kg == 0 and line.deed is :batch(_) | :merge_from(_) { batches.clear() }
+    match line.deed {
+      :batch(added) => {
+        kg += added
+        batches.push(line.entry)
+      }
+      :merge_from(other) => {
+        kg += @weight(other)
+        if @weight(other) > 0 { batches.append(@contents(other)) }
+      }
+      :loss(taken) | :release(taken) => kg -= taken
+      :reading(_) | :turn => {}
+    }
+  }
+
+  batches
+}
+
+pub fn Yard.batches_in(self, release: Line) -> List<Int> {
+  since = @lines.filter(line => line.pile == release.pile and line.entry > release.entry)
+  late = since.filter(line => line.deed is :batch(_) and line.day < release.day)
+  (@contents(release.pile, release.entry) + late.map(line => line.entry)).sorted()
+}
+
+pub fn Yard.now_in(self, batch: Int) -> Pile? {
+  Pile.all.first_where(
+    pile => not @is_gone(pile) and @weight(pile) > 0 and @contents(pile).has(batch)
+  )
+}
