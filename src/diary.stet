@@ -14,11 +14,67 @@ pub type Diary {
   pub readonly additions: List<Addition>,
   days: Map<Int, Day>,
 }
+  claim lists_additions(@additions, @marks)
+  claim every day: Int { sums_up(@days.get(day) else Day {}, @marks, day) }
+
+pub spec fn lists_additions(additions: [Addition], marks: [Mark]) -> Bool {
+  (every added in additions {
+    0 <= added.position < marks.size
+      and marks[added.position].kind is :batch | :merge
+      and marks[added.position].day.day_number() == added.day
+  })
+    and every i in 0..marks.size {
+      if marks[i].kind is :batch | :merge {
+        any added in additions { added.position == i }
+      }
+    }
+}
+
+spec fn is_reading_on(mark: Mark, day: Int) -> Bool {
+  mark.kind is :reading(_) and mark.day.day_number() == day
+}
+
+spec fn is_turn_on(mark: Mark, day: Int) -> Bool {
+  mark.kind is :turn and mark.day.day_number() == day
+}
+
+spec fn is_last(last: Int?, marks: [Mark], is_wanted: fn(Mark) -> Bool) -> Bool {
+  (if last is some(at) { 0 <= at < marks.size and is_wanted(marks[at]) })
+    and every i in 0..marks.size {
+      if is_wanted(marks[i]) { last is some(at) and i <= at }
+    }
+}
+
+spec fn is_lowest(lowest: Celsius?, marks: [Mark], day: Int) -> Bool {
+  (if lowest is some(least) {
+    any mark in marks {
+      is_reading_on(mark, day) and mark.kind is :reading(reading) and reading.celsius == least
+    }
+  })
+    and every mark in marks {
+      if is_reading_on(mark, day) and mark.kind is :reading(reading) {
+        lowest is some(least) and least <= reading.celsius
+      }
+    }
+}
+
+pub spec fn sums_up(noted: Day, marks: [Mark], day: Int) -> Bool {
+  is_lowest(noted.lowest, marks, day)
+    and is_last(noted.last_reading, marks, mark => is_reading_on(mark, day))
+    and is_last(noted.last_turn, marks, mark => is_turn_on(mark, day))
+}
 
 // `marks` are one windrow's, in the order that they were logged.
 pub fn Diary.new(marks: [Mark]) -> Diary {
+  claim result.marks == marks
+
   var additions = List<Addition>(), days = Map<Int, Day>()
   for position, mark in marks {
+    invariant lists_additions(additions, marks[..position])
+    invariant every other: Int {
+      sums_up(days.get(other) else Day {}, marks[..position], other)
+    }
+
     day = mark.day.day_number()
     if mark.kind.adds_material() { additions.push(Addition { position, day }) }
     days.get_or_insert(day, Day {}).note(mark, position)
@@ -27,7 +83,11 @@ pub fn Diary.new(marks: [Mark]) -> Diary {
   Diary { marks: proof_only(marks), additions, days }
 }
 
-pub fn Diary.on(self, day: Int) -> Day { @days.get(day) else Day {} }
+pub fn Diary.on(self, day: Int) -> Day {
+  claim sums_up(result, @marks, day)
+
+  @days.get(day) else Day {}
+}
 
 fn Day.note(edit self, mark: Mark, position: Int) {
   if mark.kind is :turn { @last_turn = position }

@@ -1,6 +1,6 @@
 // Judges whether a windrow is sanitized. The spec functions say what that means, and are only for
 // proofs. Days here are numbered, as by `Date.day_number`.
-import ./diary { Day, Diary }
+import ./diary { Day, Diary, sums_up }
 import ./records { Evidence, Mark, Policy }
 
 // Consecutive qualifying days, and how many of them had a turn.
@@ -26,6 +26,16 @@ spec fn restarts_count(mark: Mark) -> Bool { mark.kind is :batch | :merge }
 spec fn since_restart(marks: [Mark]) -> [Mark] {
   last = marks.find_last_where(mark => restarts_count(mark)) else return []
   marks[last + 1..]
+}
+
+spec fn has_material(marks: [Mark]) -> Bool {
+  any mark in marks { restarts_count(mark) }
+}
+
+spec fn is_last_filled_on(marks: [Mark], day: Int) -> Bool {
+  (any mark in marks { restarts_count(mark) and day_of(mark) == day }) and every mark in marks {
+    if restarts_count(mark) { day_of(mark) <= day }
+  }
 }
 
 spec fn is_read(marks: [Mark], day: Int) -> Bool {
@@ -61,6 +71,12 @@ pub spec fn sanitizes(policy: Policy, marks: [Mark], today: Int, first_day: Int,
     })
     and (every day in first_day..end { qualifies(policy, marks, day) })
     and turns_during(since_restart(marks), first_day, end) >= policy.turns
+}
+
+pub spec fn has_run(policy: Policy, marks: [Mark], today: Int) -> Bool {
+  any first_day: Int {
+    any end: Int { sanitizes(policy, marks, today, first_day, end) }
+  }
 }
 
 // Whether someone who looks up that day in the log will find what `setback` says.
@@ -117,13 +133,31 @@ pub fn judge(policy: Policy, marks: [Mark], today: Int) -> Verdict {
 // What bears on a decision that was made on `today`, when only `logged` of the marks were there:
 // those, and any that were logged since for an earlier day.
 pub spec fn as_of(marks: [Mark], logged: Int, today: Int) -> [Mark] {
-  if not 0 <= logged <= marks.size { return marks }
+  require logged >= 0
+  claim every mark in result {
+    any i in 0..marks.size { marks[i] == mark and (i < logged or day_of(mark) < today) }
+  }
+
+  claim every i in 0..marks.size {
+    if i < logged or day_of(marks[i]) < today { result.has(marks[i]) }
+  }
+
+  if logged > marks.size { return marks }
   marks[..logged] + marks[logged..].filter(mark => day_of(mark) < today)
 }
 
 fn judge_as_of(policy: Policy, diary: Diary, logged: Size, today: Int) -> Verdict {
   spec marks = as_of(diary.marks, logged, today)
   spec recent = since_restart(marks)
+  claim if result is :sanitized(run) {
+    sanitizes(policy, marks, today, run.first_day, run.first_day + run.days)
+      and run.turns == turns_during(recent, run.first_day, run.first_day + run.days)
+  } else {
+    not has_run(policy, marks, today)
+  }
+
+  claim if result is :sanitized(run) | :counting(run, _) { run.turns <= run.days }
+  claim if result is :counting(run, setback) { explains(setback, policy, marks, run.first_day - 1) }
 
   restart = latest_restart(diary, logged, today) else return :no_material
   start = restart.day + 1
@@ -143,6 +177,7 @@ fn judge_as_of(policy: Policy, diary: Diary, logged: Size, today: Int) -> Verdic
 
     proof turns_add_up(recent, run.first_day, day, day + 1)
     noted = diary.on(day)
+    proof diary_agrees(policy, diary.marks, logged, today, restart, noted, day)
     if setback_on(noted, policy, restart) is some(cause) {
       run = Run { first_day: day + 1, days: 0, turns: 0 }
       setback = cause
@@ -164,17 +199,47 @@ fn judge_as_of(policy: Policy, diary: Diary, logged: Size, today: Int) -> Verdic
   :counting(run, setback)
 }
 
+// Whether `doubt` is true of the marks, and no cause that comes before it is.
+pub spec fn is_first_cause(doubt: Doubt, evidence: Evidence, marks: [Mark]) -> Bool {
+  (policy, first_day) = (evidence.policy, evidence.first_day.day_number())
+  end = first_day + evidence.days
+  was_filled_before = has_material(marks) and every mark in marks {
+    if restarts_count(mark) { day_of(mark) < first_day }
+  }
+
+  match doubt {
+    :no_material => not has_material(marks)
+    :set_back(:material_added, day) => day >= first_day and is_last_filled_on(marks, day)
+    :set_back(setback, day) => was_filled_before
+      and first_day <= day < end
+      and explains(setback, policy, marks, day)
+      and (setback is :cool_day) == is_cool(policy, marks, day)
+      and every earlier in first_day..day { qualifies(policy, marks, earlier) }
+    :too_few_turns => was_filled_before
+      and (every day in first_day..end { qualifies(policy, marks, day) })
+      and (evidence.days < policy.days
+        or turns_during(since_restart(marks), first_day, end) < policy.turns)
+  }
+}
+
 // Judges a release again. It was approved on `today`, after `logged` of the diary's marks. Returns
 // none if any run sanitizes the pile, even one that isn't the evidence's.
 pub fn find_doubt(evidence: Evidence, diary: Diary, logged: Size, today: Int) -> Doubt? {
+  require evidence.first_day.day_number() + evidence.days <= today  // as `State.rules` saw to
+  spec marks = as_of(diary.marks, logged, today)
+  claim (result is none) == has_run(evidence.policy, marks, today)
+  claim if result is some(doubt) { is_first_cause(doubt, evidence, marks) }
+
   if judge_as_of(evidence.policy, diary, logged, today) is :sanitized(_) { return none }
   restart = latest_restart(diary, logged, today) else return :no_material
   first_day = evidence.first_day.day_number()
   if restart.day >= first_day { return :set_back(:material_added, restart.day) }
   for day in first_day..first_day + evidence.days {
-    if setback_on(diary.on(day), evidence.policy, restart) is some(cause) {
-      return :set_back(cause, day)
-    }
+    invariant every earlier in first_day..day { qualifies(evidence.policy, marks, earlier) }
+
+    noted = diary.on(day)
+    proof diary_agrees(evidence.policy, diary.marks, logged, today, restart, noted, day)
+    if setback_on(noted, evidence.policy, restart) is some(cause) { return :set_back(cause, day) }
   }
 
   :too_few_turns
@@ -185,13 +250,98 @@ pub fn find_doubt(evidence: Evidence, diary: Diary, logged: Size, today: Int) ->
 data Restart { position: Int, day: Int }
 
 fn latest_restart(diary: Diary, logged: Size, today: Int) -> Restart? {
+  spec marks = as_of(diary.marks, logged, today)
+  claim if result is some(restart) {
+    is_last_restart(restart.position, diary.marks, logged, today)
+      and is_last_filled_on(marks, restart.day)
+  } else {
+    not has_material(marks)
+  }
+
   var latest: Restart? = none
-  for added in diary.additions {
+  for done, added in diary.additions {
+    invariant every earlier in diary.additions[..done] {
+      if earlier.position < logged or earlier.day < today {
+        latest is some(restart)
+          and earlier.position <= restart.position
+          and earlier.day <= restart.day
+      }
+    }
+
+    invariant if latest is some(restart) {
+      restarts_as_of(restart.position, diary.marks, logged, today)
+        and any i in 0..diary.marks.size {
+          restarts_as_of(i, diary.marks, logged, today) and day_of(diary.marks[i]) == restart.day
+        }
+    }
+
     if added.position >= logged and added.day >= today { continue }
-    latest = Restart { position: added.position, day: max(added.day, latest?.day else added.day) }
+    so_far = latest else Restart { position: added.position, day: added.day }
+    latest = Restart {
+      position: max(so_far.position, added.position),
+      day: max(so_far.day, added.day),
+    }
   }
 
   latest
+}
+
+// Whether there's a batch or a merge at `at`, which `as_of` keeps.
+spec fn restarts_as_of(at: Int, all: [Mark], logged: Int, today: Int) -> Bool {
+  0 <= at < all.size and restarts_count(all[at]) and (at < logged or day_of(all[at]) < today)
+}
+
+spec fn is_last_restart(at: Int, all: [Mark], logged: Int, today: Int) -> Bool {
+  restarts_as_of(at, all, logged, today)
+    and every i in at + 1..all.size { not restarts_as_of(i, all, logged, today) }
+}
+
+// `as_of` drops nothing that's for a day before `today`, so one diary serves for every decision.
+proof fn diary_agrees(
+  policy: Policy,
+  all: [Mark],
+  logged: Size,
+  today: Int,
+  restart: Restart,
+  noted: Day,
+  day: Int,
+) {
+  require is_last_restart(restart.position, all, logged, today)
+    and sums_up(noted, all, day)
+    and day < today
+
+  spec marks = as_of(all, logged, today)
+  claim noted.is_turned_after(restart.position) == is_turned(since_restart(marks), day)
+  claim noted.is_read_after(restart.position) == is_read(since_restart(marks), day)
+  claim (noted.last_reading is not none) == is_read(marks, day)
+  claim noted.is_below(policy.celsius) == is_cool(policy, marks, day)
+
+  recent_as_of(all, logged, today, restart.position)
+}
+
+proof fn recent_as_of(all: [Mark], logged: Size, today: Int, at: Int) {
+  require is_last_restart(at, all, logged, today)
+
+  spec recent = since_restart(as_of(all, logged, today))
+  claim every mark in recent {
+    any i in at + 1..all.size { all[i] == mark }
+  }
+
+  claim every i in at + 1..all.size {
+    if day_of(all[i]) < today { recent.has(all[i]) }
+  }
+
+  (before, after) =
+    (as_of(all[..at], logged, today), as_of(all[at + 1..], max(logged - at - 1, 0), today))
+  if at >= logged {
+    prove all[logged..] == all[logged..at] + [all[at]] + all[at + 1..]
+    filter_join(all[logged..at] + [all[at]], all[at + 1..], mark => day_of(mark) < today)
+    filter_join(all[logged..at], [all[at]], mark => day_of(mark) < today)
+  }
+
+  prove as_of(all, logged, today) == before + [all[at]] + after
+  prove every mark in after { not restarts_count(mark) }
+  prove recent == after
 }
 
 // Returns none if the day qualifies.
