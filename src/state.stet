@@ -79,12 +79,23 @@ pub fn State.marks_of(self, name: Str) -> List<Mark> {
   // fresh material.
   claim result == @rows_of(name).map(row => row.1.mark())
 
+  @map_records(name, (_, record) => record.mark())
+}
+
+// Returns what `to_item` makes of each of a windrow's records and its entry's number, in order.
+pub fn State.map_records<T: Plain + Equal>(
+  self,
+  name: Str,
+  to_item: pure fn(Int, Record) -> T,
+) -> List<T> {
+  claim result == @rows_of(name).map(row => to_item(row.0, row.1))
+
   // A proof can follow the order of a loop, but not that of the walk's `values`.
   spec own = @rows_of(name)
   spec var rows: [(Int, Record)] = []
-  var found = List<Mark>()
+  var found = List<T>()
   for row in @records.all_with_key(it => it.windrow, name) {
-    invariant found == rows.map(done => done.1.mark())
+    invariant found == rows.map(done => to_item(done.0, done.1))
     invariant rows.strictly_sorted((a, b) => a.0 < b.0)
     invariant every done in rows { @records.row(done.0) == done.1 and done.1.windrow == name }
     invariant every done in rows {
@@ -96,7 +107,7 @@ pub fn State.marks_of(self, name: Str) -> List<Mark> {
     invariant every wanted in own { rows.has(wanted) or _rest.rows_left().has(wanted.0) }
 
     spec rows = rows + [(row.key(), row.value())]
-    found.push(row.read(record => record.mark()))
+    found.push(row.read(record => to_item(row.key(), record)))
   }
 
   // Two lists in the same strict order that have the same members are equal.
@@ -106,13 +117,16 @@ pub fn State.marks_of(self, name: Str) -> List<Mark> {
 }
 
 // A windrow's records with their entries' numbers, lowest first. This doesn't use the index.
-spec fn State.rows_of(self, name: Str) -> [(Int, Record)] {
-  @records.entries().filter(row => row.1.windrow == name)
-}
+pub spec fn State.rows_of(self, name: Str) -> [(Int, Record)] {
+  claim result.strictly_sorted((a, b) => a.0 < b.0)
+  claim every row in result { @records.row(row.0) == row.1 and row.1.windrow == name }
+  claim every number: Int {
+    if @records.row(number) is some(record) and record.windrow == name {
+      result.has((number, record))
+    }
+  }
 
-// Returns how many of a windrow's records were logged before that entry.
-pub fn State.count_before(self, name: Str, entry: Int) -> Size {
-  @records.all_with_key(it => it.windrow, name).before(entry).count()
+  @records.entries().filter(row => row.1.windrow == name)
 }
 
 // Returns the number of the entry that recalled a release.
