@@ -25,14 +25,13 @@ data BatchView is Json {
 
 fn view(edit tracer: Tracer, entry: Int, record: Record) -> BatchView {
   :batch(batch) = record.fact else panic("only batches are shown here")
-  trail = tracer.trail(entry, record)
   BatchView {
     entry,
     windrow: record.windrow,
     day: record.day,
     kg: batch.kg,
     material: batch.material,
-    now_in: trail.now_in(tracer.state),
+    now_in: tracer.trail(entry, record).now_in,
   }
 }
 
