@@ -29,9 +29,17 @@ pub data HistoryIndexes { windrow: store.Index<Text>, recall: store.Index<Int> }
 
 pub HistoryIndexes is store.Indexes<Int, Entry> {
   fn add_keys(edit self, _number: Int, entry: Entry) {
+    claim every release: Int {
+      @recall.has(release) == ((old @recall).has(release) or recalls(entry, release))
+    }
+
     for name in entry.event.windrows() { @windrow.add(name) }
     if entry.event is :recalled(recall) { @recall.add_unique(recall.release) }
   }
+}
+
+spec fn recalls(entry: Entry, release: Int) -> Bool {
+  entry.event is :recalled(recall) and recall.release == release
 }
 
 // A reading is found by its windrow, its day and its temperature in tenths of a degree.
@@ -131,6 +139,10 @@ pub spec fn State.rows_of(self, name: Str) -> [(Int, Record)] {
 
 // Returns the number of the entry that recalled a release.
 pub fn State.recall_of(self, release: Int) -> Int? {
+  claim every number: Int {
+    (result == number) == (@history.row(number) is some(entry) and recalls(entry, release))
+  }
+
   (number, _) = try @history.find(it => it.recall, release)
   number
 }
