@@ -7,6 +7,14 @@ import ./state { State }
 // What a release is judged on: its windrow's records that were logged before it, and those logged
 // since for a day before its own.
 spec fn grounds(state: State, entry: Int, release: Record) -> [Mark] {
+  claim every number: Int {
+    if state.records.row(number) is some(record)
+        and record.windrow == release.windrow
+        and bears_on((number, record), entry, release) {
+      result.has(record.mark())
+    }
+  }
+
   state.rows_of(release.windrow)
     .filter(row => bears_on(row, entry, release))
     .map(row => row.1.mark())
@@ -38,6 +46,17 @@ pub fn Review.doubt(edit self, entry: Int, release: Record, evidence: Evidence) 
   spec marks = grounds(old @state, entry, release)
   claim (result is none) == has_run(evidence.policy, marks, release.day.day_number())
   claim if result is some(doubt) { is_first_cause(doubt, evidence, marks) }
+
+  // No load is called sound if waste went in too shortly before, however late that was logged.
+  spec release_day = release.day.day_number()
+  claim every number: Int {
+    if result is none
+        and old @state.records.row(number) is some(record)
+        and record.windrow == release.windrow
+        and record.fact is :batch(_) | :merge(_) {
+      not release_day - evidence.policy.days <= record.day.day_number() < release_day
+    }
+  }
 
   (state, name) = (@state, release.windrow)
   kept = @diaries.get_or_insert_by(name, () => NumberedDiary(state, name))
