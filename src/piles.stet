@@ -95,7 +95,6 @@ pub fn arrivals(state: State, name: Str) -> List<Arrival> {
     }
 
     proof earlier_rows_come_first(rows, done)
-    prove kg == balance_before(state, name, step.entry)
     if step.is_arrival {
       found.push(Arrival { entry: step.entry, begins_pile: kg == 0 })
     }
@@ -109,12 +108,6 @@ pub fn arrivals(state: State, name: Str) -> List<Arrival> {
 proof fn earlier_rows_come_first(rows: [(Int, Record)], at: Int) {
   require rows.strictly_sorted((a, b) => a.0 < b.0) and 0 <= at < rows.size
   claim identical(rows.filter(row => row.0 < rows[at].0), rows[..at])
-
-  prove identical(rows, rows[..at] + rows[at..])
-
-  filter_join(rows[..at], rows[at..], row => row.0 < rows[at].0)
-  filter_all(rows[..at], row => row.0 < rows[at].0)
-  filter_none(rows[at..], row => row.0 < rows[at].0)
 }
 
 // Returns the entries of the batches and merges that made up the windrow's pile just before `at`.

@@ -333,15 +333,9 @@ proof fn recent_as_of(all: [Mark], logged: Size, today: Int, at: Int) {
 
   (before, after) =
     (as_of(all[..at], logged, today), as_of(all[at + 1..], max(logged - at - 1, 0), today))
-  if at >= logged {
-    prove all[logged..] == all[logged..at] + [all[at]] + all[at + 1..]
-    filter_join(all[logged..at] + [all[at]], all[at + 1..], mark => day_of(mark) < today)
-    filter_join(all[logged..at], [all[at]], mark => day_of(mark) < today)
-  }
 
   prove as_of(all, logged, today) == before + [all[at]] + after
   prove every mark in after { not restarts_count(mark) }
-  prove recent == after
 }
 
 // Returns none if the day qualifies.

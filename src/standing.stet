@@ -61,6 +61,8 @@ pub fn Review.doubt(edit self, entry: Int, release: Record, evidence: Evidence) 
   (state, name) = (@state, release.windrow)
   kept = @diaries.get_or_insert_by(name, () => NumberedDiary(state, name))
   logged = kept.entries.partition_point(number => number < entry)
+
+  // The diary goes by position, and the claims by entry.
   proof position_stands_for_entry(state.rows_of(name), logged, entry, release)
   prove as_of(kept.diary.marks, logged, release.day.day_number()) == marks
   sanitation.find_doubt(evidence, kept.diary, logged, release.day.day_number())
@@ -99,17 +101,9 @@ pub proof fn standing_is_settled(earlier: State, later: State, entry: Int, relea
 
   was = earlier.rows_of(release.windrow).filter(row => bears_on(row, entry, release))
   now = later.rows_of(release.windrow).filter(row => bears_on(row, entry, release))
-  prove every row in was { now.has(row) } by {
-    prove earlier.records.row(row.0) == row.1 and bears_on((row.0, row.1), entry, release)
-    prove later.records.row(row.0) == row.1
-    prove later.rows_of(release.windrow).has(row)
-  }
+  prove every row in was { now.has(row) } by { prove later.rows_of(release.windrow).has(row) }
 
-  prove every row in now { was.has(row) } by {
-    prove later.records.row(row.0) == row.1 and bears_on((row.0, row.1), entry, release)
-    prove earlier.records.row(row.0) == row.1
-    prove earlier.rows_of(release.windrow).has(row)
-  }
+  prove every row in now { was.has(row) } by { prove earlier.records.row(row.0) == row.1 }
 
   same_members_sorted(was, now, (a, b) => a.0 < b.0)
 }

@@ -89,7 +89,6 @@ pub fn Tracer.trail(edit self, entry: Int, batch: Record) -> Trail {
 
   var stay = @stay(batch.windrow, entry), visits = List<Stay>()
   while carried_on(@state, stay) is some((merge_entry, merge)) {
-    invariant identical(@state, state) and stay.is_true(state)
     invariant every left in visits { not has_mass(state, left.windrow) }
     invariant every name: Text {
       every at: Int {
