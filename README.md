@@ -12,6 +12,29 @@ Supervisors are trusted. One alone can enter past days, strike out a batch or a 
 weight or lower the policy, and then approve a release on that. The history is the check on them: it
 keeps each of those with who did it and when, and everyone with a token can read it.
 
+## After a release
+A release is final, but it's judged again whenever it's shown: as on its own day, by the policy in
+its evidence, and on its windrow's records as now corrected. Records that were logged after it count
+only if they're for an earlier day. It's `sound` if any run sanitizes the pile. Otherwise it's
+`in_doubt`, and its `doubt` has the first `cause` that applies:
+
+1. `no_material`.
+2. `material_added` on or after the evidence's first day, with the latest such `day`.
+3. `cool_day`, `readings_discarded` or `no_readings`, with the first such `day` of the evidence's run.
+4. `too_few_turns`.
+
+A release holds the batches that were in its pile, and any that were logged in its windrow afterwards
+for an earlier day. A merge brings the batches of its source's last pile, unless the source had
+nothing left. A batch or a merge that arrives at a balance of exactly 0 kg begins a new pile.
+
+**Tracing goes by recorded weights, so it can name too many batches or too few.** A windrow that was
+cleared with 1 kg still on record passes its old batches on to the next pile. One that's recorded as
+empty while some compost remains passes on none.
+
+A supervisor can recall any release, once, to record that the customer was told not to use the load.
+That changes no mass, sanitation or standing. Once a recall is saved, a version from before recalls
+can't open the data.
+
 ## Running it
 
     stet build
@@ -39,6 +62,10 @@ A supervisor may give an earlier day, which lets this reach a release at once.
     sue /history/6/corrections '{"celsius":58,"reason":"typo"}'
     sue /windrows/north/releases '{"kg":400,"destination":"Hill Farm"}'   # approved
     sue /windrows/north
+    sue /history/4/corrections '{"celsius":45,"reason":"faulty probe"}'
+    sue '/releases?standing=in_doubt&recalled=false'                      # entry 8, cool_day
+    sue /releases/8/batches
+    sue /releases/8/recalls '{"reason":"not sanitized"}'
 
 ## Routes
 Anyone with a token may read, and a supervisor may do whatever a worker may.
@@ -52,11 +79,16 @@ Anyone with a token may read, and a supervisor may do whatever a worker may.
 | `POST /windrows/:name/losses` | worker | `kg`, `reason` |
 | `POST /windrows/:name/merges` | worker | `from`, a windrow that goes wholly into this one |
 | `POST /windrows/:name/releases` | supervisor | `kg`, `destination` |
+| `POST /releases/:entry/recalls` | supervisor | `reason` |
 | `POST /policy` | supervisor | `celsius`, from 40 to 120, `days`, `turns` |
 | `POST /history/:entry/corrections` | supervisor | `reason`, and one of `kg`, `celsius` and `"void":true` |
 | `GET /policy` | anyone | The current requirements |
 | `GET /windrows` | anyone | Each windrow's mass balance |
 | `GET /windrows/:name` | anyone | Its balance, and how far its sanitation has got |
+| `GET /releases/:entry` | anyone | A release, its `standing`, and any `doubt` and `recall`, which is an entry |
+| `GET /releases` | anyone | Releases, oldest first. The filters `standing`, `recalled` (`true` or `false`) and `batch` (an entry) combine |
+| `GET /batches/:entry` | anyone | A batch as corrected, and `now_in`, the windrow that has it, if any |
+| `GET /releases/:entry/batches` | anyone | The batches that a release holds, oldest first |
 | `GET /history`, `/history/:entry`, `/windrows/:name/history` | anyone | Entries, oldest first |
 
 - A batch, a reading, a turn or a loss is for today, unless a supervisor gives an earlier `day`.
@@ -64,6 +96,8 @@ Anyone with a token may read, and a supervisor may do whatever a worker may.
   `Idempotency-Key` header, which is remembered for a day.
 - A list takes `limit`, of up to 200, and `from`, which is the previous page's `next`. Any other
   `from`, such as an entry's number, gets the first page.
+- Filters apply before paging, and a malformed one gets 400. A release's or a batch's entry that's
+  unknown, of another kind or struck out gets 404, in the `batch` filter too.
 - A refusal has a code and a reason, as in `{"error":"not_sanitized","message":"2027-01-03 had a
   cool reading, and since then the pile has 0 of 2 whole hot days and 0 of 1 turns"}`.
 - `GET /healthz` needs no token.
@@ -96,9 +130,21 @@ These hold for whatever any route saves. The rules on saved data are also checke
   What that check answers is only tested.
 - A windrow that was merged away takes no new records, and no windrow is ever removed.
 
+**Standing, tracing and recalls**
+- A release is judged sound exactly when its records, as described above, show a sanitizing run.
+  Nothing else bears on it, so a new policy, passing days, a recall and material added for its day or
+  later never change its standing. A doubt's cause and day are true, and no earlier cause applies.
+- No release is judged sound if a batch or a merge went into its windrow too few days before it for
+  a run, however late that was logged.
+- Tracing a batch forward finds a release exactly when tracing that release back finds the batch, and
+  both follow the rules above, as does `now_in`. No merge loses a batch whose pile still had mass.
+- A recall is of a release, names its windrow, and is that release's only one. It changes no record
+  and no mass.
+- That the routes show those answers, and filter and page them rightly, is only tested.
+
 **Roles and the history**
-- Every route but `GET /healthz` needs a token. Only a supervisor releases, corrects or sets the
-  policy, and an auditor changes nothing.
+- Every route but `GET /healthz` needs a token. Only a supervisor releases, recalls, corrects or
+  sets the policy, and an auditor changes nothing.
 - A correction changes a batch's or a loss's weight or a reading's temperature, or strikes a record
   out, and does nothing else to the record. A release is never changed or struck out.
 - Every change adds an entry in its caller's name, every entry took effect as it says, and no entry
@@ -109,12 +155,14 @@ These hold for whatever any route saves. The rules on saved data are also checke
 - "Today" is what `calendar.date_at` makes of the machine's clock and `TIME_ZONE`. The routes and
   the rules both ask it, and it's only tested. Nothing notices a clock that's wrong.
 - They assume that a request's memory and time don't run out. If they do, it saves nothing.
-- They're about what's saved, and not about requests or replies. They don't say that a fair request
-  succeeds, that a change finishes, or that a reading or a weight is honest.
+- They're about what's saved and what's worked out from it, and not about requests or replies. They
+  don't say that a fair request succeeds, that a change finishes, or that a reading or a weight is
+  honest.
 
 **Checked at run time, but not proved:** that a merge's source is still in that pile when the merge
 is struck out, that each later merge of that pile has its record, and that a windrow's totals stay
-within 10^18 kg. Otherwise the change saves nothing.
+within 10^18 kg. Otherwise the change saves nothing. A read likewise checks that a release's run
+ended before its day, and that a merge's windrows exist.
 
 **Only tested:** which person and role a token stands for, that strangers learn nothing from a
 refusal, and that no token is saved, logged or shown. So are that requests and replies carry the
@@ -123,4 +171,5 @@ approvals, retries, crashes and disk faults, and that workers' records get the s
 full windrow as from any other. The tests compare the server with a plain model, through late
 entries, new policies and every kind of correction. They fill one windrow with 100,000 readings, and
 another with 140,000 batches. They also open data from when every turn counted and a policy could be
-below 40 °C.
+below 40 °C. A script checks that lists of releases come within two seconds with 200 windrows, 60,000
+readings and 4,000 releases.
