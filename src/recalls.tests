@@ -94,3 +94,11 @@ test "whatever fails, a recall that's retried is saved once and kept" with scena
     expect auditor().get("/history").int_at("entries.size") == 10
   })
 }
+
+// The first test has this race too, but its restarts leave time for few orders.
+test "of two recalls at the same time, just one is saved" with scenarios {
+  with_release((_, released) => {
+    statuses = simulate(only: [], () => tasks.map_index(2, _ => send_recall(released).status()))
+    expect statuses.sorted() == [201, 409]
+  })
+}
