@@ -1,16 +1,23 @@
 # Notes
 
+## Open questions
+- Should a merge be restorable once its source has been used again? The ticket on restoring says "a
+  record of any kind", but then rules 1, 2, 3 or 14 would break, so it's refused (rule 18). Strike
+  out the later records first, or merge the piles afresh. A release can't be struck out, so after one
+  only a fresh merge is left.
+
 ## What must always hold
 1. No compost leaves without an unbroken run of hot days that has the required turns. A cool day or
    a day without readings breaks the run.
 2. Fresh material or a merge starts the count over, whatever the parts had earned.
 3. No more is released than was weighed in, less what was lost, even across merges, corrections and
    simultaneous approvals.
-4. Only a supervisor approves or recalls a release, sets the requirements or corrects a record. An
-   auditor changes nothing, and someone without a token sees nothing.
+4. Only a supervisor approves or recalls a release, sets the requirements, or corrects or restores a
+   record. An auditor changes nothing, and someone without a token sees nothing.
 5. Every change is in the history with who made it, and nothing there is ever altered or lost.
    What the history says was done, was done.
-6. Nothing is for a later day. A release, a merge and a worker's record are always for today.
+6. Nothing is for a later day. A release, a merge and a worker's record are always for the day that
+   they're logged.
 7. A release is final, and keeps the policy and the run that it was approved on, even if a later
    correction undoes that run.
 8. A correction changes a batch's or a loss's weight or a reading's temperature, or strikes out any
@@ -28,6 +35,13 @@
 14. A release lists a batch exactly when that batch's filter lists the release, and no merge loses a
     batch whose pile still had mass.
 15. A release is recalled once at most. Neither doubt nor a recall alters its entry or frees its mass.
+16. Only a record that's struck out at present is restored. It comes back under its own number, just
+    as it was when it was last struck out, and the history keeps the strike and the restoration.
+17. Striking out a record and restoring it straight away leaves every balance, sanitation, standing
+    and trace as it was.
+18. No restoration leaves a merge's source with a batch, a merge, a loss or a release that was logged
+    after that merge, or with a reading that was logged after it for a later day. The merged pile's
+    count and tracing would miss them.
 
 ## Other rules
 - A sanitized pile stays so as it cools, since compost cures before it leaves. A cool or unread day
@@ -69,6 +83,17 @@
   can be struck out once later batches cover it.
 - A correction is in the history of its record's own windrow, and not of the piles that it was later
   merged into. An auditor follows each merge to its source's history.
+- A restoration is refused with 409 if it would break a rule above:
+  - `not_enough_mass`, for a loss that's more than its windrow, or a pile that it went into, has left.
+  - `merged_away`, for a merge whose source is in another merge by now, and for a record that rule 18
+    keeps out of a windrow that's merged away. That windrow's other records can be restored.
+  - `source_in_use`, for a merge whose source has a record that rule 18 forbids. A hot reading counts
+    too, since a correction or a new policy could make it a cool one.
+  - `future_day`, for a record that was logged while the clock was ahead, until its day comes. That
+    holds even straight after its strike, since rule 6 outranks rule 17.
+- A restored merge brings what its source has as now corrected, even if a weight there was corrected,
+  struck out or restored in the meantime. Its restoration also has `from`, and is in both windrows'
+  histories.
 - Tracing follows a windrow's records as now corrected, in the order logged. So a loss that's entered
   late lowers the balance where it was logged, and a merge weighs what its source is now found to
   have had left, whatever its entry says.
