@@ -16,6 +16,7 @@ import ./merges
 import ./policy
 import ./recalls
 import ./releases
+import ./restorations
 import ./state { database }
 import ./windrows
 import ./yard_work
@@ -34,6 +35,7 @@ fn add_routes(edit router: http.Router<Text>) {
   recalls.add_routes(edit router)
   batches.add_routes(edit router)
   corrections.add_routes(edit router)
+  restorations.add_routes(edit router)
   history.add_routes(edit router)
   router.health("/healthz", () => true)
 }

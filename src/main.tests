@@ -8,8 +8,8 @@ import server/scenarios { Reply, TestClient, kill, power_loss, start }
 import ./model { Approval, Deed, Degrees, Line, Needs, Pile, Streak, Yard }
 import ./scenes {
   add_batch, add_loss, add_reading, add_turn, auditor, available, build_windrow, entries_in, merge,
-  next_day, release, releases_with, reweigh, sanitize, send_recall, set_celsius, set_policy,
-  supervisor, void, with_server, worker,
+  next_day, release, releases_with, send_restoration, reweigh, sanitize, send_recall, set_celsius,
+  set_policy, supervisor, void, with_server, worker,
 }
 
 type Load = Int where 1 <= it <= 6
@@ -355,6 +355,10 @@ fn set_up_yard(name: Str) -> Customer {
   )
   reading = add_reading(pile, "6").int_at("entry")
   _ = (set_celsius(reading, 60), void(reading))
+
+  // A restoration only works again if its record is left struck out.
+  turn = add_turn(pile).int_at("entry")
+  _ = (void(turn), send_restoration(turn), void(turn))
   sanitize([pile])
   released = release(pile, 1)
   expect released.status() == 201 and send_recall(released.int_at("entry")).status() == 201
@@ -366,6 +370,7 @@ fn set_up_yard(name: Str) -> Customer {
       (worker(), "POST /windrows/:name/releases"),
       (worker(), "POST /releases/:entry/recalls"),
       (worker(), "POST /history/:entry/corrections"),
+      (worker(), "POST /history/:entry/restorations"),
     ],
   }
 }

@@ -108,6 +108,9 @@ pub data Opening { windrow: WindrowName }
 // `corrects` is the number of the record's own entry. A record that was struck out has no `now`.
 pub data Correction { corrects: Int, reason: Words, was: Record, now: Record? }
 
+// A record that was struck out counts again. `restores` is the number of the record's own entry.
+pub data Restoration { restores: Int, windrow: Text, reason: Words }
+
 // The customer was told not to use a load. `release` is the number of that release's entry.
 pub data Recall { release: Int, windrow: Text, reason: Words }
 
@@ -118,6 +121,7 @@ pub type Event =
   | recorded(Record)
   | corrected(Correction)
   | recalled(Recall)
+  | restored(Restoration)
 
 pub Event is Json { tag = :member("action") }
 
@@ -131,5 +135,6 @@ pub fn Event.windrows(self) -> List<Text> {
     :recorded(record) => record.windrows()
     :corrected(correction) => correction.was.windrows()
     :recalled(recall) => [recall.windrow]
+    :restored(restoration) => [restoration.windrow]
   }
 }

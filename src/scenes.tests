@@ -123,6 +123,10 @@ pub fn void(entry: Int) -> Reply {
   supervisor().post("/history/{entry}/corrections", `{"void":true,"reason":"wrong windrow"}`)
 }
 
+pub fn send_restoration(entry: Int, client: TestClient = supervisor()) -> Reply {
+  client.post("/history/{entry}/restorations", `{"reason":"wrong number"}`)
+}
+
 pub fn set_celsius(entry: Int, celsius: Degrees) -> Reply {
   body = json.object().put("celsius", celsius).put("reason", "misread").finish()
   supervisor().post("/history/{entry}/corrections", body)
@@ -176,4 +180,14 @@ pub fn entries_in(page: Reply, list: Str) -> List<Int> {
 
 pub fn releases_with(filter: Str) -> List<Int> {
   entries_in(auditor().get("/releases?{filter}"), "releases")
+}
+
+pub fn batches_in(released: Int) -> List<Int> {
+  entries_in(auditor().get("/releases/{released}/batches"), "batches")
+}
+
+pub fn now_in(batch: Int) -> Text? {
+  shown = auditor().get("/batches/{batch}")
+  expect shown.status() == 200
+  if shown.contains("now_in") { shown.text_at("now_in") } else { none }
 }

@@ -24,8 +24,11 @@ pub fn Windrow.available(self) -> Int {
 
 pub type Windrows = store.Table<Text, Windrow>  // by name
 
-// A recall is found by its release's number.
-pub data HistoryIndexes { windrow: store.Index<Text>, recall: store.Index<Int> }
+pub data HistoryIndexes {
+  windrow: store.Index<Text>,
+  recall: store.Index<Int>,  // by its release's number
+  strike: store.Index<Int>,  // by the number of the record that it struck out
+}
 
 pub HistoryIndexes is store.Indexes<Int, Entry> {
   fn add_keys(edit self, _number: Int, entry: Entry) {
@@ -35,6 +38,9 @@ pub HistoryIndexes is store.Indexes<Int, Entry> {
 
     for name in entry.event.windrows() { @windrow.add(name) }
     if entry.event is :recalled(recall) { @recall.add_unique(recall.release) }
+    if entry.event is :corrected(correction) and correction.now is none {
+      @strike.add(correction.corrects)
+    }
   }
 }
 
@@ -147,6 +153,14 @@ pub fn State.recall_of(self, release: Int) -> Int? {
   number
 }
 
+// Returns a record that's struck out at present, as it was at its latest strike.
+pub fn State.struck_out(self, number: Int) -> Record? {
+  if @records.has(number) { return none }
+  latest = try @history.all_with_key(it => it.strike, number).keys().last()
+  some(:corrected(strike)) = @history.get(latest)?.event else panic("a strike is a correction")
+  strike.was
+}
+
 // Returns the merge that took a windrow away, and its entry's number.
 pub fn State.merge_of(self, source: Str) -> (Int, Record)? { @records.find(it => it.merge, source) }
 
@@ -213,6 +227,7 @@ pub State is saved_state.Stored {
         some(:recorded(record)) => key == number and was is none and now == record
         some(:corrected(correction)) =>
           key == correction.corrects and was == correction.was and now == correction.now
+        some(:restored(restoration)) => key == restoration.restores
         else => false
       })
       and (policy == before.policy
@@ -228,11 +243,21 @@ pub State is saved_state.Stored {
       some(:recorded(record)) => records.get(key) == record
       some(:corrected(correction)) => before.records.get(correction.corrects) == correction.was
         and records.get(correction.corrects) == correction.now
+      some(:restored(restoration)) => not before.records.has(restoration.restores)
+        and records.get(restoration.restores)?.windrow == restoration.windrow
       some(:recalled(_)) | none => true
     })
 
     kept_took_effect = tx.keeps_rule("every entry in the history took effect", took_effect)
     proved require kept_took_effect
+
+    // A record that's added under an earlier number is a restored one.
+    as_struck = records.all_changes(before.records, (key, was, now) => {
+      if was is none and key != number { now == before.struck_out(key) } else { true }
+    })
+
+    kept_as_struck = tx.keeps_rule("a record is restored as it was last struck out", as_struck)
+    proved require kept_as_struck
 
     is_allowed = history.all_changes(before.history, (_, _, entry) => {
       entry is some(added) and added.role.rank == tx.role and may_log(added.role, added.event)
@@ -302,8 +327,8 @@ pub State is saved_state.Stored {
     proved require kept_windrows_stay
 
     // A batch there would reach the pile that it went into, without restarting that pile's count.
-    only_standing = records.all_changes(before.records, (_, was, now) => match (was, now) {
-      (none, some(added)) => after.is_standing(added.windrow)
+    only_standing = records.all_changes(before.records, (key, was, now) => match (was, now) {
+      (none, some(added)) if key == number => after.is_standing(added.windrow)
       else => true
     })
 
@@ -386,8 +411,9 @@ pub State is saved_state.Stored {
       tx.keeps_rule("a correction changes only a weight or a temperature", only_amended)
     proved require kept_only_amended
 
-    is_well_dated = records.all_changes(before.records, (_, was, now) => match (was, now) {
-      (none, some(added)) => may_date(added, calendar.date_at(tx.now), tx.role)
+    is_well_dated = records.all_changes(before.records, (key, was, now) => match (was, now) {
+      (none, some(added)) if key == number => may_date(added, calendar.date_at(tx.now), tx.role)
+      (none, some(restored)) => restored.day <= calendar.date_at(tx.now)
       else => true
     })
 

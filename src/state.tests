@@ -4,7 +4,7 @@ import settings
 import zone { Zone }
 import ./mass { Movement }
 import ./records {
-  Batch, Correction, Kg, Loss, Merge, NewPolicy, Opening, Reading, Recall, Release,
+  Batch, Correction, Kg, Loss, Merge, NewPolicy, Opening, Reading, Recall, Release, Restoration,
 }
 import ./yard
 
@@ -382,4 +382,60 @@ test "a recall takes a supervisor, and frees no mass" {
     state.force_recall(tx, :supervisor, 11, "hot")
     state.shift("hot", Movement { released: -1 })
   }) == "a windrow's totals are the sums of its records"
+}
+
+fn State.force_restore(edit self, tx: Tx, role: Role, entry: Int, record: Record) {
+  @shift(record.windrow, record.fact.movement())
+  @records.put(entry, record)
+  _ = @log(tx, role, :restored(Restoration {
+    restores: entry,
+    windrow: record.windrow,
+    reason: "none",
+  }))
+}
+
+fn reading_of(celsius: Celsius, on: Int = 1) -> Record {
+  Record { windrow: "hot", day: day(on), fact: :reading(Reading { celsius }) }
+}
+
+test "a record is restored by a supervisor, as it was last struck out" {
+  rule = "a record is restored as it was last struck out"
+  var struck = sample_yard()
+  tx = tx_for(:supervisor)
+  struck.force_void(tx, :supervisor, 8)
+  struck.force_restore(tx, :supervisor, 8, reading_of(60))
+  _ = yard.correct(edit struck, tx, 8, :temperature(30), "misread")
+  struck.force_void(tx, :supervisor, 8)
+  for (role, entry, record, broken) in [
+    (Role.supervisor, 8, reading_of(30), ""),
+    (Role.worker, 8, reading_of(30), "each entry is made in a role that allows it"),
+    (Role.supervisor, 8, reading_of(60), rule),
+    (Role.supervisor, 8, reading_of(30, on: 0), rule),
+    (Role.supervisor, 1, reading_of(30), rule),
+    (Role.supervisor, 9, reading_of(30), "every entry in the history took effect"),
+  ] {
+    expect broken_rule_from(
+      struck,
+      role,
+      (state, own) => state.force_restore(own, role, entry, record),
+    ) == broken
+  }
+
+  expect broken_rule_from(struck, :supervisor, (state, _) => {
+    _ = state.log(tx, :supervisor, :restored(Restoration {
+      restores: 8,
+      windrow: "hot",
+      reason: "none",
+    }))
+  }) == "every entry in the history took effect"
+}
+
+test "a restored record isn't for a later day" {
+  var struck = sample_yard()
+  tx = tx_for(:supervisor)
+  struck.force(tx, :supervisor, "hot", :reading(Reading { celsius: 60 }), on: 3)
+  struck.force_void(tx, :supervisor, 14)
+  expect broken_rule_from(struck, :supervisor, (state, _) => {
+    state.force_restore(tx, :supervisor, 14, reading_of(60, on: 3))
+  }) == "a record is for today, unless a supervisor enters it late"
 }

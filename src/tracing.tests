@@ -1,21 +1,11 @@
 import server/scenarios
 import ./scenes {
-  add_batch, add_loss, add_reading, add_turn, auditor, build_windrow, enter_batch, entries_in,
-  merge, next_day, open_windrow, reading_of_3_march, refusal, release, releases_with, reweigh,
-  send_recall, set_celsius, standing_of, void, with_release,
-}
-
-fn now_in(batch: Int) -> Text? {
-  shown = auditor().get("/batches/{batch}")
-  expect shown.status() == 200
-  if shown.contains("now_in") { shown.text_at("now_in") } else { none }
+  add_batch, add_loss, add_reading, add_turn, auditor, batches_in, build_windrow, enter_batch,
+  entries_in, merge, next_day, now_in, open_windrow, reading_of_3_march, refusal, release,
+  releases_with, reweigh, send_recall, set_celsius, standing_of, void, with_release,
 }
 
 fn releases_of(batch: Int) -> List<Int> { releases_with("batch={batch}") }
-
-fn batches_in(released: Int) -> List<Int> {
-  entries_in(auditor().get("/releases/{released}/batches"), "batches")
-}
 
 // Reads and turns the pile on the next three days, and releases 10 kg on the fourth.
 fn heat_and_release(name: Str) -> Int {

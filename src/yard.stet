@@ -8,7 +8,7 @@ import ./evidence
 import ./mass { Mass, Movement }
 import ./records {
   Batch, Celsius, Correction, Fact, Kg, Loss, Merge, NewPolicy, Opening, Policy, Reading, Recall,
-  Record, Release, WindrowName, Words,
+  Record, Release, Restoration, WindrowName, Words,
 }
 import ./state { State, Windrow, Windrows, available_in, unexplained_kg }
 
@@ -202,6 +202,32 @@ fn take_back(edit state: State, record: Record) {
   correct_totals(edit state.windrows, record.windrow, Movement {
     merged_in: -source.mass.remaining(),
   })
+}
+
+pub fn restore(edit state: State, tx: Tx, entry: Int, today: Date, reason: Words) -> Int {
+  role = access.require_role(tx, :supervisor)
+  if not state.history.has(entry) { fail error.not_found("no entry has that number") }
+  record = state.struck_out(entry) else fail error.conflict(
+    "that entry isn't a windrow's record, or isn't struck out",
+    code: "not_struck_out",
+  )
+
+  // It was logged while the clock was ahead.
+  if record.day > today {
+    fail error.conflict("that record is for a day that hasn't come yet", code: "future_day")
+  }
+
+  put_back(edit state, record)
+  state.records.insert(entry, record)
+  state.log(tx, role, :restored(Restoration { restores: entry, windrow: record.windrow, reason }))
+}
+
+fn put_back(edit state: State, record: Record) {
+  match record.fact {
+    :release(_) => panic("a release is never struck out")
+    :merge(_) => fail error.conflict("a merge can't be restored yet")
+    fact => correct_totals(edit state.windrows, record.windrow, fact.movement())
+  }
 }
 
 // If the windrow has been merged away, the difference is passed along to where its material is now.

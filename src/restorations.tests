@@ -1,0 +1,189 @@
+import tasks
+import server/scenarios { Reply, day, kill, move_clock, power_loss, start }
+import ./scenes {
+  add_batch, add_loss, add_reading, add_turn, auditor, available, batches_in, build_windrow,
+  entries_in, next_day, now_in, progress_of, refusal, release, send_restoration, reweigh,
+  set_policy, signed_in, standing_of, supervisor, void, with_server, worker,
+}
+
+// These are entries that `with_north` makes.
+const policy_entry = 1
+const batch_a = 3
+const batch_b = 4
+const reading_of_3_march = 7
+const turn_of_4_march = 9
+const released = 10
+
+// "north" gets 100 kg and 50 kg on 1 March, and has a run from 2 to 4 March with turns on its first
+// and last days. The scene starts on 7 March, when it has released 40 kg.
+fn with_north(scene: fn()) {
+  with_server(() => {
+    set_policy(days: 3, turns: 2)
+    _ = (build_windrow("north", 100), add_batch("north", 50))
+    for of_march in 2..=4 {
+      next_day()
+      _ = add_reading("north", "60")
+      if of_march != 3 { _ = add_turn("north") }
+    }
+
+    move_clock(3 * day)
+    expect release("north", 40).int_at("entry") == released
+    scene()
+  })
+}
+
+fn history_of(name: Str) -> List<Int> {
+  entries_in(auditor().get("/windrows/{name}/history"), "entries")
+}
+
+test "a restored batch counts again, on its own day and in its old place" with scenarios {
+  with_north(() => {
+    strike = void(batch_b)
+    expect available("north") == 60 and batches_in(released) == [batch_a]
+    expect auditor().get("/batches/{batch_b}").status() == 404
+
+    reply = send_restoration(batch_b)
+    expect reply.status() == 201 and reply.text_at("action") == "restored"
+    expect reply.body.ends_with(
+      `"by":"sue","role":"supervisor","restores":4,"windrow":"north","reason":"wrong number"}`
+    )
+    expect available("north") == 110
+    expect progress_of("north") == "sanitized from 2027-03-02, days 3, turns 2"
+    expect auditor().get("/batches/{batch_b}").text_at("day") == "2027-03-01"
+    expect now_in(batch_b) == "north"
+    expect standing_of(released) == "sound" and batches_in(released) == [batch_a, batch_b]
+
+    expect history_of("north").last_items(2) == [11, 12]
+    expect auditor().get("/history/11").body == strike.body
+    expect auditor().get("/history/12").body == reply.body
+  })
+}
+
+test "a restored reading and turn clear a release's doubt" with scenarios {
+  with_north(() => {
+    _ = (void(reading_of_3_march), void(turn_of_4_march))
+    expect standing_of(released) == `{"cause":"no_readings","day":"2027-03-03"}`
+    expect send_restoration(reading_of_3_march).status() == 201
+    expect standing_of(released) == `{"cause":"too_few_turns"}`
+    expect send_restoration(turn_of_4_march).status() == 201
+    expect standing_of(released) == "sound" and release("north", 10).status() == 201
+  })
+}
+
+test "a restored cool reading spoils its day again" with scenarios {
+  with_north(() => {
+    cool = supervisor().post("/windrows/north/readings", `{"celsius":45,"day":"2027-03-03"}`)
+    _ = void(cool.int_at("entry"))
+    expect standing_of(released) == "sound"
+    expect send_restoration(cool.int_at("entry")).status() == 201
+    expect standing_of(released) == `{"cause":"cool_day","day":"2027-03-03"}`
+    expect refusal(release("north", 10)) == "409 not_sanitized"
+  })
+}
+
+test "a record comes back with the weight that it had at its latest strike" with scenarios {
+  with_north(() => {
+    loss = add_loss("north", 20).int_at("entry")
+    for (kg, left) in [(25, 85), (30, 80)] {
+      expect reweigh(loss, kg).status() == 201 and void(loss).status() == 201
+      expect send_restoration(loss).status() == 201 and available("north") == left
+    }
+  })
+}
+
+test "a restoration needs a record that's struck out, a supervisor and a reason" with scenarios {
+  with_north(() => {
+    for entry in [batch_a, released, policy_entry] {
+      expect refusal(send_restoration(entry)) == "409 not_struck_out"
+    }
+
+    expect refusal(send_restoration(9999)) == "404 not_found"
+    strike = void(batch_b).int_at("entry")
+    expect refusal(send_restoration(strike)) == "409 not_struck_out"
+    for client in [worker(), auditor()] {
+      expect refusal(send_restoration(batch_b, client)) == "403 not_allowed"
+    }
+
+    for body in [`{}`, `{"reason":" "}`] {
+      expect supervisor().post("/history/{batch_b}/restorations", body).status() == 400
+    }
+
+    expect available("north") == 60 and history_of("north").last() == strike
+  })
+}
+
+test "a loss isn't restored once its mass has been released" with scenarios {
+  with_north(() => {
+    loss = add_loss("north", 20).int_at("entry")
+    _ = (void(loss), release("north", 91))
+    expect refusal(send_restoration(loss)) == "409 not_enough_mass" and available("north") == 19
+    _ = reweigh(batch_b, 51)
+    expect send_restoration(loss).status() == 201 and available("north") == 0
+  })
+}
+
+test "a record from when the clock was ahead isn't restored before its day" with scenarios {
+  with_north(() => {
+    next_day()
+    early = add_reading("north", "60").int_at("entry")
+    move_clock(-day)
+    _ = void(early)
+    expect refusal(send_restoration(early)) == "409 future_day"
+    next_day()
+    expect send_restoration(early).status() == 201
+  })
+}
+
+// Has two supervisors restore the record at once, and returns their replies by status.
+fn race_to_restore(entry: Int) -> List<Reply> {
+  supervisors = [signed_in("sue"), signed_in("sam")]
+  simulate(only: [], () => tasks.map_index(2, i => send_restoration(entry, supervisors[i])))
+    .sorted_by(reply => reply.status())
+}
+
+test "a strike and its one restoration outlast restarts" with scenarios {
+  with_north(() => {
+    _ = void(batch_b)
+    kill()
+    start([])
+    replies = race_to_restore(batch_b)
+    expect replies[0].status() == 201 and refusal(replies[1]) == "409 not_struck_out"
+    expect available("north") == 110
+
+    kill()
+    start([])
+    expect available("north") == 110
+    expect refusal(void(replies[0].int_at("entry"))) == "409 not_correctable"
+  })
+}
+
+// The test above has this race too, but its restarts leave time for few orders.
+test "of two restorations at the same time, just one is saved" with scenarios {
+  with_server(() => {
+    batch = build_windrow("a", 5)
+    _ = void(batch)
+    expect race_to_restore(batch).map(reply => reply.status()) == [201, 409]
+    expect available("a") == 5
+  })
+}
+
+test "whatever fails, a restoration that's retried is saved once and kept" with scenarios {
+  set_time_limit(5m)
+  with_server(() => {
+    batch = build_windrow("a", 5)
+    _ = void(batch)
+    client = supervisor().with_header("idempotency-key", "key")
+    first = simulate(() => send_restoration(batch, client))
+    again = send_restoration(batch, client)
+    expect again.status() == 201
+    if first.end is :status(201) { expect again.body == first.body }
+
+    power_loss()
+    start([])
+    expect available("a") == 5 and history_of("a") == [1, 2, 3, 4]
+
+    // A retry that comes after another strike doesn't undo that one.
+    _ = void(batch)
+    expect send_restoration(batch, client).body == again.body and available("a") == 0
+  })
+}
