@@ -99,6 +99,22 @@ pub fn Fact.movement(self) -> Movement {
   }
 }
 
+// Returns the windrow that a merge took away.
+pub fn Record.source(self) -> Text? {
+  if @fact is :merge(merge) { merge.from } else { none }
+}
+
+// Whether a merge's source may have this record later in the log than the merge. The merged pile's
+// count and tracing never look there, so it mustn't move mass, or be a reading that could be cool
+// on a day that they count.
+pub fn Record.may_follow(self, merge: Record) -> Bool {
+  match @fact {
+    :turn => true
+    :reading(_) => @day <= merge.day
+    :batch(_) | :merge(_) | :loss(_) | :release(_) => false
+  }
+}
+
 fn Record.windrows(self) -> List<Text> {
   if @fact is :merge(merge) { [@windrow, merge.from] } else { [@windrow] }
 }
@@ -108,8 +124,9 @@ pub data Opening { windrow: WindrowName }
 // `corrects` is the number of the record's own entry. A record that was struck out has no `now`.
 pub data Correction { corrects: Int, reason: Words, was: Record, now: Record? }
 
-// A record that was struck out counts again. `restores` is the number of the record's own entry.
-pub data Restoration { restores: Int, windrow: Text, reason: Words }
+// A record that was struck out counts again. `restores` is the number of the record's own entry,
+// and `from` is a merge's source.
+pub data Restoration { restores: Int, windrow: Text, from: Text?, reason: Words }
 
 // The customer was told not to use a load. `release` is the number of that release's entry.
 pub data Recall { release: Int, windrow: Text, reason: Words }
@@ -135,6 +152,10 @@ pub fn Event.windrows(self) -> List<Text> {
     :recorded(record) => record.windrows()
     :corrected(correction) => correction.was.windrows()
     :recalled(recall) => [recall.windrow]
-    :restored(restoration) => [restoration.windrow]
+    :restored(restoration) => if restoration.from is some(source) {
+      [restoration.windrow, source]
+    } else {
+      [restoration.windrow]
+    }
   }
 }

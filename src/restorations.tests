@@ -2,8 +2,9 @@ import tasks
 import server/scenarios { Reply, day, kill, move_clock, power_loss, start }
 import ./scenes {
   add_batch, add_loss, add_reading, add_turn, auditor, available, batches_in, build_windrow,
-  entries_in, next_day, now_in, progress_of, refusal, release, send_restoration, reweigh,
-  set_policy, signed_in, standing_of, supervisor, void, with_server, worker,
+  enter_batch, enter_reading, entries_in, merge, next_day, now_in, progress_of, refusal, release,
+  send_restoration, reweigh, sanitize, set_policy, signed_in, standing_of, supervisor, void,
+  with_server, worker,
 }
 
 // These are entries that `with_north` makes.
@@ -185,5 +186,109 @@ test "whatever fails, a restoration that's retried is saved once and kept" with 
     // A retry that comes after another strike doesn't undo that one.
     _ = void(batch)
     expect send_restoration(batch, client).body == again.body and available("a") == 0
+  })
+}
+
+// "south" gets 50 kg, "north" is merged into it, and that's struck out. The scene gets the merge's
+// entry.
+fn with_struck_merge(scene: fn(Int)) {
+  with_north(() => {
+    _ = build_windrow("south", 50)
+    merged = merge(from: "north", into: "south").int_at("entry")
+    expect void(merged).status() == 201 and (available("north"), available("south")) == (110, 50)
+    scene(merged)
+  })
+}
+
+test "a restored merge joins its piles again, and is in both of their histories" with scenarios {
+  with_struck_merge(merged => {
+    reply = send_restoration(merged)
+    expect reply.status() == 201 and reply.text_at("windrow") == "south"
+    expect reply.text_at("from") == "north"
+    expect (available("north"), available("south")) == (0, 160)
+    expect auditor().get("/windrows/north").text_at("merged_into") == "south"
+    expect now_in(batch_a) == "south"
+    for name in ["north", "south"] { expect history_of(name).last() == reply.int_at("entry") }
+
+    expect refusal(add_batch("north", 1)) == "409 merged_away"
+    expect void(merged).status() == 201 and (available("north"), available("south")) == (110, 50)
+  })
+}
+
+test "restored mass follows later merges, as now corrected" with scenarios {
+  with_struck_merge(merged => {
+    _ = (build_windrow("east", 1), merge(from: "south", into: "east"))
+    _ = (void(batch_b), reweigh(batch_a, 90))
+    expect send_restoration(merged).status() == 201 and available("east") == 101
+    expect send_restoration(batch_b).status() == 201 and available("east") == 151
+    expect now_in(batch_b) == "east"
+  })
+}
+
+test "fresh material can't join a finished run by way of a restored merge" with scenarios {
+  with_struck_merge(merged => {
+    set_policy(days: 2, turns: 1)
+    sanitize(["south"])
+    fresh = add_batch("north", 500).int_at("entry")
+    refused = send_restoration(merged)
+    expect refusal(refused) == "409 source_in_use" and refused.contains("entry {fresh} ")
+
+    // Nor can it by being struck out until the merge is back.
+    expect void(fresh).status() == 201 and send_restoration(merged).status() == 201
+    expect refusal(send_restoration(fresh)) == "409 merged_away"
+    expect refusal(release("south", 161)) == "409 not_enough_mass"
+  })
+}
+
+test "a merge isn't restored once its source has been in use" with scenarios {
+  with_struck_merge(merged => {
+    _ = build_windrow("east", 1)
+    next_day()
+    used = match each(0..6) {
+      0 => release("north", 1).int_at("entry")
+      1 => add_loss("north", 110).int_at("entry")
+      2 => enter_batch(of_march: 1)
+      3 => add_reading("north", "20").int_at("entry")
+      4 => merge(from: "east", into: "north").int_at("entry")
+      else => merge(from: "south", into: "north").int_at("entry")
+    }
+
+    before = auditor().get("/windrows").body
+    expect refusal(send_restoration(merged)) == "409 source_in_use"
+    expect auditor().get("/windrows").body == before and history_of("north").last() == used
+  })
+}
+
+test "a merge isn't restored while its source is in another" with scenarios {
+  with_struck_merge(merged => {
+    _ = build_windrow("east", 1)
+    again = merge(from: "north", into: each("east", "south")).int_at("entry")
+    expect refusal(send_restoration(merged)) == "409 merged_away"
+    expect void(again).status() == 201 and send_restoration(merged).status() == 201
+  })
+}
+
+test "a merge can be struck out to enter a late reading in its source, and then restored"
+    with scenarios {
+  with_struck_merge(merged => {
+    _ = void(reading_of_3_march)
+    enter_reading(of_march: 3, celsius: 60)
+    _ = (add_reading("north", "20"), add_turn("north"))
+    expect send_restoration(merged).status() == 201 and standing_of(released) == "sound"
+  })
+}
+
+test "of a merge's restoration and a batch for its source at the same time, just one is saved"
+    with scenarios {
+  with_server(() => {
+    _ = (build_windrow("a", 5), build_windrow("b", 5))
+    merged = merge(from: "a", into: "b").int_at("entry")
+    _ = void(merged)
+    statuses = simulate(only: [], () => tasks.map_index(2, i => {
+      if i == 0 { send_restoration(merged).status() } else { add_batch("a", 1).status() }
+    }))
+
+    expect statuses.sorted() == [201, 409]
+    expect (available("a"), available("b")) == if statuses[0] == 201 { (0, 10) } else { (6, 5) }
   })
 }

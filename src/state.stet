@@ -164,6 +164,22 @@ pub fn State.struck_out(self, number: Int) -> Record? {
 // Returns the merge that took a windrow away, and its entry's number.
 pub fn State.merge_of(self, source: Str) -> (Int, Record)? { @records.find(it => it.merge, source) }
 
+// Returns the first of a source's records that can't follow this merge, if it were at `entry`.
+pub fn State.first_use_since(self, source: Str, entry: Int, merge: Record) -> Int? {
+  for row in @records.all_with_key(it => it.windrow, source).after(entry) {
+    if not row.read(record => record.may_follow(merge)) { return row.key() }
+  }
+
+  none
+}
+
+// Whether the record, if it were at `entry`, would follow a merge of its windrow that it can't.
+pub fn State.comes_too_late(self, entry: Int, record: Record) -> Bool {
+  @merge_of(record.windrow) is some((merged_at, merge))
+    and merged_at < entry
+    and not record.may_follow(merge)
+}
+
 pub fn State.has_reading(self, name: Str, day: Date, celsius: Celsius) -> Bool {
   @records.count_by(it => it.reading, (name, day, celsius.units)) > 0
 }
@@ -244,7 +260,9 @@ pub State is saved_state.Stored {
       some(:corrected(correction)) => before.records.get(correction.corrects) == correction.was
         and records.get(correction.corrects) == correction.now
       some(:restored(restoration)) => not before.records.has(restoration.restores)
-        and records.get(restoration.restores)?.windrow == restoration.windrow
+        and records.get(restoration.restores) is some(record)
+        and record.windrow == restoration.windrow
+        and record.source() == restoration.from
       some(:recalled(_)) | none => true
     })
 
@@ -336,10 +354,32 @@ pub State is saved_state.Stored {
       tx.keeps_rule("a windrow that was merged away takes no records", only_standing)
     proved require kept_only_standing
 
+    // Otherwise fresh material could reach a pile by a restored merge, or a restored batch, and not
+    // restart its count.
+    nothing_follows = records.all_changes(before.records, (key, was, now) => match (was, now) {
+      (none, some(restored)) if key != number => not before.comes_too_late(key, restored)
+        and if restored.source() is some(source) {
+          before.first_use_since(source, key, restored) is none
+        } else {
+          true
+        }
+      else => true
+    })
+
+    kept_nothing_follows =
+      tx.keeps_rule("no restoration leaves a windrow in use after its merge", nothing_follows)
+    proved require kept_nothing_follows
+
+    added_at = if history.get(number)?.event is some(:restored(restoration)) {
+      restoration.restores
+    } else {
+      number
+    }
+
     merges_restart = windrows.all_changes(before.windrows, (name, old_windrow, windrow) => {
       into = windrow?.merged_into else return true
       old_windrow?.merged_into == into
-        or (records.get(number) is some(record)
+        or (records.get(added_at) is some(record)
           and record.windrow == into
           and record.fact is :merge(merge)
           and merge.from == name)
@@ -349,11 +389,12 @@ pub State is saved_state.Stored {
       tx.keeps_rule("a merge is recorded on the pile that it restarts", merges_restart)
     proved require kept_merges_restart
 
-    merges_are_true = records.all_changes(before.records, (_, _, record) => {
+    // A restored merge's record keeps the weight that it had at the time.
+    merges_are_true = records.all_changes(before.records, (key, _, record) => {
       if record is some(added) and added.fact is :merge(merge) {
         before.is_standing(merge.from)
           and windrows.get(merge.from)?.merged_into == added.windrow
-          and before.windrows.get(merge.from)?.available() == merge.kg
+          and (key != number or before.windrows.get(merge.from)?.available() == merge.kg)
       } else {
         true
       }

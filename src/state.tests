@@ -386,10 +386,15 @@ test "a recall takes a supervisor, and frees no mass" {
 
 fn State.force_restore(edit self, tx: Tx, role: Role, entry: Int, record: Record) {
   @shift(record.windrow, record.fact.movement())
+  if record.source() is some(source) {
+    _ = @windrows.update(source, windrow => { windrow.merged_into = record.windrow })
+  }
+
   @records.put(entry, record)
   _ = @log(tx, role, :restored(Restoration {
     restores: entry,
     windrow: record.windrow,
+    from: record.source(),
     reason: "none",
   }))
 }
@@ -425,6 +430,7 @@ test "a record is restored by a supervisor, as it was last struck out" {
     _ = state.log(tx, :supervisor, :restored(Restoration {
       restores: 8,
       windrow: "hot",
+      from: none,
       reason: "none",
     }))
   }) == "every entry in the history took effect"
@@ -438,4 +444,37 @@ test "a restored record isn't for a later day" {
   expect broken_rule_from(struck, :supervisor, (state, _) => {
     state.force_restore(tx, :supervisor, 14, reading_of(60, on: 3))
   }) == "a record is for today, unless a supervisor enters it late"
+}
+
+test "no restoration leaves a windrow in use after its merge" {
+  rule = "no restoration leaves a windrow in use after its merge"
+  (fact, on, broken) = each(
+    (Fact.turn, 2, ""),
+    (Fact.reading(Reading { celsius: 20 }), 1, ""),
+    (Fact.reading(Reading { celsius: 20 }), 2, rule),
+    (Fact.batch(Batch { kg: 1, material: "manure" }), 0, rule),
+    (Fact.loss(Loss { kg: 1, reason: "water" }), 0, rule),
+  )
+
+  var parted = sample_yard()
+  tx = tx_for(:supervisor)
+  merge = parted.records.get(10) else panic("the sample has it")
+  _ = yard.correct(edit parted, tx, 10, :void, "wrong windrow")
+  later =
+    yard.record_work(edit parted, tx, "old", day(on), yard.Work.of(fact) else panic("that's work"))
+  moved = Movement { merged_in: fact.movement().net() }
+
+  // The merge comes back under the record.
+  expect broken_rule_from(parted, :supervisor, (state, _) => {
+    state.force_restore(tx, :supervisor, 10, merge)
+    state.shift("cold", moved)
+  }) == broken
+
+  // The record comes back over the merge.
+  _ = yard.correct(edit parted, tx, later, :void, "wrong windrow")
+  _ = yard.restore(edit parted, tx, 10, day(2), "wrong number")
+  expect broken_rule_from(parted, :supervisor, (state, _) => {
+    state.force_restore(tx, :supervisor, later, Record { windrow: "old", day: day(on), fact })
+    state.shift("cold", moved)
+  }) == broken
 }

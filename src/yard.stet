@@ -217,21 +217,50 @@ pub fn restore(edit state: State, tx: Tx, entry: Int, today: Date, reason: Words
     fail error.conflict("that record is for a day that hasn't come yet", code: "future_day")
   }
 
-  put_back(edit state, record)
+  if state.comes_too_late(entry, record) {
+    fail error.conflict(
+      "that record was logged after a merge that has taken its windrow away",
+      code: "merged_away",
+    )
+  }
+
+  put_back(edit state, entry, record)
   state.records.insert(entry, record)
-  state.log(tx, role, :restored(Restoration { restores: entry, windrow: record.windrow, reason }))
+  state.log(tx, role, :restored(Restoration {
+    restores: entry,
+    windrow: record.windrow,
+    from: record.source(),
+    reason,
+  }))
 }
 
-fn put_back(edit state: State, record: Record) {
-  match record.fact {
-    :release(_) => panic("a release is never struck out")
-    :merge(_) => fail error.conflict("a merge can't be restored yet")
-    fact => correct_totals(edit state.windrows, record.windrow, fact.movement())
+fn put_back(edit state: State, entry: Int, record: Record) {
+  if record.fact is :release(_) { panic("a release is never struck out") }
+  :merge(merged) = record.fact
+    else return correct_totals(edit state.windrows, record.windrow, record.fact.movement())
+
+  source = state.windrow(merged.from)
+  if source.merged_into is not none {
+    fail error.conflict("that merge's source has been merged again since", code: "merged_away")
   }
+
+  // This also refuses a pile that has since gone into the source, which would close a circle.
+  if state.first_use_since(merged.from, entry, record) is some(later) {
+    fail error.conflict(
+      "that merge's source has been in use since, as entry {later} shows",
+      code: "source_in_use",
+    )
+  }
+
+  // Corrections may have changed the source's mass since the merge was recorded.
+  state.windrows.put(merged.from, Windrow { ..source, merged_into: record.windrow })
+  correct_totals(edit state.windrows, record.windrow, Movement {
+    merged_in: source.mass.remaining(),
+  })
 }
 
 // If the windrow has been merged away, the difference is passed along to where its material is now.
-// That ends, since only two standing windrows can be merged.
+// That ends, since each merge on the way is later in the log than the one before.
 fn correct_totals(edit windrows: Windrows, name: Str, movement: Movement) {
   var next = change_totals(edit windrows, name, movement)
   spec corrected = windrows
