@@ -36,6 +36,7 @@ type Step =
   | clear(Pile)  // All that it has is lost.
   | merge(Pile, Pile)
   | void(u8)
+  | restore(u8)
   | reweigh(u8, Load)
   | set_celsius(u8, Heat)
   | set_policy(Heat, Days, Turns)
@@ -148,6 +149,16 @@ fn correct_in_both(edit yard: Yard, back: u8, fix: Fix) {
   if expected is some(corrected) { yard = corrected }
 }
 
+// Restores a line, counting back from the latest to be struck out.
+fn restore_in_both(edit yard: Yard, back: u8) {
+  if yard.struck.is_empty() { return }
+  at = yard.struck.size - 1 - Int(back) % yard.struck.size
+  expected = yard.restored(at)
+  expect send_restoration(yard.struck[at].entry).status()
+    == if expected is none { 409 } else { 201 }
+  if expected is some(restored) { yard = restored }
+}
+
 fn recall_in_both(edit yard: Yard, pick: u8) {
   if yard.approvals.is_empty() { return }
   entry = yard.approvals.keys()[Int(pick) % yard.approvals.size]
@@ -170,6 +181,7 @@ fn take_step(edit yard: Yard, step: Step) {
     }
     :merge(from, into) => do_in_both(edit yard, into, :merge_from(from))
     :void(back) => correct_in_both(edit yard, back, :void)
+    :restore(back) => restore_in_both(edit yard, back)
     :reweigh(back, kg) => correct_in_both(edit yard, back, :weight(kg))
     :set_celsius(back, heat) => correct_in_both(edit yard, back, :celsius(heat.celsius))
     :set_policy(heat, days, turns) => {
@@ -312,6 +324,28 @@ test "turns that are repeated, entered late and struck out count as in the model
     :release(:a, 1),
     :void(1),
     :release(:a, 1),
+  ])
+}
+
+test "restored merges and batches are judged and traced as in the model" with scenarios {
+  compare_with_model([
+    :merge(:a, :b),
+    :void(0),
+    :work(:a, :batch(3)),
+    :restore(0),
+    :void(0),
+    :work(:b, :turn),
+    :restore(1),
+    :restore(0),
+    :work(:b, :batch(2)),
+    :void(0),
+    :end_day,
+    :work(:b, :turn),
+    :hot_day,
+    :hot_day,
+    :release(:b, 6),
+    :restore(0),
+    :release(:b, 6),
   ])
 }
 

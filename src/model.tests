@@ -20,6 +20,7 @@ pub data Yard {
   needs: Needs,
   today: Int = 0,
   lines: List<Line> = [],
+  struck: List<Line> = [],
   approvals: Map<Int, Approval> = Map(),
 }
 
@@ -95,7 +96,12 @@ pub fn Yard.allows(self, pile: Pile, deed: Deed) -> Bool {
 pub fn Yard.corrected(self, at: Int, deed: Deed?) -> Yard? {
   if @lines[at].deed is :release(_) { return none }
   var yard = copy self
-  if deed is some(new) { yard.lines[at].deed = new } else { _ = yard.lines.remove(at) }
+  if deed is some(new) {
+    yard.lines[at].deed = new
+  } else {
+    yard.struck.push(yard.lines.remove(at))
+  }
+
   if Pile.all.any(pile => yard.weight(pile) < 0) { return none }
 
   // A merge can't have been a mistake if, at any time since, some pile needed its mass.
@@ -107,6 +113,33 @@ pub fn Yard.corrected(self, at: Int, deed: Deed?) -> Yard? {
   }
 
   yard
+}
+
+// Returns the yard with one of its struck lines back in its old place, unless that's refused.
+pub fn Yard.restored(self, at: Int) -> Yard? {
+  var yard = copy self
+  yard.lines.push(yard.struck.remove(at))
+  yard.lines.sort_by(line => line.entry)
+  if yard.uses_a_pile_that_has_gone() or Pile.all.any(pile => yard.weight(pile) < 0) { return none }
+  yard
+}
+
+// Reads the log from its start, and notes the day that each pile goes.
+fn Yard.uses_a_pile_that_has_gone(self) -> Bool {
+  var gone_on = Map<Pile, Int>()
+  for line in @lines {
+    if gone_on.get(line.pile) is some(day) {
+      is_harmless = line.deed is :turn or (line.deed is :reading(_) and line.day <= day)
+      if not is_harmless { return true }
+    }
+
+    if line.deed is :merge_from(source) {
+      if gone_on.has(source) { return true }
+      gone_on[source] = line.day
+    }
+  }
+
+  false
 }
 
 // The yard when it had only its first `count` lines.

@@ -25,6 +25,8 @@ type Move =
   | refill(Pile, keeping: Rest, Load)  // All but a little is lost, and then a batch comes.
   | merge(Pile, into: Pile)
   | reweigh(u8, Load)
+  | void(u8)
+  | restore(u8)
 
 type Moves = List<Move> where it.size <= 12
 
@@ -51,7 +53,22 @@ fn move_in_both(edit state: State, edit yard: Yard, move: Move) {
       do_in_both(edit state, edit yard, pile, :batch(kg))
     }
     :merge(source, pile) => do_in_both(edit state, edit yard, pile, :merge_from(source))
+    :void(pick) => {
+      if yard.lines.is_empty() { return }
+      at = Int(pick) % yard.lines.size
+      expected = yard.corrected(at, none)
+      expect is_struck_out(edit state, yard.lines[at].entry) == (expected is not none)
+      if expected is some(corrected) { yard = corrected }
+    }
+    :restore(pick) => {
+      if yard.struck.is_empty() { return }
+      at = Int(pick) % yard.struck.size
+      expected = yard.restored(at)
+      expect is_restored(edit state, yard.struck[at].entry) == (expected is not none)
+      if expected is some(restored) { yard = restored }
+    }
     :reweigh(pick, kg) => {
+      if yard.lines.is_empty() { return }
       at = Int(pick) % yard.lines.size
       if yard.lines[at].deed is :batch(_) and yard.corrected(at, :batch(kg)) is some(corrected) {
         _ = correct(edit state, tx_for(:supervisor), yard.lines[at].entry, :weight(kg), "typo")
@@ -61,37 +78,74 @@ fn move_in_both(edit state: State, edit yard: Yard, move: Move) {
   }
 }
 
-fn is_struck_out(take state: State, entry: Int) -> Bool {
-  _ = correct(
-    edit state,
-    tx_for(:supervisor),
-    entry,
-    :void,
-    "wrong windrow",
-  ) catch error.Error { status: 409, .. } {
-    return false
-  }
-
+// Makes a supervisor's change as the store would: it has to pass the rules, and if it's refused,
+// nothing is kept.
+fn is_saved(edit state: State, change: fn(edit State, Tx) -> Int fails error.Error) -> Bool {
+  var after = copy state, tx = tx_for(:supervisor)
+  _ = change(edit after, tx) catch error.Error { status: 409, .. } { return false }
+  saved_state.run_rules(state, after, edit tx)
+  expect tx.broken_rule is none
+  state = after
   true
 }
 
-// After each move, this tries striking out each merge, on a copy.
+fn is_struck_out(edit state: State, entry: Int) -> Bool {
+  is_saved(edit state, (after, tx) => correct(edit after, tx, entry, :void, "wrong windrow"))
+}
+
+fn is_restored(edit state: State, entry: Int) -> Bool {
+  is_saved(edit state, (after, tx) => restore(edit after, tx, entry, day(0), "wrong number"))
+}
+
+// Tries striking out each record on a copy, and restoring it straight away.
+fn try_each_strike(state: State, yard: Yard) {
+  for at, line in yard.lines {
+    var tried = copy state
+    was_struck = is_struck_out(edit tried, line.entry)
+    expect was_struck == (yard.corrected(at, none) is not none)
+    if was_struck { expect is_restored(edit tried, line.entry) }
+    expect tried.records.all().to_list() == state.records.all().to_list()
+    expect tried.windrows.all().to_list() == state.windrows.all().to_list()
+  }
+}
+
+fn try_each_restoration(state: State, yard: Yard) {
+  for at, line in yard.struck {
+    var tried = copy state
+    expected = yard.restored(at)
+    expect is_restored(edit tried, line.entry) == (expected is not none)
+    after = expected else yard
+    for pile in Pile.all {
+      expect tried.windrow(pile.name).available()
+        == if after.is_gone(pile) { 0 } else { after.weight(pile) }
+    }
+  }
+}
+
 fn compare_with_model(moves: List<Move>) {
   var state = State {}, yard = Yard { needs: Needs { celsius: 55, days: 1, turns: 0 } }
   for pile in Pile.all { _ = open_windrow(edit state, tx_for(:worker), pile.name) }
   first_moves: List<Move> = [:batch(:a, 2), :batch(:b, 2), :merge(:a, into: :b)]
   for move in first_moves + moves {
     move_in_both(edit state, edit yard, move)
-    for at, line in yard.lines {
-      if line.deed is :merge_from(_) {
-        expect is_struck_out(copy state, line.entry) == (yard.corrected(at, none) is not none)
-      }
-    }
+    try_each_strike(state, yard)
+    try_each_restoration(state, yard)
   }
 }
 
 test "a merge can be struck out just when no pile has needed its mass since" (moves: Moves) {
   compare_with_model(moves)
+}
+
+test "a merge that's struck out is restored as in the model, whatever has happened since" (
+  moves: Moves,
+) {
+  strike: List<Move> = [:void(2)]
+  compare_with_model(strike + moves)
+}
+
+test "a merge isn't restored if its pile has come round to its source by way of another" {
+  compare_with_model([:void(2), :merge(:b, into: :c), :merge(:c, into: :a), :restore(0)])
 }
 
 test "a later merge's corrected weight doesn't hide that an earlier one's mass has gone" {
