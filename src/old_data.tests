@@ -7,7 +7,7 @@ import server/scenarios { day, move_clock, start }
 import ./main
 import ./scenes {
   add_reading, add_turn, auditor, available, next_day, progress_of, refusal, release, send_recall,
-  set_policy, standing_of, supervisor, token_settings,
+  send_restoration, set_policy, standing_of, supervisor, token_settings,
 }
 
 const saved_files: [(Str, [u8])] = embed "../test/old_data/saved/"
@@ -70,5 +70,19 @@ test "an old release that rests on two turns of one day is in doubt, and can be 
     expect send_recall(9).status() == 201
     start([])
     expect auditor().get("/releases/9").int_at("recall") == 10
+  })
+}
+
+// This was saved in the same way at commit 77514ea, before restorations. Windrow "a" got 100 kg and
+// lost 20 kg, which is entry 4, and entry 5 merged it into "b". The loss was then corrected to 25
+// kg, and both were struck out.
+const saved_strikes: [(Str, [u8])] = embed "../test/old_strikes/"
+
+test "records that an older version struck out can be restored" with scenarios {
+  scenarios.run(main.main, settings: token_settings, files: saved_strikes, () => {
+    expect (available("a"), available("b")) == (100, 0)
+    expect send_restoration(5).status() == 201 and send_restoration(4).status() == 201
+    start([])
+    expect (available("a"), available("b")) == (0, 75)
   })
 }

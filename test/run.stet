@@ -47,17 +47,23 @@ fn release_all_at_once(api: web.Client) {
   }
 }
 
+fn strike_and_restore(api: web.Client, entry: Int) {
+  _ = save(api, "/history/{entry}/corrections", `{"void":true,"reason":"wrong number"}`)
+  _ = save(api, "/history/{entry}/restorations", `{"reason":"wrong number"}`)
+}
+
 fn correct_through_chain(api: web.Client) {
   _ = tasks.map_index(chain_length + 1, max_tasks: 64, i => {
     save(api, "/windrows", json.object().put("name", "w{i}").finish())
   })
 
   batch = save(api, "/windrows/w0/batches", `{"kg":5,"material":"leaves"}`)
-  for i in 0..chain_length {
-    _ = save(api, "/windrows/w{i + 1}/merges", json.object().put("from", "w{i}").finish())
-  }
+  merges = List.filled_by(chain_length, i => {
+    save(api, "/windrows/w{i + 1}/merges", json.object().put("from", "w{i}").finish())
+  })
 
   _ = save(api, "/history/{batch}/corrections", `{"kg":7,"reason":"typo"}`)
+  for entry in [batch, merges[0]] { strike_and_restore(api, entry) }
   now_in = api.get("/batches/{batch}").json().at("now_in").text()
   if now_in != "w{chain_length}" { panic("a merge has lost the batch") }
 }
