@@ -36,6 +36,10 @@ pub HistoryIndexes is store.Indexes<Int, Entry> {
       @recall.has(release) == ((old @recall).has(release) or recalls(entry, release))
     }
 
+    claim every record: Int {
+      @strike.has(record) == ((old @strike).has(record) or struck_by(entry, record) is not none)
+    }
+
     for name in entry.event.windrows() { @windrow.add(name) }
     if entry.event is :recalled(recall) { @recall.add_unique(recall.release) }
     if entry.event is :corrected(correction) and correction.now is none {
@@ -46,6 +50,12 @@ pub HistoryIndexes is store.Indexes<Int, Entry> {
 
 spec fn recalls(entry: Entry, release: Int) -> Bool {
   entry.event is :recalled(recall) and recall.release == release
+}
+
+// The record as it was, if the entry strikes out the one with that number.
+spec fn struck_by(entry: Entry, number: Int) -> Record? {
+  :corrected(correction) = entry.event else return none
+  if correction.corrects == number and correction.now is none { correction.was } else { none }
 }
 
 // A reading is found by its windrow, its day and its temperature in tenths of a degree.
@@ -155,10 +165,26 @@ pub fn State.recall_of(self, release: Int) -> Int? {
 
 // Returns a record that's struck out at present, as it was at its latest strike.
 pub fn State.struck_out(self, number: Int) -> Record? {
+  claim (result is none)
+    == (@records.has(number) or every at: Int { @strike_at(at, number) is none })
+  claim every at: Int {
+    if result is not none
+        and @strike_at(at, number) is some(was)
+        and (every later: Int {
+          if later > at { @strike_at(later, number) is none }
+        }) {
+      result == was
+    }
+  }
+
   if @records.has(number) { return none }
   latest = try @history.all_with_key(it => it.strike, number).keys().last()
   some(:corrected(strike)) = @history.get(latest)?.event else panic("a strike is a correction")
   strike.was
+}
+
+pub spec fn State.strike_at(self, at: Int, number: Int) -> Record? {
+  struck_by(try @history.row(at), number)
 }
 
 // Returns the merge that took a windrow away, and its entry's number.
@@ -166,6 +192,12 @@ pub fn State.merge_of(self, source: Str) -> (Int, Record)? { @records.find(it =>
 
 // Returns the first of a source's records that can't follow this merge, if it were at `entry`.
 pub fn State.first_use_since(self, source: Str, entry: Int, merge: Record) -> Int? {
+  claim (result is none) == every later: Int {
+    if later > entry and @records.row(later) is some(record) and record.windrow == source {
+      record.may_follow(merge)
+    }
+  }
+
   for row in @records.all_with_key(it => it.windrow, source).after(entry) {
     if not row.read(record => record.may_follow(merge)) { return row.key() }
   }
@@ -370,6 +402,14 @@ pub State is saved_state.Stored {
       tx.keeps_rule("no restoration leaves a windrow in use after its merge", nothing_follows)
     proved require kept_nothing_follows
 
+    // This is the harm, in terms that share no code with that rule.
+    if not tx.skips_proof and history.get(number)?.event is some(:restored(restoration)) {
+      proved require every other: Int {
+        not after.hides(restoration.restores, other)
+          and not after.hides(other, restoration.restores)
+      }
+    }
+
     added_at = if history.get(number)?.event is some(:restored(restoration)) {
       restoration.restores
     } else {
@@ -522,6 +562,17 @@ pub spec fn unexplained_kg(before: Windrows, after: Windrows, name: Str) -> Int?
   })
 
   (after.row(name)?.mass.merged_in else 0) - (before.row(name)?.mass.merged_in else 0) - handed
+}
+
+// Whether the record at `later` is in the source of the merge at `merged_at`, where the merged pile
+// would miss its mass or its temperature.
+spec fn State.hides(self, merged_at: Int, later: Int) -> Bool {
+  merged_at < later
+    and @records.row(merged_at) is some(merging)
+    and merging.fact is :merge(merge)
+    and @records.row(later) is some(record)
+    and record.windrow == merge.from
+    and if record.fact is :reading(_) { record.day > merging.day } else { record.fact is not :turn }
 }
 
 fn State.is_standing(self, name: Str) -> Bool {

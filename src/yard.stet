@@ -259,9 +259,47 @@ fn put_back(edit state: State, entry: Int, record: Record) {
   })
 }
 
+// Nothing calls this. It proves that a restoration undoes the strike just before it.
+pub fn strike_and_restore(edit state: State, tx: Tx, entry: Int, today: Date, reason: Words) {
+  proved require every number: Int {
+    if state.history.has(number) { number <= state.history.size() }
+  }
+
+  claim if succeeds {
+    every number: Int { state.records.row(number) == (old state).records.row(number) }
+  }
+
+  claim if succeeds {
+    every name: Text {
+      own_part(state.windrows, name) == own_part(old state.windrows, name)
+    }
+  }
+
+  spec was = state.records.row(entry)
+  _strike = correct(edit state, tx, entry, :void, reason)
+  prove was is not none and state.strike_at(_strike, entry) == was
+  prove every later: Int {
+    if later > _strike { state.strike_at(later, entry) is none }
+  }
+
+  _ = restore(edit state, tx, entry, today, reason)
+}
+
 // If the windrow has been merged away, the difference is passed along to where its material is now.
 // That ends, since each merge on the way is later in the log than the one before.
 fn correct_totals(edit windrows: Windrows, name: Str, movement: Movement) {
+  claim if succeeds {
+    every other: Text {
+      own_part(windrows, other) == own_part(old windrows, other).map(was => {
+        if other == name {
+          (was.0 + movement.input, was.1 + movement.lost, was.2 + movement.released, was.3)
+        } else {
+          was
+        }
+      })
+    }
+  }
+
   var next = change_totals(edit windrows, name, movement)
   spec corrected = windrows
   while next is some(into) {
