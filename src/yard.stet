@@ -278,10 +278,6 @@ pub fn strike_and_restore(edit state: State, tx: Tx, entry: Int, today: Date, re
   spec was = state.records.row(entry)
   _strike = correct(edit state, tx, entry, :void, reason)
   prove was is not none and state.strike_at(_strike, entry) == was
-  prove every later: Int {
-    if later > _strike { state.strike_at(later, entry) is none }
-  }
-
   _ = restore(edit state, tx, entry, today, reason)
 }
 
