@@ -8,9 +8,20 @@ Only whole days count: not today, and not the day of a batch or a merge, which s
 over. A pile is sanitized once it has had enough qualifying days in a row, and was turned on enough
 of them. However many turns a day has, they count as one. NOTES.md has the finer points.
 
-Supervisors are trusted. One alone can enter past days, strike out a batch or a merge, raise a
-weight or lower the policy, and then approve a release on that. The history is the check on them: it
-keeps each of those with who did it and when, and everyone with a token can read it.
+Supervisors are trusted. One alone can enter past days, strike out or restore a batch or a merge,
+raise a weight or lower the policy, and then approve a release on that. The history is the check on
+them: it keeps each of those with who did it and when, and everyone with a token can read it.
+
+## Restoring a record
+A supervisor can restore a record that was struck out, by the record's own number. It counts again on
+its own day and in its old place in the log, with the weight or temperature that it had when it was
+struck out. The history keeps both the strike and the restoration.
+
+That's refused if it would break another rule, as for a loss whose mass has been released since. **A
+merge can't be restored if its source has been in use since:** if it has a later batch, merge, loss
+or release, or a reading for a later day. Strike those out first, or merge the piles afresh. NOTES.md
+lists the refusals. Once a restoration is saved, a version from before restorations can't open the
+data.
 
 ## After a release
 A release is final, but it's judged again whenever it's shown: as on its own day, by the policy in
@@ -66,6 +77,8 @@ A supervisor may give an earlier day, which lets this reach a release at once.
     sue '/releases?standing=in_doubt&recalled=false'                      # entry 8, cool_day
     sue /releases/8/batches
     sue /releases/8/recalls '{"reason":"not sanitized"}'
+    sue /history/5/corrections '{"void":true,"reason":"not turned"}'
+    sue /history/5/restorations '{"reason":"wrong number"}'               # the turn is back
 
 ## Routes
 Anyone with a token may read, and a supervisor may do whatever a worker may.
@@ -82,6 +95,7 @@ Anyone with a token may read, and a supervisor may do whatever a worker may.
 | `POST /releases/:entry/recalls` | supervisor | `reason` |
 | `POST /policy` | supervisor | `celsius`, from 40 to 120, `days`, `turns` |
 | `POST /history/:entry/corrections` | supervisor | `reason`, and one of `kg`, `celsius` and `"void":true` |
+| `POST /history/:entry/restorations` | supervisor | `reason` |
 | `GET /policy` | anyone | The current requirements |
 | `GET /windrows` | anyone | Each windrow's mass balance |
 | `GET /windrows/:name` | anyone | Its balance, and how far its sanitation has got |
@@ -116,16 +130,17 @@ These hold for whatever any route saves. The rules on saved data are also checke
 - No policy is set below 40 °C, though an older one may still be in force. What the refusal says,
   and that 40 to 120 °C is accepted, are only tested.
 - When a run has been set back, the cause that's found for it is true of the records.
-- No record is for a later day. A worker's record, a merge and a release are always for today, and
-  a supervisor's late entry is from 2000 on.
+- No record is logged or restored for a later day. A worker's record, a merge and a release are always
+  for the day that they're logged, and a supervisor's late entry is from 2000 on.
 
 **Mass and merges**
 - No windrow has less than nothing, and together they have just what was weighed in, less what was
   lost and released. So releases never exceed input less losses, across merges and corrections.
 - The same holds for each windrow. Its input, losses and releases are the sums of its records, as
   corrected, and what's merged into it is just what its sources had left, through any chain of merges.
-- A merge always leaves the record that restarts the count, with its true source and weight. Piles
-  are parted only by striking that record out, and striking it out always parts them.
+- A merge always leaves the record that restarts the count, with its true source, and the weight
+  that it had when it was logged. Piles are parted only by striking that record out. Striking it out
+  always parts them, and restoring it joins them again.
 - A merge is struck out only after a check that the source's mass has been in the pile ever since.
   What that check answers is only tested.
 - A windrow that was merged away takes no new records, and no windrow is ever removed.
@@ -142,9 +157,18 @@ These hold for whatever any route saves. The rules on saved data are also checke
   and no mass.
 - That the routes show those answers, and filter and page them rightly, is only tested.
 
+**Restorations**
+- Only a record that's struck out is restored. It comes back under its own number, just as it was at
+  its latest strike, and no other record changes.
+- If a record is struck out and restored straight away, every record is as it was, and so is each
+  windrow's input, losses, releases and `merged_into`. That the restoration is accepted, and that
+  what's merged in is as it was too, are only tested.
+- No restoration leaves a merge's source with a batch, a merge, a loss or a release from after that
+  merge, or with a reading from after it for a later day.
+
 **Roles and the history**
-- Every route but `GET /healthz` needs a token. Only a supervisor releases, recalls, corrects or
-  sets the policy, and an auditor changes nothing.
+- Every route but `GET /healthz` needs a token. Only a supervisor releases, recalls, corrects,
+  restores or sets the policy, and an auditor changes nothing.
 - A correction changes a batch's or a loss's weight or a reading's temperature, or strikes a record
   out, and does nothing else to the record. A release is never changed or struck out.
 - Every change adds an entry in its caller's name, every entry took effect as it says, and no entry
@@ -160,16 +184,16 @@ These hold for whatever any route saves. The rules on saved data are also checke
   honest.
 
 **Checked at run time, but not proved:** that a merge's source is still in that pile when the merge
-is struck out, that each later merge of that pile has its record, and that a windrow's totals stay
-within 10^18 kg. Otherwise the change saves nothing. A read likewise checks that a release's run
-ended before its day, and that a merge's windrows exist.
+is struck out, that each later merge of that pile has its record, that a restored record isn't a
+release, and that a windrow's totals stay within 10^18 kg. Otherwise the change saves nothing. A read
+likewise checks that a release's run ended before its day, and that a merge's windrows exist.
 
 **Only tested:** which person and role a token stands for, that strangers learn nothing from a
 refusal, and that no token is saved, logged or shown. So are that requests and replies carry the
 right values, including an unfinished run's progress, that fair requests succeed, and simultaneous
 approvals, retries, crashes and disk faults, and that workers' records get the same verdict from a
 full windrow as from any other. The tests compare the server with a plain model, through late
-entries, new policies and every kind of correction. They fill one windrow with 100,000 readings, and
-another with 140,000 batches. They also open data from when every turn counted and a policy could be
-below 40 °C. A script checks that lists of releases come within two seconds with 200 windrows, 60,000
-readings and 4,000 releases.
+entries, new policies, restorations and every kind of correction. They fill one windrow with 100,000
+readings, and another with 140,000 batches. They also open data from when every turn counted and a
+policy could be below 40 °C, and restore an older version's strikes. A script checks that lists of
+releases come within two seconds with 200 windrows, 60,000 readings and 4,000 releases.
