@@ -163,8 +163,8 @@ These hold for whatever any route saves. The rules on saved data are also checke
 - If a record is struck out and restored straight away, every record is as it was, and so is each
   windrow's input, losses, releases and `merged_into`. That the restoration is accepted, and that
   what's merged in is as it was too, are only tested.
-- No restoration leaves a merge's source with a batch, a merge, a loss or a release from after that
-  merge, or with a reading from after it for a later day.
+- A merge isn't restored if its source has a later batch, merge, loss or release, or a later reading
+  for a later day. Nor is such a record restored while the merge stands.
 
 **Roles and the history**
 - Every route but `GET /healthz` needs a token. Only a supervisor releases, recalls, corrects,
