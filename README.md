@@ -17,7 +17,7 @@ A supervisor can restore a record that was struck out, by the record's own numbe
 its own day and in its old place in the log, with the weight or temperature that it had when it was
 struck out. The history keeps both the strike and the restoration.
 
-That's refused if it would break another rule, as for a loss whose mass has been released since. **A
+That's refused if it would break another rule, as for a loss that's more than its pile has now. **A
 merge can't be restored if its source has been in use since:** if it has a later batch, merge, loss
 or release, or a reading for a later day. Strike those out first, or merge the piles afresh. NOTES.md
 lists the refusals. Once a restoration is saved, a version from before restorations can't open the
@@ -125,8 +125,8 @@ These hold for whatever any route saves. The rules on saved data are also checke
   once, in the order that they were logged.
 - No run is judged to have more turns than days. A pile that's judged sanitized with a turn logged
   twice is judged so without the second, unless a batch or a merge came between them.
-- Every release is from a pile that's judged so today, by the policy in force. Its evidence is that
-  policy and the run that was judged.
+- A release is approved only from a pile that's judged sanitized at that moment, by the policy in
+  force. Its evidence is that policy and the run that was judged.
 - No policy is set below 40 °C, though an older one may still be in force. What the refusal says,
   and that 40 to 120 °C is accepted, are only tested.
 - When a run has been set back, the cause that's found for it is true of the records.
@@ -136,23 +136,26 @@ These hold for whatever any route saves. The rules on saved data are also checke
 **Mass and merges**
 - No windrow has less than nothing, and together they have just what was weighed in, less what was
   lost and released. So releases never exceed input less losses, across merges and corrections.
+  That's about totals: after a correction or a restoration, a later batch may be what covers an
+  earlier release.
 - The same holds for each windrow. Its input, losses and releases are the sums of its records, as
   corrected, and what's merged into it is just what its sources had left, through any chain of merges.
-- A merge always leaves the record that restarts the count, with its true source, and the weight
-  that it had when it was logged. Piles are parted only by striking that record out. Striking it out
-  always parts them, and restoring it joins them again.
+- Every merge has a record, which restarts the count, names the source and gives its weight at the
+  time. Striking that record out parts the piles, and nothing else does. Restoring it joins them again.
 - A merge is struck out only after a check that the source's mass has been in the pile ever since.
-  What that check answers is only tested.
+  What that check answers is only tested, and it isn't made again if a loss is restored later.
 - A windrow that was merged away takes no new records, and no windrow is ever removed.
 
 **Standing, tracing and recalls**
 - A release is judged sound exactly when its records, as described above, show a sanitizing run.
-  Nothing else bears on it, so a new policy, passing days, a recall and material added for its day or
-  later never change its standing. A doubt's cause and day are true, and no earlier cause applies.
-- No release is judged sound if a batch or a merge went into its windrow too few days before it for
-  a run, however late that was logged.
+  So its standing never changes with a new policy, passing days, a recall, or anything that's logged
+  after it for its own day or later. A doubt's cause and day are true, and no earlier cause applies.
+- No release is judged sound if its windrow has a batch or a merge for an earlier day that leaves too
+  few days for a run, however late that was logged. **A batch for the release's own day raises no
+  doubt if it's logged after the release, even if it really went in first.**
 - Tracing a batch forward finds a release exactly when tracing that release back finds the batch, and
-  both follow the rules above, as does `now_in`. No merge loses a batch whose pile still had mass.
+  both follow the rules above, as does `now_in`. No merge loses a batch whose pile still had mass on
+  record.
 - A recall is of a release, names its windrow, and is that release's only one. It changes no record
   and no mass.
 - That the routes show those answers, and filter and page them rightly, is only tested.
@@ -161,10 +164,11 @@ These hold for whatever any route saves. The rules on saved data are also checke
 - Only a record that's struck out is restored. It comes back under its own number, just as it was at
   its latest strike, and no other record changes.
 - If a record is struck out and restored straight away, every record is as it was, and so is each
-  windrow's input, losses, releases and `merged_into`. That the restoration is accepted, and that
-  what's merged in is as it was too, are only tested.
-- A merge isn't restored if its source has a later batch, merge, loss or release, or a later reading
-  for a later day. Nor is such a record restored while the merge stands.
+  windrow's input, losses, releases and `merged_into`. It's only tested that such a restoration is
+  accepted, and that `merged_in` comes back the same.
+- A merge isn't restored if its source has since had a batch, a merge, a loss, a release, or a reading
+  for a day after the merge. Records that are struck out don't count, even a cool reading, and such
+  records can't be restored while the merge stands.
 
 **Roles and the history**
 - Every route but `GET /healthz` needs a token. Only a supervisor releases, recalls, corrects,
@@ -176,6 +180,8 @@ These hold for whatever any route saves. The rules on saved data are also checke
 
 ### Where the proofs stop
 - They rest on the server library's routes and store working as they say, including its indexes.
+- They don't cover what an older version saved. So an old release's evidence may count two turns in
+  one day.
 - "Today" is what `calendar.date_at` makes of the machine's clock and `TIME_ZONE`. The routes and
   the rules both ask it, and it's only tested. Nothing notices a clock that's wrong.
 - They assume that a request's memory and time don't run out. If they do, it saves nothing.
