@@ -6,8 +6,9 @@
 import server/scenarios { day, move_clock, start }
 import ./main
 import ./scenes {
-  add_reading, add_turn, auditor, available, next_day, progress_of, refusal, release, send_recall,
-  send_restoration, set_policy, standing_of, supervisor, token_settings,
+  add_loss, is_short_at, reweigh, void, add_reading, add_turn, auditor, available, next_day,
+  progress_of, refusal, release, send_recall, send_restoration, set_policy, standing_of, supervisor,
+  token_settings,
 }
 
 const saved_files: [(Str, [u8])] = embed "../test/old_data/saved/"
@@ -84,5 +85,37 @@ test "records that an older version struck out can be restored" with scenarios {
     expect send_restoration(5).status() == 201 and send_restoration(4).status() == 201
     start([])
     expect (available("a"), available("b")) == (0, 75)
+  })
+}
+
+// This was saved in the same way at commit af417e0, when a later batch could cover an earlier
+// release or loss.
+// - "north" got 100 kg (entry 3), released it (11), and got 100 kg twice (12 and 13). Entry 3 was
+//   then struck out, and the release recalled (18).
+// - "south" got 100 kg (10), lost it (15), and got 50 kg (16). The loss was corrected to 101 kg.
+const saved_shortfalls: [(Str, [u8])] = embed "../test/old_shortfalls/"
+
+fn with_old_shortfalls(scene: fn()) {
+  scenarios.run(main.main, settings: token_settings, files: saved_shortfalls, scene)
+}
+
+test "a windrow that's already short opens, and takes changes that deepen nothing" with scenarios {
+  with_old_shortfalls(() => {
+    expect available("north") == 100
+    expect add_loss("north", 10).status() == 201 and send_restoration(3).status() == 201
+    expect available("north") == 190
+    expect reweigh(16, 1).status() == 201 and available("south") == 0
+  })
+}
+
+test "an old shortfall isn't deepened, even by restoring a record straight after its strike"
+    with scenarios {
+  with_old_shortfalls(() => {
+    expect is_short_at(reweigh(10, 99), "south", 15) and is_short_at(reweigh(15, 102), "south", 15)
+    expect void(15).status() == 201 and is_short_at(send_restoration(15), "south", 15)
+
+    // Without this batch, "north" would stay below nothing until the next.
+    expect is_short_at(void(12), "north", 12)
+    expect void(13).status() == 201 and available("north") == 0
   })
 }

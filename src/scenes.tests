@@ -24,6 +24,13 @@ pub fn auditor() -> TestClient { signed_in("ada") }
 // Returns a refusal's status and code, as in "409 name_taken".
 pub fn refusal(reply: Reply) -> Text { "{reply.status()} {reply.text_at("error")}" }
 
+// Whether the reply refuses a change for leaving that windrow short at that entry.
+pub fn is_short_at(reply: Reply, name: Str, entry: Int) -> Bool {
+  if reply.status() != 409 or reply.text_at("error") != "not_enough_mass" { return false }
+  message = reply.text_at("message")
+  message.contains(" {name} ") and message.ends_with(" entry {entry}")
+}
+
 pub fn open_windrow(name: Str) {
   expect worker().post("/windrows", json.object().put("name", name).finish()).status() == 201
 }
@@ -145,7 +152,19 @@ pub fn with_release(scene: fn(Int, Int)) {
   })
 }
 
-// These are entries that `with_release` makes.
+// Goes on to 7 March, when "north" is as above but has released nothing, and "south" has had 100 kg
+// since 5 March. The scene gets the entries of their batches.
+pub fn with_north_and_south(scene: fn(Int, Int)) {
+  with_server(() => {
+    set_policy(days: 3, turns: 2)
+    _ = heat_for_three_days("north", turns: [1, 0, 1])
+    south_batch = build_windrow("south", 100)
+    move_clock(2 * day)
+    scene(3, south_batch)
+  })
+}
+
+// These are entries that `with_release` and `with_north_and_south` make.
 pub const reading_of_3_march = 6
 pub const turn_of_4_march = 8
 
