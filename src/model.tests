@@ -102,17 +102,15 @@ pub fn Yard.corrected(self, at: Int, deed: Deed?) -> Yard? {
     yard.struck.push(yard.lines.remove(at))
   }
 
-  if Pile.all.any(pile => yard.weight(pile) < 0) { return none }
+  if yard.is_shorter_than(self) { none } else { yard }
+}
 
-  // A merge can't have been a mistake if, at any time since, some pile needed its mass.
-  if @lines[at].deed is :merge_from(_) {
-    for count in at..=yard.lines.size {
-      (merged, apart) = (@as_of(count + 1), yard.as_of(count))
-      if Pile.all.any(pile => apart.weight(pile) < min(merged.weight(pile), 0)) { return none }
-    }
-  }
-
-  yard
+// Whether some pile, at some point in the log, is below nothing and has less than it had.
+fn Yard.is_shorter_than(self, before: Yard) -> Bool {
+  (before.lines + @lines).any(line => {
+    (was, now) = (before.as_of(line.entry), @as_of(line.entry))
+    Pile.all.any(pile => now.weight(pile) < 0 and now.weight(pile) < was.weight(pile))
+  })
 }
 
 // Returns the yard with one of its struck lines back in its old place, unless that's refused.
@@ -120,7 +118,7 @@ pub fn Yard.restored(self, at: Int) -> Yard? {
   var yard = copy self
   yard.lines.push(yard.struck.remove(at))
   yard.lines.sort_by(line => line.entry)
-  if yard.uses_a_pile_that_has_gone() or Pile.all.any(pile => yard.weight(pile) < 0) { return none }
+  if yard.uses_a_pile_that_has_gone() or yard.is_shorter_than(self) { return none }
   yard
 }
 
@@ -142,8 +140,12 @@ fn Yard.uses_a_pile_that_has_gone(self) -> Bool {
   false
 }
 
-// The yard when it had only its first `count` lines.
-fn Yard.as_of(self, count: Int) -> Yard { Yard { ..self, lines: @lines[..count] } }
+// The yard with only its lines up to that entry.
+fn Yard.as_of(self, entry: Int) -> Yard {
+  Yard { needs: @needs, lines: @lines.filter(line => line.entry <= entry) }
+}
+
+pub fn Yard.is_ever_short(self) -> Bool { @is_shorter_than(Yard { needs: @needs }) }
 
 // Returns the cause of a release's doubt and its day, or none if it's sound.
 pub fn Yard.doubt(self, release: Line, approval: Approval) -> (Text, Int?)? {

@@ -68,7 +68,7 @@ pub fn arrivals(state: State, name: Str) -> List<Arrival> {
   steps = state.map_records(name, (entry, record) => Step {
     entry,
     is_arrival: record.fact is :batch(_) | :merge(_),
-    kg: kg_added(state, record.fact),
+    kg: state.kg_added(record.fact),
   })
 
   spec rows = state.rows_of(name)
@@ -117,11 +117,4 @@ pub fn pile_before(state: State, name: Str, at: Int) -> List<Int> {
   earlier = arrivals(state, name).filter(arrival => arrival.entry < at)
   start = earlier.find_last_where(arrival => arrival.begins_pile) else 0
   earlier[start..].map(arrival => arrival.entry)
-}
-
-// A merge's record keeps the weight that it had at the time, which corrections may have changed.
-fn kg_added(state: State, fact: Fact) -> Int {
-  claim result == weight_of(state, fact)
-
-  if fact is :merge(merge) { state.windrow(merge.from).merged_out() } else { fact.movement().net() }
 }

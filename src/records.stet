@@ -89,6 +89,11 @@ pub table Kind.adds_material(self) -> Bool {
   :reading(_) or :turn or :loss or :release => false
 }
 
+pub table Fact.moves_mass(self) -> Bool {
+  :batch(_) or :merge(_) or :loss(_) or :release(_) => true
+  :reading(_) or :turn                              => false
+}
+
 pub fn Fact.movement(self) -> Movement {
   match self {
     :batch(batch) => Movement { input: batch.kg }

@@ -62,14 +62,16 @@ spec fn struck_by(entry: Entry, number: Int) -> Record? {
 pub data RecordIndexes {
   windrow: store.Index<Text>,
   reading: store.Index<(Text, Date, Int)>,
-  batch: store.Index<Int>,    // by its own number
-  release: store.Index<Int>,  // by its own number
-  merge: store.Index<Text>,   // by its source
+  movement: store.Index<Text>,  // a record that moves mass, by its windrow
+  batch: store.Index<Int>,      // by its own number
+  release: store.Index<Int>,    // by its own number
+  merge: store.Index<Text>,     // by its source
 }
 
 pub RecordIndexes is store.Indexes<Int, Record> {
   fn add_keys(edit self, number: Int, record: Record) {
     @windrow.add(record.windrow)
+    if record.fact.moves_mass() { @movement.add(record.windrow) }
     if record.fact is :batch(_) { @batch.add(number) }
     if record.fact is :release(_) { @release.add(number) }
     if record.fact is :merge(merge) { @merge.add_unique(merge.from) }
@@ -234,16 +236,17 @@ pub fn State.can_hand_back(self, source: Str) -> Bool {
 fn State.least_since_merge(self, source: Str, pile: Str) -> Int {
   var kg = @windrow(pile).mass.remaining(), least = kg
   for row in @records.all_with_key(it => it.windrow, pile).reversed() {
-    kg -= match row.value().fact {
-      :merge(merge) if merge.from == source => return least
-      :merge(merge) => @windrow(merge.from).merged_out()
-      fact => fact.movement().net()
-    }
-
+    if row.value().source() == source { return least }
+    kg -= @kg_added(row.value().fact)
     least = min(least, kg)
   }
 
   panic("a merge is recorded on its pile")
+}
+
+// A merge's record keeps the weight that it had at the time, which corrections may have changed.
+pub fn State.kg_added(self, fact: Fact) -> Int {
+  if fact is :merge(merge) { @windrow(merge.from).merged_out() } else { fact.movement().net() }
 }
 
 pub fn State.windrow(self, name: Str) -> Windrow {
@@ -479,6 +482,15 @@ pub State is saved_state.Stored {
       tx.keeps_rule("a merge is only struck out while its mass is still there", parts_remain)
     proved require kept_parts_remain
 
+    // Otherwise a later batch would stand in for mass that had already gone.
+    never_short = records.all_changes(before.records, (key, _, _) => {
+      windrows.all_changes(before.windrows, (name, was, now) => {
+        was is none or now is none or not goes_short(before, after, name, key)
+      })
+    })
+
+    tx.guard_rule("no change takes a windrow below nothing, or further below", never_short)
+
     releases_stay = records.all_old_rows(before.records, record => record.fact is not :release(_))
     kept_releases_stay = tx.keeps_rule("a release is final", releases_stay)
     proved require kept_releases_stay
@@ -542,6 +554,19 @@ fn may_date(record: Record, today: Date, rank: Int) -> Bool {
       and record.day.year >= 2000
       and rank == Role.supervisor.rank
       and record.fact is not :merge(_) | :release(_))
+}
+
+// Whether a change to the record at `entry` has taken the windrow's balance below 0 kg, or further
+// below, at any point from there on. Both balances are worked back from the end of the log.
+fn goes_short(before: State, after: State, name: Str, entry: Int) -> Bool {
+  var was = before.windrow(name).mass.remaining(), now = after.windrow(name).mass.remaining()
+  for row in after.records.all_with_key(it => it.movement, name).after(entry).reversed() {
+    if now < min(was, 0) { return true }
+    was -= row.read(record => before.kg_added(record.fact))
+    now -= row.read(record => after.kg_added(record.fact))
+  }
+
+  now < min(was, 0)
 }
 
 fn is_amendment(was: Record, now: Record) -> Bool {

@@ -257,6 +257,31 @@ test "a merge is only struck out while its mass is still there" {
   }
 }
 
+test "no change takes a windrow below nothing, or further below" {
+  rule = "no change takes a windrow below nothing, or further below"
+  tx = tx_for(:supervisor)
+
+  // "cold" has 20 kg, of which entry 7 brought 10 by way of "old". It loses 15, and is refilled.
+  var before = sample_yard()
+  before.force(tx, :supervisor, "cold", :loss(Loss { kg: 15, reason: "water" }))
+  before.force(tx, :supervisor, "cold", :batch(Batch { kg: 50, material: "manure" }))
+  for (was, now, broken) in [(Kg(10), Kg(5), ""), (10, 4, rule), (3, 4, ""), (3, 2, rule)] {
+    before.reweigh_in_old(tx, was)
+    expect broken_rule_from(before, :supervisor, (state, _) => state.reweigh_in_old(tx, now))
+      == broken
+  }
+
+  expect broken_rule_from(before, :supervisor, (state, _) => state.force_change(tx, 14, record => {
+    record.fact = :loss(Loss { kg: 16, reason: "water" })
+  })) == rule
+}
+
+// Changes the weight of old's batch, and passes the difference on to "cold".
+fn State.reweigh_in_old(edit self, tx: Tx, kg: Kg) {
+  @shift("cold", Movement { merged_in: kg - @windrow("old").mass.input })
+  @force_change(tx, 7, record => { record.fact = :batch(Batch { kg, material: "leaves" }) })
+}
+
 test "a windrow is never removed" {
   expect broken_rule(:worker, (state, tx) => {
     state.force(tx, :worker, "hot", :turn)

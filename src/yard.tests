@@ -25,6 +25,7 @@ type Move =
   | refill(Pile, keeping: Rest, Load)  // All but a little is lost, and then a batch comes.
   | merge(Pile, into: Pile)
   | reweigh(u8, Load)
+  | old_reweigh(u8, Load)  // by an older version, which looked only at totals
   | void(u8)
   | restore(u8)
 
@@ -70,12 +71,35 @@ fn move_in_both(edit state: State, edit yard: Yard, move: Move) {
     :reweigh(pick, kg) => {
       if yard.lines.is_empty() { return }
       at = Int(pick) % yard.lines.size
-      if yard.lines[at].deed is :batch(_) and yard.corrected(at, :batch(kg)) is some(corrected) {
-        _ = correct(edit state, tx_for(:supervisor), yard.lines[at].entry, :weight(kg), "typo")
-        yard = corrected
-      }
+      expected = yard.corrected(at, reweighed(yard.lines[at].deed, kg) else return)
+      expect is_reweighed(edit state, yard.lines[at].entry, kg) == (expected is not none)
+      if expected is some(corrected) { yard = corrected }
+    }
+    :old_reweigh(pick, kg) => {
+      if yard.lines.is_empty() { return }
+      at = Int(pick) % yard.lines.size
+      var changed = copy yard
+      changed.lines[at].deed = reweighed(yard.lines[at].deed, kg) else return
+      if Pile.all.any(pile => changed.weight(pile) < 0) { return }
+      force_weight(edit state, yard.lines[at].entry, kg)
+      yard = changed
     }
   }
+}
+
+fn reweighed(deed: Deed, kg: Int) -> Deed? {
+  match deed {
+    :batch(_) => :batch(kg)
+    :loss(_) => :loss(kg)
+    else => none
+  }
+}
+
+fn force_weight(edit state: State, entry: Int, kg: Kg) {
+  was = state.records.get(entry) else panic("the model has it")
+  fact = fixed(was.fact, :weight(kg)) else panic("that strikes nothing out")
+  state.records.put(entry, Record { ..was, fact })
+  correct_totals(edit state.windrows, was.windrow, fact.movement().minus(was.fact.movement()))
 }
 
 // Makes a supervisor's change as the store would: it has to pass the rules, and if it's refused,
@@ -93,6 +117,10 @@ fn is_struck_out(edit state: State, entry: Int) -> Bool {
   is_saved(edit state, (after, tx) => correct(edit after, tx, entry, :void, "wrong windrow"))
 }
 
+fn is_reweighed(edit state: State, entry: Int, kg: Kg) -> Bool {
+  is_saved(edit state, (after, tx) => correct(edit after, tx, entry, :weight(kg), "typo"))
+}
+
 fn is_restored(edit state: State, entry: Int) -> Bool {
   is_saved(edit state, (after, tx) => restore(edit after, tx, entry, day(0), "wrong number"))
 }
@@ -103,9 +131,25 @@ fn try_each_strike(state: State, yard: Yard) {
     var tried = copy state
     was_struck = is_struck_out(edit tried, line.entry)
     expect was_struck == (yard.corrected(at, none) is not none)
-    if was_struck { expect is_restored(edit tried, line.entry) }
+    if yard.corrected(at, none) is some(struck) {
+      // Only an older version's shortfall may keep it from coming back.
+      comes_back = not yard.is_ever_short() or struck.restored(struck.struck.size - 1) is not none
+      expect is_restored(edit tried, line.entry) == comes_back
+      if not comes_back { continue }
+    }
+
     expect tried.records.all().to_list() == state.records.all().to_list()
     expect tried.windrows.all().to_list() == state.windrows.all().to_list()
+  }
+}
+
+fn try_each_weight(state: State, yard: Yard) {
+  for at, line in yard.lines {
+    for kg in [Kg(1), Kg(3)] {
+      deed = reweighed(line.deed, kg) else continue
+      var tried = copy state
+      expect is_reweighed(edit tried, line.entry, kg) == (yard.corrected(at, deed) is not none)
+    }
   }
 }
 
@@ -129,12 +173,21 @@ fn compare_with_model(moves: List<Move>) {
   for move in first_moves + moves {
     move_in_both(edit state, edit yard, move)
     try_each_strike(state, yard)
+    try_each_weight(state, yard)
     try_each_restoration(state, yard)
   }
 }
 
 test "a merge can be struck out just when no pile has needed its mass since" (moves: Moves) {
   compare_with_model(moves)
+}
+
+test "no change takes a pile below nothing at any point, or further below" (
+  keeping: Rest,
+  moves: Moves,
+) {
+  emptied: List<Move> = [:refill(:b, keeping, 3), each(Move.batch(:c, 1), Move.old_reweigh(0, 1))]
+  compare_with_model(emptied + moves)
 }
 
 test "a merge that's struck out is restored as in the model, whatever has happened since" (
@@ -157,8 +210,8 @@ test "a later merge's corrected weight doesn't hide that an earlier one's mass h
   ])
 }
 
-test "a merge of nothing can be struck out, even if a correction has left the pile short since" {
-  compare_with_model([:merge(:c, into: :b), :refill(:b, keeping: 0, 3), :reweigh(0, 1)])
+test "a merge of nothing can be struck out, even if an older version has left the pile short since" {
+  compare_with_model([:merge(:c, into: :b), :refill(:b, keeping: 0, 3), :old_reweigh(0, 1)])
 }
 
 fn add_reading(edit state: State, role: Role, today: Int, celsius: Celsius) {
