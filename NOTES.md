@@ -38,10 +38,12 @@
 16. Only a record that's struck out at present is restored. It comes back under its own number, just
     as it was when it was last struck out, and the history keeps the strike and the restoration.
 17. Striking out a record and restoring it straight away leaves every balance, sanitation, standing
-    and trace as it was.
+    and trace as it was, unless another of these rules refuses the restoration.
 18. No restoration leaves a merge's source with a batch, a merge, a loss or a release that was logged
     after that merge, or with a reading that was logged after it for a later day. The merged pile's
     count and tracing would miss them.
+19. No change takes a windrow below 0 kg at any point in its log, following its records as corrected
+    in the order logged. Where older data is already short, no change deepens that.
 
 ## Other rules
 - A sanitized pile stays so as it cools, since compost cures before it leaves. A cool or unread day
@@ -77,14 +79,16 @@
 - The name of a windrow that was merged away stays taken. One that's merely empty can be filled again.
 - To mend a record's day or windrow, strike it out and enter it again.
 - A corrected weight doesn't restart the count, even if it's higher. It follows the material through
-  later merges, and is refused if any windrow on the way would be left with less than nothing. The
-  merges' entries keep the weights that they had at the time.
-- A correction may leave an earlier release short, if the totals hold. So a batch that was released
-  can be struck out once later batches cover it.
+  later merges, whose entries keep the weights that they had at the time.
+- A correction or a restoration that would break rule 19, in its own windrow or a pile that it went
+  into, gets 409 `not_enough_mass`. The message names the first such windrow, and the first entry
+  there that would be left short.
+- In older data that's short, a batch or a merge that brought the balance back up can't be lowered or
+  struck out if the balance just after it would be below 0 kg. Its own entry is then the one named.
 - A correction is in the history of its record's own windrow, and not of the piles that it was later
   merged into. An auditor follows each merge to its source's history.
 - A restoration is refused with 409 if it would break a rule above:
-  - `not_enough_mass`, for a loss that's more than its windrow, or a pile that it went into, has left.
+  - `not_enough_mass`, for a loss that would break rule 19, even straight after its strike.
   - `merged_away`, for a merge whose source is in another merge by now, and for a record that rule 18
     keeps out of a windrow that's merged away. That windrow's other records can be restored.
   - `source_in_use`, for a merge whose source has a record that rule 18 forbids. A hot reading counts
@@ -97,7 +101,7 @@
 - Tracing follows a windrow's records as now corrected, in the order logged. So a loss that's entered
   late lowers the balance where it was logged, and a merge weighs what its source is now found to
   have had left, whatever its entry says.
-- A balance that a correction has left below 0 kg keeps its batches, as one above does. A merge that
+- A balance that an older version left below 0 kg keeps its batches, as one above does. A merge that
   arrives at exactly 0 kg begins a new pile, even if it brings nothing.
 - A batch that's logged after a release, for that same day, isn't in it and raises no doubt.
 - Any release can be recalled, sound or not, and even if its windrow was merged away. A recall can't

@@ -6,9 +6,9 @@
 import server/scenarios { day, move_clock, start }
 import ./main
 import ./scenes {
-  add_loss, is_short_at, reweigh, void, add_reading, add_turn, auditor, available, next_day,
-  progress_of, refusal, release, send_recall, send_restoration, set_policy, standing_of, supervisor,
-  token_settings,
+  batches_in, now_in, add_loss, is_short_at, reweigh, void, add_reading, add_turn, auditor,
+  available, next_day, progress_of, refusal, release, send_recall, send_restoration, set_policy,
+  standing_of, supervisor, token_settings,
 }
 
 const saved_files: [(Str, [u8])] = embed "../test/old_data/saved/"
@@ -117,5 +117,20 @@ test "an old shortfall isn't deepened, even by restoring a record straight after
     // Without this batch, "north" would stay below nothing until the next.
     expect is_short_at(void(12), "north", 12)
     expect void(13).status() == 201 and available("north") == 0
+  })
+}
+
+test "an old release whose only batch was struck out has no material" with scenarios {
+  with_old_shortfalls(() => {
+    expect standing_of(11) == `{"cause":"no_material"}` and batches_in(11) == []
+    expect send_restoration(3).status() == 201
+    expect standing_of(11) == "sound" and batches_in(11) == [3] and now_in(12) == "north"
+  })
+}
+
+test "an old balance of less than nothing begins no new pile" with scenarios {
+  with_old_shortfalls(() => {
+    expect now_in(10) == "south"
+    expect reweigh(15, 100).status() == 201 and now_in(10) is none
   })
 }

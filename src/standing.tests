@@ -64,13 +64,6 @@ test "added material comes before other causes, with its latest day before the r
   })
 }
 
-test "a release whose only batch is struck out has no material" with scenarios {
-  with_release((batch, released) => {
-    expect add_batch("north", 100).status() == 201 and void(batch).status() == 201
-    expect standing_of(released) == `{"cause":"no_material"}`
-  })
-}
-
 test "each release is judged by its own policy, and filtered before paging" with scenarios {
   with_release((_, first) => {
     var later = List<Int>()

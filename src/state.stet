@@ -7,6 +7,7 @@ import ./calendar
 import ./mass { Mass }
 import ./records { Celsius, Entry, Event, Evidence, Fact, Mark, Policy, Record }
 import ./sanitation { Run }
+import ./shortfalls
 
 // A windrow that was merged into another keeps its totals, and what remains of them is what it
 // handed on.
@@ -216,32 +217,6 @@ pub fn State.comes_too_late(self, entry: Int, record: Record) -> Bool {
 
 pub fn State.has_reading(self, name: Str, day: Date, celsius: Celsius) -> Bool {
   @records.count_by(it => it.reading, (name, day, celsius.units)) > 0
-}
-
-// Whether what a windrow handed on can still be there: each pile that it has been part of has had
-// at least that much ever since. What a pile has now doesn't tell, since it may have been refilled.
-pub fn State.can_hand_back(self, source: Str) -> Bool {
-  kg = @windrow(source).merged_out()
-  if kg == 0 { return true }
-  var part: Text = source
-  while @windrow(part).merged_into is some(pile) {
-    if @least_since_merge(part, pile) < kg { return false }
-    part = pile
-  }
-
-  true
-}
-
-// Works back from what the pile has now, through its records as corrected.
-fn State.least_since_merge(self, source: Str, pile: Str) -> Int {
-  var kg = @windrow(pile).mass.remaining(), least = kg
-  for row in @records.all_with_key(it => it.windrow, pile).reversed() {
-    if row.value().source() == source { return least }
-    kg -= @kg_added(row.value().fact)
-    least = min(least, kg)
-  }
-
-  panic("a merge is recorded on its pile")
 }
 
 // A merge's record keeps the weight that it had at the time, which corrections may have changed.
@@ -474,8 +449,12 @@ pub State is saved_state.Stored {
     proved require kept_restarts_stay
 
     // The source gets its run back, so material that came later mustn't pass for its own.
-    parts_remain = records.all_old_rows(before.records, record => {
-      if record.fact is :merge(merge) { before.can_hand_back(merge.from) } else { true }
+    parts_remain = records.all_changes(before.records, (key, was, _) => {
+      if was is some(record) and record.fact is :merge(_) {
+        shortfalls.find(before, record.windrow, key, before.kg_added(record.fact)) is none
+      } else {
+        true
+      }
     })
 
     kept_parts_remain =

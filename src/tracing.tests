@@ -70,8 +70,7 @@ test "a batch begins a new pile only at exactly 0 kg, as corrected" with scenari
     expect releases_of(old_batch) == [first] and releases_of(new_batch) == [second]
     expect now_in(old_batch) is none and batches_in(second) == [new_batch]
 
-    // These leave 1 kg and -1 kg.
-    expect reweigh(loss, each(59, 61)).status() == 201
+    expect reweigh(loss, 59).status() == 201  // This leaves 1 kg.
     expect releases_of(old_batch) == [first, second] and now_in(old_batch) == "north"
     expect batches_in(second) == [old_batch, new_batch]
   })
@@ -108,9 +107,9 @@ test "a merge that's struck out carries nothing, and its source can go elsewhere
 test "an entry that isn't a batch, or is struck out, never reads as having gone nowhere"
     with scenarios {
   with_release((batch, released) => {
-    expect add_batch("north", 100).status() == 201 and void(batch).status() == 201
-    expect batches_in(released) == []
-    for entry in [batch, released, 1, 9999] {
+    struck = enter_batch(of_march: 1)
+    expect void(struck).status() == 201 and batches_in(released) == [batch]
+    for entry in [struck, released, 1, 9999] {
       expect refusal(auditor().get("/batches/{entry}")) == "404 not_found"
       expect refusal(auditor().get("/releases?batch={entry}")) == "404 not_found"
     }

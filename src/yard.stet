@@ -10,6 +10,7 @@ import ./records {
   Batch, Celsius, Correction, Fact, Kg, Loss, Merge, NewPolicy, Opening, Policy, Reading, Recall,
   Record, Release, Restoration, WindrowName, Words,
 }
+import ./shortfalls
 import ./state { State, Windrow, Windrows, available_in, unexplained_kg }
 
 pub fn find_windrow(state: State, name: Str) -> Windrow {
@@ -139,8 +140,10 @@ pub type Fix = weight(Kg) | temperature(Celsius) | void
 
 pub fn correct(edit state: State, tx: Tx, entry: Int, fix: Fix, reason: Words) -> Int {
   // The proof of the rule on striking out merges needs this.
-  claim if succeeds and (old state).records.row(entry)?.fact is some(:merge(struck)) {
-    (old state).can_hand_back(struck.from)
+  claim if succeeds
+      and (old state).records.row(entry) is some(struck)
+      and struck.fact is :merge(_) {
+    shortfalls.find(old state, struck.windrow, entry, (old state).kg_added(struck.fact)) is none
   }
 
   role = access.require_role(tx, :supervisor)
@@ -151,13 +154,8 @@ pub fn correct(edit state: State, tx: Tx, entry: Int, fix: Fix, reason: Words) -
   )
 
   now = fixed(was.fact, fix).map(fact => Record { ..was, fact })
-  if was.fact is :merge(merged) and not state.can_hand_back(merged.from) {
-    fail error.conflict(
-      "since that merge, the pile has had less than it would have to hand back",
-      code: "not_enough_mass",
-    )
-  }
-
+  kg_kept = if now is some(record) { state.kg_added(record.fact) } else { 0 }
+  refuse_shortfall(state, was.windrow, entry, kg_taken: state.kg_added(was.fact) - kg_kept)
   if now is some(record) {
     state.records.put(entry, record)
     correct_totals(
@@ -171,6 +169,14 @@ pub fn correct(edit state: State, tx: Tx, entry: Int, fix: Fix, reason: Words) -
   }
 
   state.log(tx, role, :corrected(Correction { corrects: entry, reason, was, now }))
+}
+
+fn refuse_shortfall(state: State, name: Str, entry: Int, kg_taken: Int) {
+  short = shortfalls.find(state, name, entry, kg_taken) else return
+
+  // A windrow's name is safe to log and to show, since it's only letters, digits and hyphens.
+  reason = error.any_text("this would leave {short.windrow} short at entry {short.entry}")
+  fail error.conflict(reason, code: "not_enough_mass")
 }
 
 // Returns none for a fact that's struck out.
@@ -224,6 +230,7 @@ pub fn restore(edit state: State, tx: Tx, entry: Int, today: Date, reason: Words
     )
   }
 
+  refuse_shortfall(state, record.windrow, entry, kg_taken: -record.fact.movement().net())
   put_back(edit state, entry, record)
   state.records.insert(entry, record)
   state.log(tx, role, :restored(Restoration {
