@@ -1,8 +1,10 @@
 import tasks
 import server/scenarios
 import ./scenes {
-  add_batch, add_loss, add_reading, auditor, available, build_windrow, merge, refusal, release,
-  sanitation_of, sanitize, set_policy, with_server,
+  batches_in, enter_reading, enter_turn, merge_on, now_in, open_windrow, progress_of, releases_with,
+  send_restoration, standing_of, supervisor, void, with_north_and_south, worker, add_batch,
+  add_loss, add_reading, auditor, available, build_windrow, merge, refusal, release, sanitation_of,
+  sanitize, set_policy, with_server,
 }
 
 fn with_two_sanitized_piles(scene: fn()) {
@@ -68,5 +70,92 @@ test "a release and opposite merges at the same time count each kilogram once" w
 
     expect statuses[1..].sorted() == [201, 409]
     expect available("a") + available("b") == if statuses[0] == 201 { 100 } else { 150 }
+  })
+}
+
+test "a merge that's logged late puts a release in doubt, and is traced to it" with scenarios {
+  with_north_and_south((north_batch, south_batch) => {
+    released = release("north", 40).int_at("entry")
+    expect refusal(merge_on(6, from: "south", into: "north", client: worker())) == "403 not_allowed"
+    expect refusal(merge_on(8, from: "south", into: "north")) == "400 bad_day"
+    expect refusal(merge_on(4, from: "south", into: "north")) == "409 source_in_use"
+
+    merged = merge_on(6, from: "south", into: "north")
+    expect merged.status() == 201 and merged.text_at("day") == "2027-03-06"
+    expect available("north") == 160 and refusal(release("north", 1)) == "409 not_sanitized"
+    expect standing_of(released) == `{"cause":"material_added","day":"2027-03-06"}`
+    expect batches_in(released) == [north_batch, south_batch]
+    expect releases_with("batch={south_batch}") == [released]
+
+    expect void(merged.int_at("entry")).status() == 201
+    expect standing_of(released) == "sound" and batches_in(released) == [north_batch]
+    expect merge_on(7, from: "south", into: "north", client: each(supervisor(), worker())).status()
+      == 201
+    expect standing_of(released) == "sound" and batches_in(released) == [north_batch]
+    expect releases_with("batch={south_batch}") == []
+  })
+}
+
+test "a merge isn't dated before its source's cool reading, in any order" with scenarios {
+  with_north_and_south((_, _) => {
+    cool = supervisor()
+      .post("/windrows/south/readings", `{"celsius":20,"day":"2027-03-06"}`)
+      .int_at("entry")
+    refused = merge_on(5, from: "south", into: "north")
+    expect refusal(refused) == "409 source_in_use" and refused.contains("entry {cool} ")
+
+    _ = void(cool)
+    merged = merge_on(5, from: "south", into: "north")
+    expect merged.status() == 201 and refusal(send_restoration(cool)) == "409 merged_away"
+    expect void(merged.int_at("entry")).status() == 201 and send_restoration(cool).status() == 201
+    expect refusal(send_restoration(merged.int_at("entry"))) == "409 source_in_use"
+  })
+}
+
+test "a late merge brings its source's last pile, and what was merged into that" with scenarios {
+  with_north_and_south((north_batch, south_batch) => {
+    released = release("north", 40).int_at("entry")
+    open_windrow("east")
+    gone =
+      supervisor().post("/windrows/east/batches", `{"kg":5,"material":"bark","day":"2027-03-01"}`)
+    _ = supervisor().post("/windrows/east/losses", `{"kg":5,"reason":"sold","day":"2027-03-02"}`)
+    expect merge_on(6, from: "south", into: "east").status() == 201
+    expect refusal(merge_on(5, from: "east", into: "north")) == "409 source_in_use"
+    expect merge_on(6, from: "east", into: "north").status() == 201
+
+    expect batches_in(released) == [north_batch, south_batch] and now_in(south_batch) == "north"
+    expect releases_with("batch={south_batch}") == [released]
+    expect releases_with("batch={gone.int_at("entry")}") == []
+  })
+}
+
+test "a late merge discards the readings and turns that were logged before it" with scenarios {
+  with_north_and_south((_, _) => {
+    released = release("north", 40).int_at("entry")
+    open_windrow("east")
+    expect merge_on(1, from: "east", into: "north").status() == 201
+    expect standing_of(released) == `{"cause":"readings_discarded","day":"2027-03-02"}`
+    for of_march in 2..=4 {
+      enter_reading(of_march, celsius: 60)
+      enter_turn(of_march)
+    }
+
+    expect standing_of(released) == "sound"
+    expect progress_of("north") == "sanitized from 2027-03-02, days 3, turns 3"
+  })
+}
+
+test "of a late merge and a reading in its source at the same time, just one is saved"
+    with scenarios {
+  with_north_and_south((_, _) => {
+    statuses = simulate(only: [], () => tasks.map_index(2, i => {
+      if i == 0 {
+        merge_on(6, from: "south", into: "north").status()
+      } else {
+        add_reading("south", "20").status()
+      }
+    }))
+
+    expect statuses.sorted() == [201, 409]
   })
 }

@@ -121,6 +121,11 @@ pub fn merge(from: Str, into: Str) -> Reply {
   worker().post("/windrows/{into}/merges", json.object().put("from", from).finish())
 }
 
+pub fn merge_on(of_march: Int, from: Str, into: Str, client: TestClient = supervisor()) -> Reply {
+  body = json.object().put("from", from).put("day", "2027-03-{of_march.zero_pad(2)}")
+  client.post("/windrows/{into}/merges", body.finish())
+}
+
 pub fn reweigh(entry: Int, kg: Int) -> Reply {
   body = json.object().put("kg", kg).put("reason", "typo").finish()
   supervisor().post("/history/{entry}/corrections", body)
