@@ -25,7 +25,7 @@ table Heat | celsius: Degrees {
 }
 
 // What may be given a day.
-type Chore = batch(Load) | loss(Load) | reading(Heat) | turn
+type Chore = batch(Load) | loss(Load) | reading(Heat) | turn | merge_from(Pile)
 
 type Step =
   | work(Pile, Chore)
@@ -52,6 +52,7 @@ fn Chore.deed(self) -> Deed {
     :loss(kg) => :loss(kg)
     :reading(heat) => :reading(heat.celsius)
     :turn => :turn
+    :merge_from(source) => :merge_from(source)
   }
 }
 
@@ -78,6 +79,7 @@ fn send_for_day(client: TestClient, pile: Pile, chore: Chore, day: Int) -> Reply
     :loss(kg) => ("losses", dated.put("kg", kg).put("reason", "screening"))
     :reading(heat) => ("readings", dated.put("celsius", heat.celsius))
     :turn => ("turns", dated)
+    :merge_from(source) => ("merges", dated.put("from", source.name))
   }
 
   client.post("/windrows/{pile}/{kind}", body.finish())
@@ -92,7 +94,7 @@ fn expect_streak(reply: Reply, path: Str, expected: Streak?) {
 
 // Compares the server's reply to a deed with the model's, and then does the deed in the model.
 fn follow(edit yard: Yard, reply: Reply, pile: Pile, deed: Deed, day: Int) {
-  if not yard.allows(pile, deed) {
+  if not yard.allows(pile, deed, day) {
     expect reply.status() == if deed == :merge_from(pile) { 400 } else { 409 }
     return
   }
@@ -213,6 +215,21 @@ fn expect_same_piles(yard: Yard) {
     } else {
       expect shown.text_at("sanitation.state") == "no_material"
     }
+
+    if yard.is_sanitized(pile) and yard.streak(pile) is some(streak) {
+      expect_all_heated(yard, pile, streak)
+    }
+  }
+}
+
+// However its merges were dated, all that's in a sanitized pile came before its run, and no part of
+// it was found cool during that.
+fn expect_all_heated(yard: Yard, pile: Pile, streak: Streak) {
+  for line in yard.lines_behind(pile).filter(line => line.day >= streak.first_day) {
+    expect line.deed is not :batch(_)
+    if line.deed is :reading(celsius) and line.day < streak.first_day + streak.days {
+      expect celsius >= yard.needs.celsius
+    }
   }
 }
 
@@ -223,6 +240,10 @@ fn expect_same_release(yard: Yard, line: Line, approval: Approval) {
     if day is some(number) { expect shown.text_at("doubt.day") == date_of(number) }
   } else {
     expect shown.text_at("standing") == "sound"
+
+    // Every batch that it holds came in time for a whole run.
+    held = yard.lines.filter(batch => yard.batches_in(line).has(batch.entry))
+    expect held.all(batch => batch.day + approval.needs.days < line.day)
   }
 
   expect approval.recall == if shown.contains("recall") { shown.int_at("recall") } else { none }
@@ -288,6 +309,31 @@ test "standing, tracing and recalls agree with the model" (steps: Steps) with sc
   before: List<Step> = [:work(:b, :turn), :hot_day]
   after: List<Step> = [:set_policy(:usual, 1, 0), :end_day, :hot_day]
   compare_with_model(before + releases + steps + after + releases)
+}
+
+type Lately = Int where 0 <= it <= 3
+
+type Mending = merge(Pile, into: Pile, Lately) | work(Pile, Chore, Lately) | void(u8) | restore(u8)
+
+type Mendings = List<Mending> where it.size <= 8
+
+fn Mending.step(self) -> Step {
+  match self {
+    :merge(source, pile, ago) => :late_work(pile, :merge_from(source), ago)
+    :work(pile, chore, ago) => :late_work(pile, chore, ago)
+    :void(back) => :void(back)
+    :restore(back) => :restore(back)
+  }
+}
+
+// Nothing is logged for some days, so that a merge can be dated before a's release. The last steps
+// enter the readings that would sanitize a pile since.
+test "merges for earlier days are judged and traced as in the model" (mendings: Mendings)
+    with scenarios {
+  set_time_limit(5m)
+  before: List<Step> = [:end_day, :end_day, :release(:a, 1), :set_policy(:usual, 1, 0)]
+  after = Pile.all.map(pile => Step.late_work(pile, :reading(:usual), 1))
+  compare_with_model(before + mendings.map(mending => mending.step()) + after)
 }
 
 // Generated steps seldom line up like these, in which each change decides the release after it.

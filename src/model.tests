@@ -83,13 +83,28 @@ pub fn Yard.is_sanitized(self, pile: Pile) -> Bool {
   @streak(pile) is some(streak) and @is_enough(streak)
 }
 
-pub fn Yard.allows(self, pile: Pile, deed: Deed) -> Bool {
+pub fn Yard.allows(self, pile: Pile, deed: Deed, day: Int) -> Bool {
   not @is_gone(pile) and match deed {
     :batch(_) | :reading(_) | :turn => true
     :loss(kg) => kg <= @weight(pile)
     :release(kg) => kg <= @weight(pile) and @is_sanitized(pile)
-    :merge_from(other) => other != pile and not @is_gone(other)
+    :merge_from(other) => other != pile and not @is_gone(other) and not @is_used_after(other, day)
   }
+}
+
+fn Yard.is_used_after(self, pile: Pile, day: Int) -> Bool {
+  @lines.any(line => line.pile == pile and line.day > day and line.deed is not :turn)
+}
+
+// The pile's own lines, and those of every pile that has gone into it.
+pub fn Yard.lines_behind(self, pile: Pile) -> List<Line> {
+  var lines = List<Line>()
+  for line in @lines.filter(line => line.pile == pile) {
+    lines.push(line)
+    if line.deed is :merge_from(source) { lines.append(@lines_behind(source)) }
+  }
+
+  lines
 }
 
 // Returns the yard with one line's deed replaced or struck out, unless that's refused.
@@ -132,7 +147,7 @@ fn Yard.uses_a_pile_that_has_gone(self) -> Bool {
     }
 
     if line.deed is :merge_from(source) {
-      if gone_on.has(source) { return true }
+      if gone_on.has(source) or @is_used_after(source, line.day) { return true }
       gone_on[source] = line.day
     }
   }
@@ -196,9 +211,14 @@ fn Yard.contents(self, pile: Pile, until: Int = Int.max_value()) -> List<Int> {
 }
 
 pub fn Yard.batches_in(self, release: Line) -> List<Int> {
+  var batches = @contents(release.pile, release.entry)
   since = @lines.filter(line => line.pile == release.pile and line.entry > release.entry)
-  late = since.filter(line => line.deed is :batch(_) and line.day < release.day)
-  (@contents(release.pile, release.entry) + late.map(line => line.entry)).sorted()
+  for late in since.filter(line => line.day < release.day) {
+    if late.deed is :batch(_) { batches.push(late.entry) }
+    if late.deed is :merge_from(other) and @weight(other) > 0 { batches.append(@contents(other)) }
+  }
+
+  batches.sorted()
 }
 
 pub fn Yard.now_in(self, batch: Int) -> Pile? {

@@ -32,7 +32,7 @@ type Move =
 type Moves = List<Move> where it.size <= 12
 
 fn do_in_both(edit state: State, edit yard: Yard, pile: Pile, deed: Deed) {
-  if not yard.allows(pile, deed) { return }
+  if not yard.allows(pile, deed, day: 0) { return }
   tx = tx_for(:worker)
   entry = match deed {
     :batch(kg) =>
