@@ -16,8 +16,8 @@
    record. An auditor changes nothing, and someone without a token sees nothing.
 5. Every change is in the history with who made it, and nothing there is ever altered or lost.
    What the history says was done, was done.
-6. Nothing is for a later day. A release, a merge and a worker's record are always for the day that
-   they're logged.
+6. Nothing is for a later day. A release and a worker's record, even a merge, are always for the day
+   that they're logged.
 7. A release is final, and keeps the policy and the run that it was approved on, even if a later
    correction undoes that run.
 8. A correction changes a batch's or a loss's weight or a reading's temperature, or strikes out any
@@ -39,9 +39,10 @@
     as it was when it was last struck out, and the history keeps the strike and the restoration.
 17. Striking out a record and restoring it straight away leaves every balance, sanitation, standing
     and trace as it was, unless another of these rules refuses the restoration.
-18. No restoration leaves a merge's source with a batch, a merge, a loss or a release that was logged
-    after that merge, or with a reading that was logged after it for a later day. The merged pile's
-    count and tracing would miss them.
+18. No merge or restoration leaves a merge's source with a batch, a merge, a loss or a release that
+    was logged after that merge or is for a later day, or with a reading for a later day. The merged
+    pile's count and tracing would miss them. So dating a merge never passes raw waste or hides a
+    cool day.
 19. No change takes a windrow below 0 kg at any point in its log, following its records as corrected
     in the order logged. Where older data is already short, no change deepens that.
 
@@ -65,9 +66,11 @@
 - Nothing takes a second supervisor. One may do yard work, enter past days, and then approve a release
   on those records. Workers may read the history.
 - A supervisor may strike out a batch or a merge, and the piles get back what they had earned.
-- A batch that's entered late still discards the hot readings and turns that were logged before it,
-  so enter a paper log in order. The windrow then shows `readings_discarded`, and a supervisor can
-  enter them again. A cool reading spoils its day whenever it was logged.
+- A batch or a merge that's entered late still discards the hot readings and turns that were logged
+  before it, so enter a paper log in order. The windrow then shows `readings_discarded`, and a
+  supervisor can enter them again. A cool reading spoils its day whenever it was logged.
+- A merge that would break rule 18 gets 409 `source_in_use`, which names one such entry. That goes
+  for today's too, if the source has a record from when the clock was ahead. A turn never blocks one.
 - A late entry can't be for a day before 2000.
 - The machine's clock is trusted. Readings that are logged while it's ahead count for those days when
   they come, and a batch holds its pile back until its day, unless it's struck out.
@@ -98,12 +101,13 @@
 - A restored merge brings what its source has as now corrected, even if a weight there was corrected,
   struck out or restored in the meantime. Its restoration also has `from`, and is in both windrows'
   histories.
-- Tracing follows a windrow's records as now corrected, in the order logged. So a loss that's entered
-  late lowers the balance where it was logged, and a merge weighs what its source is now found to
-  have had left, whatever its entry says.
+- Tracing follows a windrow's records as now corrected, in the order logged. So a loss or a merge
+  that's entered late moves the balance where it was logged, and a merge weighs what its source is
+  now found to have had left, whatever its entry says.
 - A balance that an older version left below 0 kg keeps its batches, as one above does. A merge that
   arrives at exactly 0 kg begins a new pile, even if it brings nothing.
-- A batch that's logged after a release, for that same day, isn't in it and raises no doubt.
+- A batch or a merge that's logged after a release, for that same day, adds nothing to it and raises
+  no doubt.
 - Any release can be recalled, sound or not, and even if its windrow was merged away. A recall can't
   be corrected or struck out, and changes no mass, sanitation or standing.
 - A filter with an empty value, as in `?batch=`, is malformed and gets 400.

@@ -6,7 +6,7 @@ import server/verbs { Verbs }
 import ./history { Wanted }
 import ./records { Record }
 import ./state { database }
-import ./tracing { Load, Tracer }
+import ./tracing { Tracer }
 import ./yard
 
 pub fn add_routes(edit router: http.Router<Text>) {
@@ -46,11 +46,11 @@ data BatchPage is Json { batches: List<BatchView>, next: Text? }
 
 fn list_for_release(_: SignedIn<Text>, request: Request, entry: Int, wanted: Wanted) -> BatchPage {
   database.read(request, state => {
-    load = Load(state, entry, yard.find_release(state, entry))
+    load = tracing.load_of(state, entry, yard.find_release(state, entry))
     var tracer = Tracer(state)
     batches = state.records.all_by(it => it.batch)
     page = batches.page<BatchView>(wanted.from, wanted.limit, (number, record) => {
-      if load.has(number, record) { view(edit tracer, number, record) } else { none }
+      if load.has(number) { view(edit tracer, number, record) } else { none }
     })
 
     BatchPage { batches: page.items, next: page.next }

@@ -1,5 +1,6 @@
 // The route that merges one windrow into another.
 import json { Json }
+import time { Date }
 import server/http { Request, Response, SignedIn }
 import server/verbs { Verbs }
 import ./calendar
@@ -12,12 +13,12 @@ pub fn add_routes(edit router: http.Router<Text>) {
   router.write("POST /windrows/:name/merges", record_merge)
 }
 
-// A merge can't be given an earlier day, which might be before either part's latest batch.
-data NewMerge is Json { from: WindrowName }
+data NewMerge is Json { from: WindrowName, day: Date? }
 
 fn record_merge(caller: SignedIn<Text>, request: Request, name: Str, new: NewMerge) -> Response {
   database.write(request, caller, (state, tx) => {
-    number = yard.merge(edit state, tx, from: new.from, into: name, today: calendar.date_at(tx.now))
+    day = calendar.day_for_record(tx, new.day)
+    number = yard.merge(edit state, tx, from: new.from, into: name, day)
     history.created(state, number)
   })
 }

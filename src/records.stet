@@ -109,14 +109,14 @@ pub fn Record.source(self) -> Text? {
   if @fact is :merge(merge) { merge.from } else { none }
 }
 
-// Whether a merge's source may have this record later in the log than the merge. The merged pile's
-// count and tracing never look there, so it mustn't move mass, or be a reading that could be cool
-// on a day that they count.
-pub fn Record.may_follow(self, merge: Record) -> Bool {
+// Whether this record, at `entry`, shows that its windrow was in use after the merge that takes it
+// away. The merged pile's count and tracing never look there, so they'd miss its mass, or a reading
+// that could be cool on a day that they count.
+pub fn Record.outlasts(self, entry: Int, merge: Record, merged_at: Int) -> Bool {
   match @fact {
-    :turn => true
-    :reading(_) => @day <= merge.day
-    :batch(_) | :merge(_) | :loss(_) | :release(_) => false
+    :turn => false
+    :reading(_) => @day > merge.day
+    :batch(_) | :merge(_) | :loss(_) | :release(_) => @day > merge.day or entry > merged_at
   }
 }
 

@@ -63,16 +63,21 @@ spec fn struck_by(entry: Entry, number: Int) -> Record? {
 pub data RecordIndexes {
   windrow: store.Index<Text>,
   reading: store.Index<(Text, Date, Int)>,
-  movement: store.Index<Text>,  // a record that moves mass, by its windrow
-  batch: store.Index<Int>,      // by its own number
-  release: store.Index<Int>,    // by its own number
-  merge: store.Index<Text>,     // by its source
+  movement: store.Index<Text>,              // a record that moves mass, by its windrow
+  movement_day: store.Index<(Text, Date)>,  // the same, by its windrow and its day
+  batch: store.Index<Int>,                  // by its own number
+  release: store.Index<Int>,                // by its own number
+  merge: store.Index<Text>,                 // by its source
 }
 
 pub RecordIndexes is store.Indexes<Int, Record> {
   fn add_keys(edit self, number: Int, record: Record) {
     @windrow.add(record.windrow)
-    if record.fact.moves_mass() { @movement.add(record.windrow) }
+    if record.fact.moves_mass() {
+      @movement.add(record.windrow)
+      @movement_day.add((record.windrow, record.day))
+    }
+
     if record.fact is :batch(_) { @batch.add(number) }
     if record.fact is :release(_) { @release.add(number) }
     if record.fact is :merge(merge) { @merge.add_unique(merge.from) }
@@ -193,26 +198,28 @@ pub spec fn State.strike_at(self, at: Int, number: Int) -> Record? {
 // Returns the merge that took a windrow away, and its entry's number.
 pub fn State.merge_of(self, source: Str) -> (Int, Record)? { @records.find(it => it.merge, source) }
 
-// Returns the first of a source's records that can't follow this merge, if it were at `entry`.
-pub fn State.first_use_since(self, source: Str, entry: Int, merge: Record) -> Int? {
-  claim (result is none) == every later: Int {
-    if later > entry and @records.row(later) is some(record) and record.windrow == source {
-      record.may_follow(merge)
+// Returns a record of the source that would outlast this merge, if it were at `entry`. This reads
+// no others, so a windrow that has grown too large to judge can still be merged.
+pub fn State.use_since(self, source: Str, entry: Int, merge: Record) -> Int? {
+  claim (result is none) == every other: Int {
+    if @records.row(other) is some(record) and record.windrow == source {
+      not record.outlasts(other, merge, entry)
     }
   }
 
-  for row in @records.all_with_key(it => it.windrow, source).after(entry) {
-    if not row.read(record => record.may_follow(merge)) { return row.key() }
+  last_day = (source, merge.day)
+  for row in @records.all_with_key(it => it.movement, source).after(entry) { return row.key() }
+  for row in @records.all_by(it => it.movement_day).under(source).after(last_day) {
+    return row.key()
   }
 
+  for row in @records.all_by(it => it.reading).under(source).after(last_day) { return row.key() }
   none
 }
 
-// Whether the record, if it were at `entry`, would follow a merge of its windrow that it can't.
+// Whether the record, if it were at `entry`, would outlast a merge of its windrow.
 pub fn State.comes_too_late(self, entry: Int, record: Record) -> Bool {
-  @merge_of(record.windrow) is some((merged_at, merge))
-    and merged_at < entry
-    and not record.may_follow(merge)
+  @merge_of(record.windrow) is some((merged_at, merge)) and record.outlasts(entry, merge, merged_at)
 }
 
 pub fn State.has_reading(self, name: Str, day: Date, celsius: Celsius) -> Bool {
@@ -228,9 +235,11 @@ pub fn State.windrow(self, name: Str) -> Windrow {
   @windrows.get(name) else panic("a windrow is never removed")
 }
 
+pub fn State.next_entry(self) -> Int { @history.size() + 1 }
+
 // Adds a change's entry to the history, and returns its number.
 pub fn State.log(edit self, tx: Tx, role: Role, take event: Event) -> Int {
-  number = @history.size() + 1
+  number = @next_entry()
   @history.insert(number, Entry { at: tx.now, by: tx.user_id, role, event })
   number
 }
@@ -364,12 +373,12 @@ pub State is saved_state.Stored {
       tx.keeps_rule("a windrow that was merged away takes no records", only_standing)
     proved require kept_only_standing
 
-    // Otherwise fresh material could reach a pile by a restored merge, or a restored batch, and not
-    // restart its count.
+    // Otherwise fresh material could reach a pile by a restored batch, or by a merge that's
+    // restored or has an earlier day, and not restart its count in time.
     nothing_follows = records.all_changes(before.records, (key, was, now) => match (was, now) {
-      (none, some(restored)) if key != number => not before.comes_too_late(key, restored)
-        and if restored.source() is some(source) {
-          before.first_use_since(source, key, restored) is none
+      (none, some(added)) => (key == number or not before.comes_too_late(key, added))
+        and if added.source() is some(source) {
+          before.use_since(source, key, added) is none
         } else {
           true
         }
@@ -377,21 +386,21 @@ pub State is saved_state.Stored {
     })
 
     kept_nothing_follows =
-      tx.keeps_rule("no restoration leaves a windrow in use after its merge", nothing_follows)
+      tx.keeps_rule("no windrow is left in use after its merge", nothing_follows)
     proved require kept_nothing_follows
-
-    // This is the harm, in terms that share no code with that rule.
-    if not tx.skips_proof and history.get(number)?.event is some(:restored(restoration)) {
-      proved require every other: Int {
-        not after.hides(restoration.restores, other)
-          and not after.hides(other, restoration.restores)
-      }
-    }
 
     added_at = if history.get(number)?.event is some(:restored(restoration)) {
       restoration.restores
     } else {
       number
+    }
+
+    // This is the harm, in terms that share no code with that rule.
+    if not tx.skips_proof and not before.records.has(added_at) {
+      proved require every other: Int {
+        not after.hides(added_at, other)
+          and (added_at == number or not after.hides(other, added_at))
+      }
     }
 
     merges_restart = windrows.all_changes(before.windrows, (name, old_windrow, windrow) => {
@@ -532,7 +541,7 @@ fn may_date(record: Record, today: Date, rank: Int) -> Bool {
     or (record.day < today
       and record.day.year >= 2000
       and rank == Role.supervisor.rank
-      and record.fact is not :merge(_) | :release(_))
+      and record.fact is not :release(_))
 }
 
 // Whether a change to the record at `entry` has taken the windrow's balance below 0 kg, or further
@@ -568,15 +577,15 @@ pub spec fn unexplained_kg(before: Windrows, after: Windrows, name: Str) -> Int?
   (after.row(name)?.mass.merged_in else 0) - (before.row(name)?.mass.merged_in else 0) - handed
 }
 
-// Whether the record at `later` is in the source of the merge at `merged_at`, where the merged pile
+// Whether the record at `entry` is in the source of the merge at `merged_at`, where the merged pile
 // would miss its mass or its temperature.
-spec fn State.hides(self, merged_at: Int, later: Int) -> Bool {
-  merged_at < later
-    and @records.row(merged_at) is some(merging)
+spec fn State.hides(self, merged_at: Int, entry: Int) -> Bool {
+  @records.row(merged_at) is some(merging)
     and merging.fact is :merge(merge)
-    and @records.row(later) is some(record)
+    and @records.row(entry) is some(record)
     and record.windrow == merge.from
-    and if record.fact is :reading(_) { record.day > merging.day } else { record.fact is not :turn }
+    and record.fact is not :turn
+    and (record.day > merging.day or (entry > merged_at and record.fact is not :reading(_)))
 }
 
 fn State.is_standing(self, name: Str) -> Bool {

@@ -36,7 +36,7 @@ fn sample_yard() -> State {
     _ = yard.record_work(edit state, tx, "hot", day(1), :reading(Reading { celsius: 60 }))
   }
 
-  expect yard.merge(edit state, tx, from: "old", into: "cold", today: day(1)) == 10
+  expect yard.merge(edit state, tx, from: "old", into: "cold", day: day(1)) == 10
   expect yard.release(edit state, tx, "hot", day(2), 1, "farm") == 11
   _ = yard.open_windrow(edit state, tx, "empty")
   _ = yard.record_work(edit state, tx, "hot", day(2), :loss(Loss { kg: 1, reason: "water" }))
@@ -210,7 +210,7 @@ test "a merge and its restart can't be separated" {
 test "a merge's record has its source and weight" {
   rule = "a merge's record has its source and weight"
   expect broken_rule(:worker, (state, tx) => {
-    _ = yard.merge(edit state, tx, from: "cold", into: "hot", today: day(2))
+    _ = yard.merge(edit state, tx, from: "cold", into: "hot", day: day(2))
   }) == ""
 
   // The first claims a merge that didn't happen, and the second repeats one.
@@ -330,10 +330,16 @@ test "a record is for today, unless a supervisor enters it late" {
     expect broken_rule(:supervisor, (state, tx) => {
       state.force(tx, :supervisor, "hot", release_of(1), on)
     }) == rule
+  }
 
-    expect broken_rule(:supervisor, (state, tx) => {
-      _ = yard.merge(edit state, tx, from: "cold", into: "hot", today: day(on))
-    }) == rule
+  for (role, on, broken) in [
+    (Role.supervisor, 1, ""),
+    (Role.worker, 1, rule),
+    (Role.supervisor, 3, rule),
+  ] {
+    expect broken_rule(role, (state, tx) => {
+      _ = yard.merge(edit state, tx, from: "cold", into: "hot", day: day(on))
+    }) == broken
   }
 }
 
@@ -472,7 +478,7 @@ test "a restored record isn't for a later day" {
 }
 
 test "no restoration leaves a windrow in use after its merge" {
-  rule = "no restoration leaves a windrow in use after its merge"
+  rule = "no windrow is left in use after its merge"
   (fact, on, broken) = each(
     (Fact.turn, 2, ""),
     (Fact.reading(Reading { celsius: 20 }), 1, ""),
@@ -501,5 +507,37 @@ test "no restoration leaves a windrow in use after its merge" {
   expect broken_rule_from(parted, :supervisor, (state, _) => {
     state.force_restore(tx, :supervisor, later, Record { windrow: "old", day: day(on), fact })
     state.shift("cold", moved)
+  }) == broken
+}
+
+test "no merge is for a day before its source's last use" {
+  rule = "no windrow is left in use after its merge"
+  (fact, on, broken) = each(
+    (Fact.turn, 2, ""),
+    (Fact.reading(Reading { celsius: 20 }), 1, ""),
+    (Fact.reading(Reading { celsius: 20 }), 2, rule),
+    (Fact.batch(Batch { kg: 1, material: "manure" }), 1, ""),
+    (Fact.batch(Batch { kg: 1, material: "manure" }), 2, rule),
+    (Fact.loss(Loss { kg: 1, reason: "water" }), 2, rule),
+    (release_of(1), 2, rule),
+  )
+
+  var used = sample_yard()
+  tx = tx_for(:supervisor)
+  used.force(tx, :supervisor, "cold", fact, on)
+  merge = Fact.merge(Merge { from: "cold", kg: used.windrow("cold").available() })
+  expect broken_rule_from(used, :supervisor, (state, _) => {
+    state.force(tx, :supervisor, "hot", merge, on: 1)
+    _ = state.windrows.update("cold", windrow => { windrow.merged_into = "hot" })
+  }) == broken
+
+  // The record comes back under the merge.
+  var merged = sample_yard()
+  merged.force(tx, :supervisor, "cold", fact, on)
+  merged.force_void(tx, :supervisor, 14)
+  _ = yard.merge(edit merged, tx, from: "cold", into: "hot", day: day(1))
+  expect broken_rule_from(merged, :supervisor, (state, _) => {
+    state.force_restore(tx, :supervisor, 14, Record { windrow: "cold", day: day(on), fact })
+    state.shift("hot", Movement { merged_in: fact.movement().net() })
   }) == broken
 }

@@ -1,6 +1,7 @@
 // Follows batches through piles and merges: forward to the releases that hold one, and back from a
 // release to all of its own. Both ways are proved against `holds`. Time here is the order of the
 // log, so a point in it is an entry's number.
+import time { Date }
 import ./piles { Arrival, arrives, handed_on, lists_arrivals, stays }
 import ./records { Record }
 import ./state { State }
@@ -12,39 +13,52 @@ spec fn carries(state: State, entry: Int, arrival: Int) -> Bool {
     and stays(state, arrival, merge.from, entry)
 }
 
-// Whether a batch, or what a merge brought, is in that windrow's pile just before `at`.
-spec fn is_in(state: State, arrival: Int, name: Str, at: Int) -> Bool {
-  claim if result { arrival < at }
-  decreases max(at - arrival, 0)
+// Whether a batch or a merge is that arrival, or came with it through any chain of merges.
+spec fn is_part_of(state: State, part: Int, arrival: Int) -> Bool {
+  claim if result { part <= arrival }
+  decreases max(arrival - part, 0)
 
-  stays(state, arrival, name, at) or any merge in arrival + 1..at {
-    carries(state, merge, arrival) and is_in(state, merge, name, at)
+  part == arrival or any merge in part + 1..arrival + 1 {
+    carries(state, merge, part) and is_part_of(state, merge, arrival)
   }
 }
 
-spec fn holds(
-  state: State,
-  release_entry: Int,
-  release: Record,
-  batch_entry: Int,
-  batch: Record,
-) -> Bool {
-  is_in(state, batch_entry, release.windrow, release_entry)
-    or (batch.windrow == release.windrow
-      and batch_entry > release_entry
-      and batch.day < release.day)
+// Whether a batch, or what a merge brought, is in that windrow's pile just before `at`.
+spec fn is_in(state: State, part: Int, name: Str, at: Int) -> Bool {
+  any arrival: Int {
+    is_part_of(state, part, arrival) and stays(state, arrival, name, at)
+  }
 }
 
-// A batch's time in one windrow: from its own entry or the merge that brought it, until a new pile
-// began there.
-data Stay { windrow: Text, from: Int, until: Int? }
+// Whether a batch or a merge was logged after the release, but was in its windrow before.
+spec fn is_late_for(state: State, arrival: Int, entry: Int, release: Record) -> Bool {
+  arrives(state, arrival, release.windrow)
+    and arrival > entry
+    and state.records.row(arrival) is some(record)
+    and record.day < release.day
+}
+
+spec fn holds(state: State, entry: Int, release: Record, batch: Int) -> Bool {
+  is_in(state, batch, release.windrow, entry) or any late: Int {
+    is_part_of(state, batch, late) and is_late_for(state, late, entry, release)
+  }
+}
+
+// A batch's time in one windrow: from its own entry or the merge that brought it, which is for
+// `day`, until a new pile began there.
+data Stay { windrow: Text, from: Int, day: Date, until: Int? }
 
 fn Stay.covers(self, name: Str, at: Int) -> Bool {
   @from < at and not (@until is some(until) and until < at) and @windrow == name
 }
 
+fn Stay.began_late_for(self, entry: Int, release: Record) -> Bool {
+  @from > entry and @day < release.day and @windrow == release.windrow
+}
+
 spec fn Stay.is_true(self, state: State) -> Bool {
   arrives(state, @from, @windrow)
+    and state.records.row(@from)?.day == @day
     and (if @until is some(until) { arrives(state, until, @windrow) })
     and every name: Text {
       every at: Int { @covers(name, at) == stays(state, @from, name, at) }
@@ -52,16 +66,10 @@ spec fn Stay.is_true(self, state: State) -> Bool {
 }
 
 // Everywhere that a batch has been, and the windrow that has it now, if any.
-pub type Trail { entry: Int, batch: Record, visits: List<Stay>, pub readonly now_in: Text? }
+pub type Trail { visits: List<Stay>, pub readonly now_in: Text? }
 
 pub fn Trail.reaches(self, entry: Int, release: Record) -> Bool {
-  is_late_for(@entry, @batch, entry, release)
-    or @visits.any(stay => stay.covers(release.windrow, entry))
-}
-
-// Whether the batch was logged after the release, but was in its windrow before.
-fn is_late_for(batch_entry: Int, batch: Record, release_entry: Int, release: Record) -> Bool {
-  batch_entry > release_entry and batch.day < release.day and batch.windrow == release.windrow
+  @visits.any(stay => stay.covers(release.windrow, entry) or stay.began_late_for(entry, release))
 }
 
 // Keeps each windrow's arrivals for its other batches. It borrows the state, so none can go stale.
@@ -75,7 +83,7 @@ pub fn Tracer.trail(edit self, entry: Int, batch: Record) -> Trail {
   require @state.records.get(entry) == batch and batch.fact is :batch(_)
   claim every number: Int {
     every release: Record {
-      result.reaches(number, release) == holds(state, number, release, entry, batch)
+      result.reaches(number, release) == holds(state, number, release, entry)
     }
   }
 
@@ -87,33 +95,25 @@ pub fn Tracer.trail(edit self, entry: Int, batch: Record) -> Trail {
     }
   }
 
-  var stay = @stay(batch.windrow, entry), visits = List<Stay>()
+  var stay = @stay(entry, batch), visits = List<Stay>()
   while carried_on(@state, stay) is some((merge_entry, merge)) {
-    invariant every left in visits { not has_mass(state, left.windrow) }
-    invariant every name: Text {
-      every at: Int {
-        is_in(state, entry, name, at)
-          == (visits.any(left => left.covers(name, at)) or is_in(state, stay.from, name, at))
-      }
+    invariant every left in visits { left.is_true(state) and not has_mass(state, left.windrow) }
+    invariant every arrival: Int {
+      is_part_of(state, entry, arrival)
+        == (visits.any(left => left.from == arrival) or is_part_of(state, stay.from, arrival))
     }
 
     visits.push(stay)
-    stay = @stay(merge.windrow, merge_entry)
-  }
-
-  prove every name: Text {
-    every at: Int { is_in(state, stay.from, name, at) == stay.covers(name, at) }
+    stay = @stay(merge_entry, merge)
   }
 
   is_there = stay.until is none and @state.windrow(stay.windrow).available() > 0
   visits.push(stay)
-  prove every name: Text {
-    every at: Int {
-      is_in(state, entry, name, at) == visits.any(left => left.covers(name, at))
-    }
+  prove every arrival: Int {
+    is_part_of(state, entry, arrival) == visits.any(left => left.from == arrival)
   }
 
-  Trail { entry, batch, visits, now_in: if is_there { stay.windrow } else { none } }
+  Trail { visits, now_in: if is_there { stay.windrow } else { none } }
 }
 
 spec fn is_after_every_record(state: State, at: Int) -> Bool {
@@ -126,15 +126,15 @@ spec fn has_mass(state: State, name: Str) -> Bool {
     and windrow.mass.remaining() > 0
 }
 
-fn Tracer.stay(edit self, name: Str, from: Int) -> Stay {
-  proved require arrives(@state, from, name)
+fn Tracer.stay(edit self, from: Int, record: Record) -> Stay {
+  proved require @state.records.row(from) == record and record.fact is :batch(_) | :merge(_)
   claim identical(@state, old @state) and result.from == from and result.is_true(@state)
 
-  state = @state
+  (state, name) = (@state, record.windrow)
   arrivals = @arrivals.get_or_insert_by(name, () => piles.arrivals(state, name))
   prove lists_arrivals(arrivals, state, name)
   next_pile = arrivals.first_where(arrival => arrival.entry > from and arrival.begins_pile)
-  Stay { windrow: name, from, until: next_pile?.entry }
+  Stay { windrow: name, from, day: record.day, until: next_pile?.entry }
 }
 
 // Returns the merge that took the batch on from there, and its entry.
@@ -145,7 +145,9 @@ fn carried_on(state: State, stay: Stay) -> (Int, Record)? {
   }
 
   claim if result is some((entry, merge)) {
-    arrives(state, entry, merge.windrow) and not has_mass(state, stay.windrow)
+    state.records.row(entry) == merge
+      and merge.fact is :merge(_)
+      and not has_mass(state, stay.windrow)
   }
 
   (entry, merge) = try state.merge_of(stay.windrow)
@@ -153,51 +155,69 @@ fn carried_on(state: State, stay: Stay) -> (Int, Record)? {
   if had_mass and stay.covers(stay.windrow, entry) { (entry, merge) } else { none }
 }
 
-// All that went into a release. `arrivals` has the entries of its pile's batches and merges, and of
-// those that each merge brought.
-pub type Load { entry: Int, release: Record, arrivals: Set<Int> }
+// Returns the entries of all that went into a release: its pile's batches and merges, those that
+// were logged late, and those that each merge brought.
+pub fn load_of(state: State, entry: Int, release: Record) -> Set<Int> {
+  claim every batch: Int { result.has(batch) == holds(state, entry, release, batch) }
 
-pub fn Load.new(state: State, entry: Int, release: Record) -> Load {
-  claim every number: Int {
-    every batch: Record {
-      result.has(number, batch) == holds(state, entry, release, number, batch)
-    }
+  own = piles.pile_before(state, release.windrow, entry) + late_arrivals(state, entry, release)
+  prove every arrival: Int {
+    own.has(arrival)
+      == (stays(state, arrival, release.windrow, entry)
+        or is_late_for(state, arrival, entry, release))
   }
 
-  name = release.windrow
-  var arrivals = Set<Int>(), pending = piles.pile_before(state, name, entry)
-  while pending.pop() is some(arrival) {
+  parts_of(state, own)
+}
+
+fn late_arrivals(state: State, entry: Int, release: Record) -> List<Int> {
+  claim every arrival: Int {
+    result.has(arrival) == is_late_for(state, arrival, entry, release)
+  }
+
+  later = state.records.all_with_key(it => it.movement, release.windrow).after(entry).keys()
+  later.filter(number => {
+    state.records.get(number) is some(record)
+      and record.fact is :batch(_) | :merge(_)
+      and record.day < release.day
+  })
+}
+
+fn parts_of(state: State, arrivals: [Int]) -> Set<Int> {
+  claim every part: Int {
+    result.has(part) == any arrival in arrivals { is_part_of(state, part, arrival) }
+  }
+
+  var parts = Set<Int>(), pending = copy arrivals
+  while pending.pop() is some(part) {
     invariant every found: Int {
-      if arrivals.has(found) or pending.has(found) { is_in(state, found, name, entry) }
+      if parts.has(found) or pending.has(found) {
+        any arrival in arrivals { is_part_of(state, found, arrival) }
+      }
     }
 
-    invariant every own: Int {
-      if stays(state, own, name, entry) { arrivals.has(own) or pending.has(own) }
-    }
-
+    invariant every arrival in arrivals { parts.has(arrival) or pending.has(arrival) }
     invariant every merge: Int {
       every brought: Int {
-        if arrivals.has(merge) and carries(state, merge, brought) {
-          arrivals.has(brought) or pending.has(brought)
+        if parts.has(merge) and carries(state, merge, brought) {
+          parts.has(brought) or pending.has(brought)
         }
       }
     }
 
-    arrivals.add(arrival)
-    pending.append(brought_by(state, arrival))
+    parts.add(part)
+    pending.append(brought_by(state, part))
   }
 
-  prove every arrival: Int {
-    if is_in(state, arrival, name, entry) { arrivals.has(arrival) }
+  prove every part: Int {
+    every arrival in arrivals {
+      if is_part_of(state, part, arrival) { parts.has(part) }
+    }
   } by {
-    misses_nothing(arrivals, state, arrival, name, entry)
+    misses_nothing(parts, state, part)
   }
 
-  Load { entry, release, arrivals }
-}
-
-pub fn Load.has(self, entry: Int, batch: Record) -> Bool {
-  is_late_for(entry, batch, @entry, @release) or @arrivals.has(entry)
+  parts
 }
 
 // Returns the last pile of a merge's source. A batch brings only itself.
@@ -209,45 +229,83 @@ fn brought_by(state: State, arrival: Int) -> List<Int> {
   piles.pile_before(state, merge.from, arrival)
 }
 
-proof fn misses_nothing(found: Set<Int>, state: State, arrival: Int, name: Str, at: Int) {
-  require every own: Int {
-    if stays(state, own, name, at) { found.has(own) }
-  }
-
+proof fn misses_nothing(found: Set<Int>, state: State, part: Int) {
   require every merge: Int {
     every brought: Int {
       if found.has(merge) and carries(state, merge, brought) { found.has(brought) }
     }
   }
 
-  claim if is_in(state, arrival, name, at) { found.has(arrival) }
-  decreases max(at - arrival, 0)
+  claim every arrival: Int {
+    if found.has(arrival) and is_part_of(state, part, arrival) { found.has(part) }
+  }
 
-  prove every merge in arrival + 1..at {
-    if is_in(state, merge, name, at) { found.has(merge) }
+  prove every arrival: Int {
+    if found.has(arrival) and is_part_of(state, part, arrival) { found.has(part) }
   } by {
-    misses_nothing(found, state, merge, name, at)
+    reaches_part(found, state, part, arrival)
+  }
+}
+
+proof fn reaches_part(found: Set<Int>, state: State, part: Int, arrival: Int) {
+  require every merge: Int {
+    every brought: Int {
+      if found.has(merge) and carries(state, merge, brought) { found.has(brought) }
+    }
+  }
+
+  claim if found.has(arrival) and is_part_of(state, part, arrival) { found.has(part) }
+  decreases max(arrival - part, 0)
+
+  prove every merge in part + 1..arrival + 1 {
+    if found.has(arrival) and is_part_of(state, merge, arrival) { found.has(merge) }
+  } by {
+    reaches_part(found, state, merge, arrival)
   }
 }
 
 // No merge loses a batch whose pile still had mass, however the batch came to be in that pile. It's
-// wherever the merge's own material is afterwards.
-pub proof fn merge_loses_nothing(
-  state: State,
-  entry: Int,
-  source: Str,
-  batch: Int,
-  name: Str,
-  at: Int,
-) {
+// wherever the merge's own material is afterwards, and in any release that the merge was late for.
+pub proof fn merge_loses_nothing(state: State, entry: Int, source: Str, batch: Int) {
   require state.records.row(entry)?.fact is some(:merge(merge)) and merge.from == source
-  require handed_on(state, source) > 0 and is_in(state, entry, name, at)
-  claim if is_in(state, batch, source, entry) { is_in(state, batch, name, at) }
-  decreases max(entry - batch, 0)
+  require handed_on(state, source) > 0 and is_in(state, batch, source, entry)
+  claim every name: Text {
+    every at: Int {
+      if is_in(state, entry, name, at) { is_in(state, batch, name, at) }
+    }
+  }
 
-  prove every earlier in batch + 1..entry {
-    if is_in(state, earlier, source, entry) { is_in(state, earlier, name, at) }
+  claim every number: Int {
+    every release: Record {
+      if holds(state, number, release, entry) { holds(state, number, release, batch) }
+    }
+  }
+
+  prove every arrival: Int {
+    if is_part_of(state, entry, arrival) { is_part_of(state, batch, arrival) }
   } by {
-    merge_loses_nothing(state, entry, source, earlier, name, at)
+    prove every earlier: Int {
+      if is_part_of(state, batch, earlier) and is_part_of(state, earlier, arrival) {
+        is_part_of(state, batch, arrival)
+      }
+    } by {
+      parts_nest(state, batch, earlier, arrival)
+    }
+  }
+}
+
+proof fn parts_nest(state: State, part: Int, middle: Int, arrival: Int) {
+  claim if is_part_of(state, part, middle) and is_part_of(state, middle, arrival) {
+    is_part_of(state, part, arrival)
+  }
+
+  decreases max(middle - part, 0)
+
+  prove every merge in part + 1..middle + 1 {
+    if is_part_of(state, merge, middle) and is_part_of(state, middle, arrival) {
+      is_part_of(state, merge, arrival)
+    }
+  } by {
+    parts_nest(state, merge, middle, arrival)
   }
 }

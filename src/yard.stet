@@ -88,7 +88,7 @@ pub fn record_work(
   add_record(edit state, tx, role, Record { windrow: name, day, fact: work })
 }
 
-pub fn merge(edit state: State, tx: Tx, from: Str, into: Str, today: Date) -> Int {
+pub fn merge(edit state: State, tx: Tx, from: Str, into: Str, day: Date) -> Int {
   role = access.require_role(tx, :worker)
   if from == into {
     fail error.bad_request("a windrow can't be merged into itself", code: "same_windrow")
@@ -96,9 +96,18 @@ pub fn merge(edit state: State, tx: Tx, from: Str, into: Str, today: Date) -> In
 
   source = find_standing_windrow(state, from)
   _ = find_standing_windrow(state, into)
+  record = Record { windrow: into, day, fact: :merge(Merge { from, kg: source.mass.remaining() }) }
+  refuse_source_in_use(state, from, state.next_entry(), record)
   state.windrows.put(from, Windrow { ..source, merged_into: into })
-  fact = Fact.merge(Merge { from, kg: source.mass.remaining() })
-  add_record(edit state, tx, role, Record { windrow: into, day: today, fact })
+  add_record(edit state, tx, role, record)
+}
+
+fn refuse_source_in_use(state: State, source: Str, entry: Int, record: Record) {
+  later = state.use_since(source, entry, record) else return
+  fail error.conflict(
+    "that merge's source has been in use since, as entry {later} shows",
+    code: "source_in_use",
+  )
 }
 
 pub fn release(
@@ -225,7 +234,7 @@ pub fn restore(edit state: State, tx: Tx, entry: Int, today: Date, reason: Words
 
   if state.comes_too_late(entry, record) {
     fail error.conflict(
-      "that record was logged after a merge that has taken its windrow away",
+      "that record comes after a merge that has taken its windrow away",
       code: "merged_away",
     )
   }
@@ -252,12 +261,7 @@ fn put_back(edit state: State, entry: Int, record: Record) {
   }
 
   // This also refuses a pile that has since gone into the source, which would close a circle.
-  if state.first_use_since(merged.from, entry, record) is some(later) {
-    fail error.conflict(
-      "that merge's source has been in use since, as entry {later} shows",
-      code: "source_in_use",
-    )
-  }
+  refuse_source_in_use(state, merged.from, entry, record)
 
   // Corrections may have changed the source's mass since the merge was recorded.
   state.windrows.put(merged.from, Windrow { ..source, merged_into: record.windrow })

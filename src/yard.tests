@@ -38,7 +38,7 @@ fn do_in_both(edit state: State, edit yard: Yard, pile: Pile, deed: Deed) {
     :batch(kg) =>
       record_work(edit state, tx, pile.name, day(0), :batch(Batch { kg, material: "leaves" }))
     :loss(kg) => record_work(edit state, tx, pile.name, day(0), :loss(Loss { kg, reason: "water" }))
-    :merge_from(source) => merge(edit state, tx, from: source.name, into: pile.name, today: day(0))
+    :merge_from(source) => merge(edit state, tx, from: source.name, into: pile.name, day: day(0))
     else => panic("no move does that")
   }
 
