@@ -1,10 +1,10 @@
 import tasks
 import server/scenarios
 import ./scenes {
-  batches_in, enter_reading, enter_turn, merge_on, now_in, open_windrow, progress_of, releases_with,
-  send_restoration, standing_of, supervisor, void, with_north_and_south, worker, add_batch,
-  add_loss, add_reading, auditor, available, build_windrow, merge, refusal, release, sanitation_of,
-  sanitize, set_policy, with_server,
+  add_batch, add_loss, add_reading, auditor, available, batches_in, build_windrow, enter_reading,
+  enter_turn, merge, merge_on, now_in, open_windrow, progress_of, refusal, release, releases_with,
+  sanitation_of, sanitize, send_restoration, set_policy, standing_of, supervisor, void,
+  with_north_and_south, with_server, worker,
 }
 
 fn with_two_sanitized_piles(scene: fn()) {

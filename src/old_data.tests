@@ -6,9 +6,9 @@
 import server/scenarios { day, move_clock, start }
 import ./main
 import ./scenes {
-  batches_in, now_in, add_loss, is_short_at, reweigh, void, add_reading, add_turn, auditor,
-  available, next_day, progress_of, refusal, release, send_recall, send_restoration, set_policy,
-  standing_of, supervisor, token_settings,
+  add_loss, add_reading, add_turn, auditor, available, batches_in, cancel_recall, is_short_at,
+  next_day, now_in, progress_of, refusal, release, reweigh, send_recall, send_restoration,
+  set_policy, standing_of, supervisor, token_settings, void,
 }
 
 const saved_files: [(Str, [u8])] = embed "../test/old_data/saved/"
@@ -132,5 +132,14 @@ test "an old balance of less than nothing begins no new pile" with scenarios {
   with_old_shortfalls(() => {
     expect now_in(10) == "south"
     expect reweigh(15, 100).status() == 201 and now_in(10) is none
+  })
+}
+
+test "a recall that an older version saved can be cancelled, and made again" with scenarios {
+  with_old_shortfalls(() => {
+    expect refusal(send_recall(11)) == "409 already_recalled"
+    expect cancel_recall(11).status() == 201 and send_recall(11).status() == 201
+    start([])
+    expect auditor().get("/releases/11").int_at("recall") == 20
   })
 }

@@ -1,11 +1,12 @@
 import tasks
 import server/scenarios { Reply, kill, power_loss, start }
 import ./scenes {
-  auditor, available, entries_in, reading_of_3_march, refusal, release, releases_with, send_recall,
-  set_celsius, signed_in, standing_of, supervisor, void, with_release, worker,
+  auditor, available, cancel_recall, entries_in, merge, open_windrow, reading_of_3_march, refusal,
+  release, releases_with, send_recall, send_restoration, set_celsius, signed_in, standing_of,
+  supervisor, void, with_release, worker,
 }
 
-test "a release is recalled once, by a supervisor, and that's final" with scenarios {
+test "a release is recalled once, by a supervisor, and that can't be struck out" with scenarios {
   with_release((_, first) => {
     second = release("north", 10).int_at("entry")
     _ = set_celsius(reading_of_3_march, 45)
@@ -100,5 +101,105 @@ test "of two recalls at the same time, just one is saved" with scenarios {
   with_release((_, released) => {
     statuses = simulate(only: [], () => tasks.map_index(2, _ => send_recall(released).status()))
     expect statuses.sorted() == [201, 409]
+  })
+}
+
+// Has two supervisors cancel the release's recall at once, and returns their replies by status.
+fn race_to_cancel(entry: Int) -> List<Reply> {
+  supervisors = [signed_in("sue"), signed_in("sam")]
+  simulate(only: [], () => tasks.map_index(2, i => cancel_recall(entry, supervisors[i])))
+    .sorted_by(reply => reply.status())
+}
+
+test "a mistaken recall that's cancelled doesn't hide a later doubt" with scenarios {
+  with_release((batch, released) => {
+    expect refusal(cancel_recall(released)) == "409 not_recalled"
+    expect refusal(cancel_recall(batch)) == "404 not_found"
+    mistake = send_recall(released).int_at("entry")
+    for client in [worker(), auditor()] {
+      expect refusal(cancel_recall(released, client)) == "403 not_allowed"
+    }
+
+    replies = race_to_cancel(released)
+    expect replies[0].status() == 201 and replies[0].int_at("cancels") == mistake
+    expect refusal(replies[1]) == "409 not_recalled"
+    cancelled = replies[0].int_at("entry")
+
+    corrected = set_celsius(reading_of_3_march, 20).int_at("entry")
+    kill()
+    start([])
+    listed = auditor().get("/releases?standing=in_doubt&recalled=false")
+    expect entries_in(listed, "releases") == [released] and not listed.contains("recall")
+
+    again = send_recall(released)
+    expect again.status() == 201
+    expect auditor().get("/releases/{released}").int_at("recall") == again.int_at("entry")
+    expect entries_in(auditor().get("/windrows/north/history"), "entries").last_items(4)
+      == [mistake, cancelled, corrected, again.int_at("entry")]
+    expect available("north") == 60
+    expect refusal(void(cancelled)) == "409 not_correctable"
+  })
+}
+
+// The test above has this race too, but its restart leaves time for few orders.
+test "of two cancellations at the same time, just one is saved" with scenarios {
+  with_release((_, released) => {
+    _ = send_recall(released)
+    expect race_to_cancel(released).map(reply => reply.status()) == [201, 409]
+  })
+}
+
+test "a cancellation leaves all as it was before the recall, even in a windrow that's merged away"
+    with scenarios {
+  with_release((_, released) => {
+    open_windrow("south")
+    _ = merge(from: "north", into: "south")
+    paths: List<Text> = ["/windrows", "/windrows/south", "/releases/{released}"]
+    before = paths.map(path => auditor().get(path).body)
+    recalled = send_recall(released)
+
+    reply = cancel_recall(released)
+    expect reply.status() == 201 and reply.text_at("action") == "recall_cancelled"
+    expect reply.body.ends_with(
+      `"role":"supervisor","release":9,"cancels":12,"windrow":"north","reason":"wrong number"}`
+    )
+    expect auditor().get("/history/12").body == recalled.body
+    expect auditor().get("/history/13").body == reply.body
+    expect paths.map(path => auditor().get(path).body) == before
+  })
+}
+
+test "a cancellation needs a release and a reason" with scenarios {
+  with_release((_, released) => {
+    recalled = send_recall(released).int_at("entry")
+    for body in [`{}`, `{"reason":" "}`] {
+      expect supervisor().post("/releases/{released}/recall-cancellations", body).status() == 400
+    }
+
+    cancelled = cancel_recall(released).int_at("entry")
+    for entry in [1, 9999, recalled, cancelled] {
+      expect refusal(cancel_recall(entry)) == "404 not_found"
+    }
+
+    expect refusal(send_restoration(recalled)) == "409 not_struck_out"
+  })
+}
+
+test "whatever fails, a cancellation that's retried is saved once and kept" with scenarios {
+  set_time_limit(5m)
+  with_release((_, released) => {
+    _ = send_recall(released)
+    client = supervisor().with_header("idempotency-key", "key")
+    first = simulate(() => cancel_recall(released, client))
+    again = cancel_recall(released, client)
+    expect again.status() == 201
+    if first.end is :status(201) { expect again.body == first.body }
+
+    // A retry that comes after another recall doesn't cancel that one.
+    power_loss()
+    start([])
+    expect send_recall(released).int_at("entry") == 12
+    expect cancel_recall(released, client).body == again.body
+    expect auditor().get("/releases/{released}").int_at("recall") == 12
   })
 }

@@ -117,6 +117,10 @@ pub fn send_recall(entry: Int, client: TestClient = supervisor()) -> Reply {
   client.post("/releases/{entry}/recalls", `{"reason":"glass"}`)
 }
 
+pub fn cancel_recall(entry: Int, client: TestClient = supervisor()) -> Reply {
+  client.post("/releases/{entry}/recall-cancellations", `{"reason":"wrong number"}`)
+}
+
 pub fn merge(from: Str, into: Str) -> Reply {
   worker().post("/windrows/{into}/merges", json.object().put("from", from).finish())
 }
