@@ -7,9 +7,9 @@ import server/request_search
 import server/scenarios { Reply, TestClient, kill, power_loss, start }
 import ./model { Approval, Deed, Degrees, Line, Needs, Pile, Streak, Yard }
 import ./scenes {
-  add_batch, add_loss, add_reading, add_turn, auditor, available, build_windrow, entries_in, merge,
-  next_day, release, releases_with, send_restoration, reweigh, sanitize, send_recall, set_celsius,
-  set_policy, supervisor, void, with_server, worker,
+  add_batch, add_loss, add_reading, add_turn, auditor, available, build_windrow, cancel_recall,
+  entries_in, merge, next_day, release, releases_with, reweigh, sanitize, send_recall,
+  send_restoration, set_celsius, set_policy, supervisor, void, with_server, worker,
 }
 
 type Load = Int where 1 <= it <= 6
@@ -33,6 +33,7 @@ type Step =
   | late_work_by_worker(Pile, Chore, DaysAgo)
   | release(Pile, Load)
   | recall(u8)
+  | cancel_recall(u8)
   | clear(Pile)  // All that it has is lost.
   | merge(Pile, Pile)
   | void(u8)
@@ -166,8 +167,20 @@ fn recall_in_both(edit yard: Yard, pick: u8) {
   entry = yard.approvals.keys()[Int(pick) % yard.approvals.size]
   edit approval = yard.approvals.get(entry) else panic("that's one of its keys")
   reply = send_recall(entry)
-  expect reply.status() == if approval.recall is none { 201 } else { 409 }
-  if approval.recall is none { approval.recall = reply.int_at("entry") }
+  expect reply.status() == if approval.recall() is none { 201 } else { 409 }
+  if approval.recall() is none { approval.notices.push(reply.int_at("entry")) }
+}
+
+fn cancel_in_both(edit yard: Yard, pick: u8) {
+  if yard.approvals.is_empty() { return }
+  entry = yard.approvals.keys()[Int(pick) % yard.approvals.size]
+  edit approval = yard.approvals.get(entry) else panic("that's one of its keys")
+  reply = cancel_recall(entry)
+  expect reply.status() == if approval.recall() is none { 409 } else { 201 }
+  if approval.recall() is some(recall) {
+    expect reply.int_at("cancels") == recall
+    approval.notices.push(reply.int_at("entry"))
+  }
 }
 
 fn take_step(edit yard: Yard, step: Step) {
@@ -178,6 +191,7 @@ fn take_step(edit yard: Yard, step: Step) {
       date_in_both(edit yard, pile, chore, ago, is_supervisor: false)
     :release(pile, kg) => do_in_both(edit yard, pile, :release(kg))
     :recall(pick) => recall_in_both(edit yard, pick)
+    :cancel_recall(pick) => cancel_in_both(edit yard, pick)
     :clear(pile) => if yard.weight(pile) > 0 {
       do_in_both(edit yard, pile, :loss(yard.weight(pile)))
     }
@@ -246,7 +260,12 @@ fn expect_same_release(yard: Yard, line: Line, approval: Approval) {
     expect held.all(batch => batch.day + approval.needs.days < line.day)
   }
 
-  expect approval.recall == if shown.contains("recall") { shown.int_at("recall") } else { none }
+  expect approval.recall() == if shown.contains("recall") { shown.int_at("recall") } else { none }
+  is_still_to_recall = yard.doubt(line, approval) is not none and approval.recall() is none
+  expect releases_with("standing=in_doubt&recalled=false").has(line.entry) == is_still_to_recall
+  logged = entries_in(auditor().get("/windrows/{line.pile}/history?limit=200"), "entries")
+  expect approval.notices.all(notice => logged.has(notice))
+
   expect entries_in(auditor().get("/releases/{line.entry}/batches"), "batches")
     == yard.batches_in(line)
 }
@@ -334,6 +353,26 @@ test "merges for earlier days are judged and traced as in the model" (mendings: 
   before: List<Step> = [:end_day, :end_day, :release(:a, 1), :set_policy(:usual, 1, 0)]
   after = Pile.all.map(pile => Step.late_work(pile, :reading(:usual), 1))
   compare_with_model(before + mendings.map(mending => mending.step()) + after)
+}
+
+type Notice = recall(u8) | cancel(u8)
+type Notices = List<Notice> where it.size <= 10
+
+// The two releases fall in doubt between the first notices and the rest.
+test "a release in doubt is still to be recalled just when it has no current recall" (
+  first: Notices,
+  rest: Notices,
+) with scenarios {
+  set_time_limit(5m)
+  (releases, cool) = (List.filled(2, Step.release(:a, 1)), Step.late_work(:a, :reading(:low), 1))
+  compare_with_model(releases + first.map(step_for) + [cool] + rest.map(step_for))
+}
+
+fn step_for(notice: Notice) -> Step {
+  match notice {
+    :recall(pick) => :recall(pick)
+    :cancel(pick) => :cancel_recall(pick)
+  }
 }
 
 // Generated steps seldom line up like these, in which each change decides the release after it.
@@ -441,7 +480,14 @@ fn set_up_yard(name: Str) -> Customer {
   _ = (void(turn), send_restoration(turn), void(turn))
   sanitize([pile])
   released = release(pile, 1)
-  expect released.status() == 201 and send_recall(released.int_at("entry")).status() == 201
+  expect released.status() == 201
+
+  // A cancellation only works again if its release is left recalled.
+  entry = released.int_at("entry")
+  for reply in [send_recall(entry), cancel_recall(entry), send_recall(entry)] {
+    expect reply.status() == 201
+  }
+
   Customer {
     people: [supervisor(), worker(), auditor()],
     refused: [
@@ -449,6 +495,7 @@ fn set_up_yard(name: Str) -> Customer {
       (worker(), "POST /policy"),
       (worker(), "POST /windrows/:name/releases"),
       (worker(), "POST /releases/:entry/recalls"),
+      (worker(), "POST /releases/:entry/recall-cancellations"),
       (worker(), "POST /history/:entry/corrections"),
       (worker(), "POST /history/:entry/restorations"),
     ],

@@ -12,8 +12,13 @@ pub data Line { entry: Int, day: Int, pile: Pile, deed: Deed }
 pub data Needs is Json { celsius: Degrees, days: Int, turns: Int }
 pub data Streak { first_day: Int, days: Int = 0, turns: Int = 0 }
 
-// What a release was approved on, and the entry that recalled it.
-pub data Approval { needs: Needs, streak: Streak, recall: Int? = none }
+// What a release was approved on, and the entries of its recalls and their cancellations, which
+// take turns.
+pub data Approval { needs: Needs, streak: Streak, notices: List<Int> = [] }
+
+pub fn Approval.recall(self) -> Int? {
+  if @notices.size % 2 == 1 { @notices.last() } else { none }
+}
 
 // `lines` are in the order that they were logged, which needn't be that of their days.
 pub data Yard {
