@@ -12,8 +12,9 @@
 2. Fresh material or a merge starts the count over, whatever the parts had earned.
 3. No more is released than was weighed in, less what was lost, even across merges, corrections and
    simultaneous approvals.
-4. Only a supervisor approves or recalls a release, sets the requirements, or corrects or restores a
-   record. An auditor changes nothing, and someone without a token sees nothing.
+4. Only a supervisor approves or recalls a release, cancels a recall, sets the requirements, or
+   corrects or restores a record. An auditor changes nothing, and someone without a token sees
+   nothing.
 5. Every change is in the history with who made it, and nothing there is ever altered or lost.
    What the history says was done, was done.
 6. Nothing is for a later day. A release and a worker's record, even a merge, are always for the day
@@ -34,7 +35,8 @@
     policy, passing days and material added for its day or later never change its standing.
 14. A release lists a batch exactly when that batch's filter lists the release, and no merge loses a
     batch whose pile still had mass.
-15. A release is recalled once at most. Neither doubt nor a recall alters its entry or frees its mass.
+15. A release has one current recall at most, and the history keeps every recall and cancellation.
+    Neither those nor doubt alters its entry or frees its mass.
 16. Only a record that's struck out at present is restored. It comes back under its own number, just
     as it was when it was last struck out, and the history keeps the strike and the restoration.
 17. Striking out a record and restoring it straight away leaves every balance, sanitation, standing
@@ -108,8 +110,9 @@
   arrives at exactly 0 kg begins a new pile, even if it brings nothing.
 - A batch or a merge that's logged after a release, for that same day, adds nothing to it and raises
   no doubt.
-- Any release can be recalled, sound or not, and even if its windrow was merged away. A recall can't
-  be corrected or struck out, and changes no mass, sanitation or standing.
+- Any release can be recalled, and its recall cancelled, sound or not, and even if its windrow was
+  merged away. Neither entry can be corrected or struck out. Cancelling without a current recall gets
+  409 `not_recalled`.
 - A filter with an empty value, as in `?batch=`, is malformed and gets 400.
 - Compost that comes back after a release is a new batch.
 - Once a windrow has 100,000 records, a worker's reading is refused if the windrow already has that

@@ -136,6 +136,9 @@ pub data Restoration { restores: Int, windrow: Text, from: Text?, reason: Words 
 // The customer was told not to use a load. `release` is the number of that release's entry.
 pub data Recall { release: Int, windrow: Text, reason: Words }
 
+// A recall no longer counts. `cancels` is the number of that recall's entry.
+pub data Cancellation { release: Int, cancels: Int, windrow: Text, reason: Words }
+
 // What one change did.
 pub type Event =
   | set_policy(Policy)
@@ -144,6 +147,7 @@ pub type Event =
   | corrected(Correction)
   | recalled(Recall)
   | restored(Restoration)
+  | recall_cancelled(Cancellation)
 
 pub Event is Json { tag = :member("action") }
 
@@ -157,6 +161,7 @@ pub fn Event.windrows(self) -> List<Text> {
     :recorded(record) => record.windrows()
     :corrected(correction) => correction.was.windrows()
     :recalled(recall) => [recall.windrow]
+    :recall_cancelled(cancellation) => [cancellation.windrow]
     :restored(restoration) => if restoration.from is some(source) {
       [restoration.windrow, source]
     } else {

@@ -27,8 +27,9 @@ pub type Windrows = store.Table<Text, Windrow>  // by name
 
 pub data HistoryIndexes {
   windrow: store.Index<Text>,
-  recall: store.Index<Int>,  // by its release's number
-  strike: store.Index<Int>,  // by the number of the record that it struck out
+  recall: store.Index<Int>,        // by its release's number
+  strike: store.Index<Int>,        // by the number of the record that it struck out
+  cancellation: store.Index<Int>,  // by its recall's number
 }
 
 pub HistoryIndexes is store.Indexes<Int, Entry> {
@@ -41,8 +42,13 @@ pub HistoryIndexes is store.Indexes<Int, Entry> {
       @strike.has(record) == ((old @strike).has(record) or struck_by(entry, record) is not none)
     }
 
+    claim every recall: Int {
+      @cancellation.has(recall) == ((old @cancellation).has(recall) or cancels(entry, recall))
+    }
+
     for name in entry.event.windrows() { @windrow.add(name) }
-    if entry.event is :recalled(recall) { @recall.add_unique(recall.release) }
+    if entry.event is :recalled(recall) { @recall.add(recall.release) }
+    if entry.event is :recall_cancelled(cancellation) { @cancellation.add(cancellation.cancels) }
     if entry.event is :corrected(correction) and correction.now is none {
       @strike.add(correction.corrects)
     }
@@ -51,6 +57,10 @@ pub HistoryIndexes is store.Indexes<Int, Entry> {
 
 spec fn recalls(entry: Entry, release: Int) -> Bool {
   entry.event is :recalled(recall) and recall.release == release
+}
+
+spec fn cancels(entry: Entry, recall: Int) -> Bool {
+  entry.event is :recall_cancelled(cancellation) and cancellation.cancels == recall
 }
 
 // The record as it was, if the entry strikes out the one with that number.
@@ -161,15 +171,41 @@ pub spec fn State.rows_of(self, name: Str) -> [(Int, Record)] {
   @records.entries().filter(row => row.1.windrow == name)
 }
 
-// Returns the number of the entry that recalled a release.
+// Returns the entry of a release's current recall.
 pub fn State.recall_of(self, release: Int) -> Int? {
-  claim every number: Int {
-    (result == number) == (@history.row(number) is some(entry) and recalls(entry, release))
+  claim if result is some(number) {
+    @is_current_recall(number, release)
+  } else {
+    every number: Int { not @is_current_recall(number, release) }
   }
 
-  (number, _) = try @history.find(it => it.recall, release)
-  number
+  for row in @history.all_with_key(it => it.recall, release).reversed() {
+    if @history.count_by(it => it.cancellation, row.key()) == 0 { return row.key() }
+  }
+
+  none
 }
+
+// Whether that entry recalls the release, and no entry cancels it.
+spec fn State.is_current_recall(self, number: Int, release: Int) -> Bool {
+  @history.row(number) is some(entry) and recalls(entry, release) and every at: Int {
+    not (@history.row(at) is some(other) and cancels(other, number))
+  }
+}
+
+spec fn State.has_one_recall_at_most(self) -> Bool {
+  every release: Int {
+    every first: Int {
+      every second: Int {
+        if @is_current_recall(first, release) and @is_current_recall(second, release) {
+          first == second
+        }
+      }
+    }
+  }
+}
+
+pub proof fn new_state_has_no_second_recall() { claim State {}.has_one_recall_at_most() }
 
 // Returns a record that's struck out at present, as it was at its latest strike.
 pub fn State.struck_out(self, number: Int) -> Record? {
@@ -282,7 +318,7 @@ pub State is saved_state.Stored {
         and records.get(restoration.restores) is some(record)
         and record.windrow == restoration.windrow
         and record.source() == restoration.from
-      some(:recalled(_)) | none => true
+      some(:recalled(_) | :recall_cancelled(_)) | none => true
     })
 
     kept_took_effect = tx.keeps_rule("every entry in the history took effect", took_effect)
@@ -523,8 +559,23 @@ pub State is saved_state.Stored {
     })
 
     kept_recalled_once =
-      tx.keeps_rule("a recall is of a release that hasn't been recalled", recalled_once)
+      tx.keeps_rule("a recall is of a release that has no current recall", recalled_once)
     proved require kept_recalled_once
+
+    cancels_current = history.all_changes(before.history, (_, _, entry) => {
+      some(:recall_cancelled(cancellation)) = entry?.event else return true
+      before.recall_of(cancellation.release) == cancellation.cancels
+        and before.records.get(cancellation.release)?.windrow == cancellation.windrow
+    })
+
+    kept_cancels_current =
+      tx.keeps_rule("a cancellation is of a release's current recall", cancels_current)
+    proved require kept_cancels_current
+
+    // So once a recall is cancelled, no other is left to keep the release off the list to recall.
+    if not tx.skips_proof {
+      proved require if before.has_one_recall_at_most() { after.has_one_recall_at_most() }
+    }
   }
 }
 

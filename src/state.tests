@@ -4,7 +4,8 @@ import settings
 import zone { Zone }
 import ./mass { Movement }
 import ./records {
-  Batch, Correction, Kg, Loss, Merge, NewPolicy, Opening, Reading, Recall, Release, Restoration,
+  Batch, Cancellation, Correction, Kg, Loss, Merge, NewPolicy, Opening, Reading, Recall, Release,
+  Restoration,
 }
 import ./yard
 
@@ -387,8 +388,8 @@ fn State.force_recall(edit self, tx: Tx, role: Role, release: Int, windrow: Str)
   _ = @log(tx, role, :recalled(Recall { release, windrow, reason: "glass" }))
 }
 
-test "a recall is of a release that hasn't been recalled" {
-  rule = "a recall is of a release that hasn't been recalled"
+test "a recall is of a release that has no current recall" {
+  rule = "a recall is of a release that has no current recall"
   for (entry, name, broken) in [
     (11, "hot", ""),
     (11, "cold", rule),
@@ -404,6 +405,26 @@ test "a recall is of a release that hasn't been recalled" {
   expect broken_rule_from(recalled, :supervisor, (state, tx) => {
     state.force_recall(tx, :supervisor, 11, "hot")
   }) == rule
+}
+
+test "a cancellation is of a release's current recall" {
+  rule = "a cancellation is of a release's current recall"
+  var recalled = sample_yard()
+  tx = tx_for(:supervisor)
+  expect yard.recall(edit recalled, tx, 11, "glass") == 14
+  _ = yard.cancel_recall(edit recalled, tx, 11, "wrong number")
+  expect yard.recall(edit recalled, tx, 11, "glass") == 16
+  (role, release, cancels, windrow, broken) = each(
+    (Role.supervisor, 11, 16, "hot", ""),
+    (Role.worker, 11, 16, "hot", "each entry is made in a role that allows it"),
+    (Role.supervisor, 11, 14, "hot", rule),
+    (Role.supervisor, 11, 16, "cold", rule),
+    (Role.supervisor, 3, 16, "hot", rule),
+  )
+
+  event = Event.recall_cancelled(Cancellation { release, cancels, windrow, reason: "none" })
+  expect broken_rule_from(recalled, role, (state, own) => { _ = state.log(own, role, event) })
+    == broken
 }
 
 test "a recall takes a supervisor, and frees no mass" {

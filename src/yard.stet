@@ -7,8 +7,8 @@ import ./access { Role }
 import ./evidence
 import ./mass { Mass, Movement }
 import ./records {
-  Batch, Celsius, Correction, Fact, Kg, Loss, Merge, NewPolicy, Opening, Policy, Reading, Recall,
-  Record, Release, Restoration, WindrowName, Words,
+  Batch, Cancellation, Celsius, Correction, Fact, Kg, Loss, Merge, NewPolicy, Opening, Policy,
+  Reading, Recall, Record, Release, Restoration, WindrowName, Words,
 }
 import ./shortfalls
 import ./state { State, Windrow, Windrows, available_in, unexplained_kg }
@@ -136,6 +136,23 @@ pub fn recall(edit state: State, tx: Tx, entry: Int, reason: Words) -> Int {
   }
 
   state.log(tx, role, :recalled(Recall { release: entry, windrow: released.windrow, reason }))
+}
+
+pub fn cancel_recall(edit state: State, tx: Tx, entry: Int, reason: Words) -> Int {
+  // No mass moves, and no record changes.
+  claim identical(state.records, old state.records)
+    and identical(state.windrows, old state.windrows)
+
+  role = access.require_role(tx, :supervisor)
+  released = find_release(state, entry)
+  cancels = state.recall_of(entry)
+    else fail error.conflict("that release has no current recall", code: "not_recalled")
+  state.log(tx, role, :recall_cancelled(Cancellation {
+    release: entry,
+    cancels,
+    windrow: released.windrow,
+    reason,
+  }))
 }
 
 fn add_record(edit state: State, tx: Tx, role: Role, record: Record) -> Int {
