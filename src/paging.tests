@@ -22,3 +22,55 @@ test "a list refuses a parameter that it doesn't take" with scenarios {
     expect releases_with("standing=sound&recalled=false&batch={batch}&limit=1") == [released]
   })
 }
+
+// Every list, with the names that it takes besides `from` and `limit`.
+table Listing     | path: Str                 | filters: Str {
+  releases        | "/releases"               | "standing recalled batch"
+  batches         | "/releases/9/batches"     | ""
+  windrows        | "/windrows"               | ""
+  history         | "/history"                | ""
+  windrow_history | "/windrows/north/history" | ""
+}
+
+// These are names that some list takes, each with a good value.
+table Known | value: Str {
+  from      | ""
+  limit     | "1"
+  standing  | "sound"
+  recalled  | "false"
+  batch     | "3"
+}
+
+type Name = Text where 1 <= it.size <= 20
+type Parameter = known(Known) | other(Name, value: Text)
+type Parameters = List<Parameter> where it.size <= 4
+
+fn Parameter.pair(self) -> (Text, Text) {
+  match self {
+    :known(known) => (known.name, known.value)
+    :other(name, value) => (name, value.first_bytes(20))
+  }
+}
+
+fn Listing.takes(self, name: Str) -> Bool { name is "from" | "limit" or @filters.words().has(name) }
+
+test "no list is given as if a parameter hadn't been sent" (parameters: Parameters) with scenarios {
+  // A name that's sent twice, or a known one with a bad value, is refused for that.
+  var sent = Map<Text, Text>()
+  for (name, value) in parameters.map(parameter => parameter.pair()) {
+    sent[name] = Known.from_name(name)?.value else value
+  }
+
+  query = sent.map((name, value) => "{name.percent_encode()}={value.percent_encode()}").join("&")
+  with_release((_, _) => {
+    for listing in Listing.all {
+      reply = auditor().get("{listing.path}?{query}")
+      if sent.keys().first_where(name => not listing.takes(name)) is some(unknown) {
+        expect reply.status() == 400 and reply.text_at("error") == "unknown_name"
+        expect reply.text_at("field") == unknown
+      } else {
+        expect reply.status() == 200
+      }
+    }
+  })
+}
