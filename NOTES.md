@@ -113,6 +113,8 @@
 - Any release can be recalled, and its recall cancelled, sound or not, and even if its windrow was
   merged away. Neither entry can be corrected or struck out. Cancelling without a current recall gets
   409 `not_recalled`.
+- A list refuses a parameter that it doesn't take, even an empty one, and names the first. A bad value
+  for one that it takes is refused before that, and a 404 after. Other routes ignore their query.
 - A filter with an empty value, as in `?batch=`, is malformed and gets 400.
 - Compost that comes back after a release is a new batch.
 - Once a windrow has 100,000 records, a worker's reading is refused if the windrow already has that

@@ -3,7 +3,7 @@ import json { Json }
 import time { Date }
 import server/http { Request, SignedIn }
 import server/verbs { Verbs }
-import ./history { Wanted }
+import ./paging { Wanted }
 import ./records { Record }
 import ./state { database }
 import ./tracing { Tracer }
@@ -45,11 +45,12 @@ fn show(_: SignedIn<Text>, request: Request, entry: Int) -> BatchView {
 data BatchPage is Json { batches: List<BatchView>, next: Text? }
 
 fn list_for_release(_: SignedIn<Text>, request: Request, entry: Int, wanted: Wanted) -> BatchPage {
+  (from, limit) = wanted.checked(request)
   database.read(request, state => {
     load = tracing.load_of(state, entry, yard.find_release(state, entry))
     var tracer = Tracer(state)
     batches = state.records.all_by(it => it.batch)
-    page = batches.page<BatchView>(wanted.from, wanted.limit, (number, record) => {
+    page = batches.page<BatchView>(from, limit, (number, record) => {
       if load.has(number) { view(edit tracer, number, record) } else { none }
     })
 

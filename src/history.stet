@@ -5,6 +5,7 @@ import json { Json }
 import server/http { Created, Reply, Request, Response, SignedIn }
 import server/verbs { Verbs }
 import ./access { Role }
+import ./paging { Wanted }
 import ./records { Entry, Event }
 import ./state { database, State }
 import ./yard
@@ -33,24 +34,22 @@ pub fn created(state: State, number: Int) -> Response {
   Created(view(number, entry)).respond()
 }
 
-type PageSize = Int where 1 <= it <= 200
-pub data Wanted is http.Query { from: Text = "", limit: PageSize = 50 }
-
 data EntryPage is Json { entries: List<EntryView>, next: Text? }
 
 fn list_all(_: SignedIn<Text>, request: Request, wanted: Wanted) -> EntryPage {
+  (from, limit) = wanted.checked(request)
   database.read(request, state => {
-    page =
-      state.history.all().page(wanted.from, wanted.limit, (number, entry) => view(number, entry))
+    page = state.history.all().page(from, limit, (number, entry) => view(number, entry))
     EntryPage { entries: page.items, next: page.next }
   })
 }
 
 fn list_for_windrow(_: SignedIn<Text>, request: Request, name: Str, wanted: Wanted) -> EntryPage {
+  (from, limit) = wanted.checked(request)
   database.read(request, state => {
     _ = yard.find_windrow(state, name)
     entries = state.history.all_with_key(it => it.windrow, name)
-    page = entries.page(wanted.from, wanted.limit, (number, entry) => view(number, entry))
+    page = entries.page(from, limit, (number, entry) => view(number, entry))
     EntryPage { entries: page.items, next: page.next }
   })
 }

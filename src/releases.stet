@@ -4,7 +4,8 @@ import time { Date }
 import server/http { Request, Response, SignedIn }
 import server/verbs { Verbs }
 import ./calendar
-import ./history { Wanted }
+import ./history
+import ./paging { Wanted }
 import ./records { Evidence, Kg, Record, Words }
 import ./sanitation { Doubt }
 import ./standing { Review }
@@ -85,11 +86,12 @@ Filter is http.Query { null_is_none = false }
 data ReleasePage is Json { releases: List<ReleaseView>, next: Text? }
 
 fn list(_: SignedIn<Text>, request: Request, filter: Filter, wanted: Wanted) -> ReleasePage {
+  (from, limit) = wanted.checked(request, filters: ["standing", "recalled", "batch"])
   database.read(request, state => {
     var review = Review(state), tracer = Tracer(state)
     trail = filter.batch.map(entry => tracer.trail(entry, yard.find_batch(state, entry)))
     releases = state.records.all_by(it => it.release)
-    page = releases.page<ReleaseView>(wanted.from, wanted.limit, (entry, record) => {
+    page = releases.page<ReleaseView>(from, limit, (entry, record) => {
       if trail is some(asked) and not asked.reaches(entry, record) { return none }
       is_recalled = state.recall_of(entry) is not none
       if filter.recalled is some(asked) and (asked == "true") != is_recalled { return none }

@@ -5,7 +5,8 @@ import time { Date }
 import server/http { Request, Response, SignedIn }
 import server/verbs { Verbs }
 import ./calendar
-import ./history { Wanted }
+import ./history
+import ./paging { Wanted }
 import ./records { WindrowName }
 import ./sanitation { Setback }
 import ./state { database, State, Windrow }
@@ -53,9 +54,9 @@ fn view(name: Str, windrow: Windrow) -> WindrowView {
 data WindrowPage is Json { windrows: List<WindrowView>, next: Text? }
 
 fn list(_: SignedIn<Text>, request: Request, wanted: Wanted) -> WindrowPage {
+  (from, limit) = wanted.checked(request)
   database.read(request, state => {
-    page =
-      state.windrows.all().page(wanted.from, wanted.limit, (name, windrow) => view(name, windrow))
+    page = state.windrows.all().page(from, limit, (name, windrow) => view(name, windrow))
     WindrowPage { windrows: page.items, next: page.next }
   })
 }
