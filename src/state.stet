@@ -69,30 +69,32 @@ spec fn struck_by(entry: Entry, number: Int) -> Record? {
   if correction.corrects == number and correction.now is none { correction.was } else { none }
 }
 
-// A reading is found by its windrow, its day and its temperature in tenths of a degree.
+// A reading is found by its windrow, its day and its temperature in tenths of a degree. Days are
+// numbered here, since a proof can follow the order of those keys.
 pub data RecordIndexes {
   windrow: store.Index<Text>,
-  reading: store.Index<(Text, Date, Int)>,
-  movement: store.Index<Text>,              // a record that moves mass, by its windrow
-  movement_day: store.Index<(Text, Date)>,  // the same, by its windrow and its day
-  batch: store.Index<Int>,                  // by its own number
-  release: store.Index<Int>,                // by its own number
-  merge: store.Index<Text>,                 // by its source
+  reading: store.Index<(Text, Int, Int)>,
+  movement: store.Index<Text>,             // a record that moves mass, by its windrow
+  movement_day: store.Index<(Text, Int)>,  // the same, by its windrow and its day
+  batch: store.Index<Int>,                 // by its own number
+  release: store.Index<Int>,               // by its own number
+  merge: store.Index<Text>,                // by its source
 }
 
 pub RecordIndexes is store.Indexes<Int, Record> {
   fn add_keys(edit self, number: Int, record: Record) {
+    day = record.day.day_number()
     @windrow.add(record.windrow)
     if record.fact.moves_mass() {
       @movement.add(record.windrow)
-      @movement_day.add((record.windrow, record.day))
+      @movement_day.add((record.windrow, day))
     }
 
     if record.fact is :batch(_) { @batch.add(number) }
     if record.fact is :release(_) { @release.add(number) }
     if record.fact is :merge(merge) { @merge.add_unique(merge.from) }
     if record.fact is :reading(reading) {
-      @reading.add((record.windrow, record.day, reading.celsius.units))
+      @reading.add((record.windrow, day, reading.celsius.units))
     }
   }
 }
@@ -237,20 +239,64 @@ pub fn State.merge_of(self, source: Str) -> (Int, Record)? { @records.find(it =>
 // Returns a record of the source that would outlast this merge, if it were at `entry`. This reads
 // no others, so a windrow that has grown too large to judge can still be merged.
 pub fn State.use_since(self, source: Str, entry: Int, merge: Record) -> Int? {
-  claim (result is none) == every other: Int {
-    if @records.row(other) is some(record) and record.windrow == source {
-      not record.outlasts(other, merge, entry)
+  claim if result is some(found) {
+    @records.row(found) is some(record)
+      and record.windrow == source
+      and record.outlasts(found, merge, entry)
+  } else {
+    every other: Int {
+      if @records.row(other) is some(record) and record.windrow == source {
+        not record.outlasts(other, merge, entry)
+      }
     }
   }
 
-  last_day = (source, merge.day)
   for row in @records.all_with_key(it => it.movement, source).after(entry) { return row.key() }
-  for row in @records.all_by(it => it.movement_day).under(source).after(last_day) {
-    return row.key()
+  day = merge.day.day_number()
+  @movement_after(source, day) else @reading_after(source, day)
+}
+
+// Returns the windrow's latest movement of mass, if that's for a day after `day`.
+fn State.movement_after(self, name: Str, day: Int) -> Int? {
+  claim if result is some(number) {
+    @is_dated_after(number, name, day, fact => fact.moves_mass())
+  } else {
+    every number: Int {
+      not @is_dated_after(number, name, day, fact => fact.moves_mass())
+    }
   }
 
-  for row in @records.all_by(it => it.reading).under(source).after(last_day) { return row.key() }
-  none
+  (number, record) =
+    try @records.all_by(it => it.movement_day).under(name).reversed().limit(1).to_list().first()
+  if record.day.day_number() > day { number } else { none }
+}
+
+// Returns the windrow's latest reading, if that's for a day after `day`.
+fn State.reading_after(self, name: Str, day: Int) -> Int? {
+  claim if result is some(number) {
+    @is_dated_after(number, name, day, fact => fact is :reading(_))
+  } else {
+    every number: Int {
+      not @is_dated_after(number, name, day, fact => fact is :reading(_))
+    }
+  }
+
+  (number, record) =
+    try @records.all_by(it => it.reading).under(name).reversed().limit(1).to_list().first()
+  if record.day.day_number() > day { number } else { none }
+}
+
+spec fn State.is_dated_after(
+  self,
+  number: Int,
+  name: Str,
+  day: Int,
+  is_wanted: fn(Fact) -> Bool,
+) -> Bool {
+  @records.row(number) is some(record)
+    and record.windrow == name
+    and is_wanted(record.fact)
+    and record.day.day_number() > day
 }
 
 // Whether the record, if it were at `entry`, would outlast a merge of its windrow.
@@ -259,7 +305,7 @@ pub fn State.comes_too_late(self, entry: Int, record: Record) -> Bool {
 }
 
 pub fn State.has_reading(self, name: Str, day: Date, celsius: Celsius) -> Bool {
-  @records.count_by(it => it.reading, (name, day, celsius.units)) > 0
+  @records.count_by(it => it.reading, (name, day.day_number(), celsius.units)) > 0
 }
 
 // A merge's record keeps the weight that it had at the time, which corrections may have changed.
@@ -636,7 +682,8 @@ spec fn State.hides(self, merged_at: Int, entry: Int) -> Bool {
     and @records.row(entry) is some(record)
     and record.windrow == merge.from
     and record.fact is not :turn
-    and (record.day > merging.day or (entry > merged_at and record.fact is not :reading(_)))
+    and (record.day.day_number() > merging.day.day_number()
+      or (entry > merged_at and record.fact is not :reading(_)))
 }
 
 fn State.is_standing(self, name: Str) -> Bool {

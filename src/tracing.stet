@@ -175,12 +175,19 @@ fn late_arrivals(state: State, entry: Int, release: Record) -> List<Int> {
     result.has(arrival) == is_late_for(state, arrival, entry, release)
   }
 
-  later = state.records.all_with_key(it => it.movement, release.windrow).after(entry).keys()
-  later.filter(number => {
-    state.records.get(number) is some(record)
-      and record.fact is :batch(_) | :merge(_)
-      and record.day < release.day
-  })
+  var found = List<Int>()
+  for row in state.records.all_with_key(it => it.movement, release.windrow).after(entry) {
+    invariant every arrival: Int {
+      found.has(arrival)
+        == (is_late_for(state, arrival, entry, release) and not _rest.rows_left().has(arrival))
+    }
+
+    if row.read(record => record.fact is :batch(_) | :merge(_) and record.day < release.day) {
+      found.push(row.key())
+    }
+  }
+
+  found
 }
 
 fn parts_of(state: State, arrivals: [Int]) -> Set<Int> {
