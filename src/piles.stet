@@ -12,7 +12,7 @@ pub spec fn handed_on(state: State, name: Str) -> Int {
   }
 }
 
-spec fn weight_of(state: State, fact: Fact) -> Int {
+pub spec fn weight_of(state: State, fact: Fact) -> Int {
   match fact {
     :batch(batch) => batch.kg
     :merge(merge) => handed_on(state, merge.from)

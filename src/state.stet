@@ -5,6 +5,7 @@ import server/store
 import ./access { Role }
 import ./calendar
 import ./mass { Mass }
+import ./piles
 import ./records { Celsius, Entry, Event, Evidence, Fact, Mark, Policy, Record }
 import ./sanitation { Run }
 import ./shortfalls
@@ -234,7 +235,19 @@ pub spec fn State.strike_at(self, at: Int, number: Int) -> Record? {
 }
 
 // Returns the merge that took a windrow away, and its entry's number.
-pub fn State.merge_of(self, source: Str) -> (Int, Record)? { @records.find(it => it.merge, source) }
+pub fn State.merge_of(self, source: Str) -> (Int, Record)? {
+  claim every at: Int {
+    @takes_away(at, source) == (result is some((found, _)) and found == at)
+  }
+
+  claim if result is some((found, merge)) { @records.row(found) == merge }
+
+  @records.find(it => it.merge, source)
+}
+
+pub spec fn State.takes_away(self, at: Int, source: Str) -> Bool {
+  @records.row(at)?.fact is some(:merge(merge)) and merge.from == source
+}
 
 // Returns a record of the source that would outlast this merge, if it were at `entry`. This reads
 // no others, so a windrow that has grown too large to judge can still be merged.
@@ -310,6 +323,8 @@ pub fn State.has_reading(self, name: Str, day: Date, celsius: Celsius) -> Bool {
 
 // A merge's record keeps the weight that it had at the time, which corrections may have changed.
 pub fn State.kg_added(self, fact: Fact) -> Int {
+  claim result == piles.weight_of(self, fact)
+
   if fact is :merge(merge) { @windrow(merge.from).merged_out() } else { fact.movement().net() }
 }
 
@@ -539,20 +554,8 @@ pub State is saved_state.Stored {
       tx.keeps_rule("a merge is only struck out by parting its piles", restarts_stay)
     proved require kept_restarts_stay
 
-    // The source gets its run back, so material that came later mustn't pass for its own.
-    parts_remain = records.all_changes(before.records, (key, was, _) => {
-      if was is some(record) and record.fact is :merge(_) {
-        shortfalls.find(before, record.windrow, key, before.kg_added(record.fact)) is none
-      } else {
-        true
-      }
-    })
-
-    kept_parts_remain =
-      tx.keeps_rule("a merge is only struck out while its mass is still there", parts_remain)
-    proved require kept_parts_remain
-
-    // Otherwise a later batch would stand in for mass that had already gone.
+    // Otherwise a later batch could stand in for mass that had gone, and pass for a merge's
+    // sanitized source or drop out of tracing.
     never_short = records.all_changes(before.records, (key, _, _) => {
       windrows.all_changes(before.windrows, (name, was, now) => {
         was is none or now is none or not goes_short(before, after, name, key)
@@ -560,6 +563,20 @@ pub State is saved_state.Stored {
     })
 
     tx.guard_rule("no change takes a windrow below nothing, or further below", never_short)
+
+    // This proves the same rule for corrections and restorations, in terms of what they take away.
+    if not tx.skips_proof {
+      proved require every key: Int {
+        if key != number and (before.records.row(key) else records.row(key)) is some(record) {
+          shortfalls.can_spare(
+            before,
+            record.windrow,
+            key,
+            shortfalls.kg_taken(before, before.records.row(key), records.row(key)),
+          )
+        }
+      }
+    }
 
     releases_stay = records.all_old_rows(before.records, record => record.fact is not :release(_))
     kept_releases_stay = tx.keeps_rule("a release is final", releases_stay)

@@ -245,7 +245,7 @@ test "a merge is only struck out while its mass is still there" {
   tx = tx_for(:supervisor)
   for (lost, broken) in [
     (Kg(10), ""),
-    (Kg(11), "a merge is only struck out while its mass is still there"),
+    (Kg(11), "no change takes a windrow below nothing, or further below"),
   ] {
     var refilled = sample_yard()
     refilled.force(tx, :supervisor, "cold", :loss(Loss { kg: lost, reason: "water" }))

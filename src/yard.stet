@@ -165,13 +165,6 @@ fn add_record(edit state: State, tx: Tx, role: Role, record: Record) -> Int {
 pub type Fix = weight(Kg) | temperature(Celsius) | void
 
 pub fn correct(edit state: State, tx: Tx, entry: Int, fix: Fix, reason: Words) -> Int {
-  // The proof of the rule on striking out merges needs this.
-  claim if succeeds
-      and (old state).records.row(entry) is some(struck)
-      and struck.fact is :merge(_) {
-    shortfalls.find(old state, struck.windrow, entry, (old state).kg_added(struck.fact)) is none
-  }
-
   role = access.require_role(tx, :supervisor)
   if not state.history.has(entry) { fail error.not_found("no entry has that number") }
   was = state.records.get(entry) else fail error.conflict(
@@ -256,7 +249,7 @@ pub fn restore(edit state: State, tx: Tx, entry: Int, today: Date, reason: Words
     )
   }
 
-  refuse_shortfall(state, record.windrow, entry, kg_taken: -record.fact.movement().net())
+  refuse_shortfall(state, record.windrow, entry, kg_taken: -state.kg_added(record.fact))
   put_back(edit state, entry, record)
   state.records.insert(entry, record)
   state.log(tx, role, :restored(Restoration {
