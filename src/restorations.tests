@@ -292,3 +292,21 @@ test "of a merge's restoration and a batch for its source at the same time, just
     expect (available("a"), available("b")) == if statuses[0] == 201 { (0, 10) } else { (6, 5) }
   })
 }
+
+// README.md advises this.
+test "a source's later records can be moved to the merged pile, and then still count"
+    with scenarios {
+  with_struck_merge(merged => {
+    set_policy(days: 2, turns: 1)
+    sanitize(["south"])
+    load = release("south", 10).int_at("entry")
+    cool = `{"celsius":20,"day":"2027-03-08"}`
+    misplaced = supervisor().post("/windrows/north/readings", cool).int_at("entry")
+    expect refusal(send_restoration(merged)) == "409 source_in_use"
+
+    expect void(misplaced).status() == 201 and send_restoration(merged).status() == 201
+    expect supervisor().post("/windrows/south/readings", cool).status() == 201
+    expect standing_of(load) == `{"cause":"cool_day","day":"2027-03-08"}`
+    expect batches_in(load).starts_with([batch_a, batch_b])
+  })
+}

@@ -66,6 +66,14 @@ fn correct_through_chain(api: web.Client) {
   for entry in [batch, merges[0]] { strike_and_restore(api, entry) }
   now_in = api.get("/batches/{batch}").json().at("now_in").text()
   if now_in != "w{chain_length}" { panic("a merge has lost the batch") }
+
+  // The last pile is emptied and refilled, so the first batch can't be any lighter.
+  _ = save(api, "/windrows/w{chain_length}/losses", `{"kg":7,"reason":"water"}`)
+  _ = save(api, "/windrows/w{chain_length}/batches", `{"kg":7,"material":"leaves"}`)
+  refused = post(api, "/history/{batch}/corrections", `{"kg":6,"reason":"typo"}`)
+  if not refused.json().at("message").text().contains(" w{chain_length} ") {
+    panic("a later batch has covered for a loss")
+  }
 }
 
 fn main() {
