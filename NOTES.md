@@ -1,10 +1,12 @@
 # Notes
 
 ## Open questions
-- Should a merge be restorable once its source has been used again? The ticket on restoring says "a
-  record of any kind", but then rules 1, 2, 3 or 14 would break, so it's refused (rule 18). Strike
-  out the later records first, or merge the piles afresh. A release can't be struck out, so after one
-  only a fresh merge is left.
+- In older data that's short, may a later batch that brought the balance back up be struck out? Say
+  100 kg was released from nothing, and two batches of 100 kg followed. Without the first, the
+  shortfall is no larger but lasts longer, and the second would drop out of tracing. That's taken as
+  deepening it, so it's refused, and names that batch's own entry.
+- How is the day or the windrow of a batch mended once its mass has gone? It can't be struck out any
+  more (rule 19), and a correction changes only its weight (rule 8), so for now it stays as logged.
 
 ## What must always hold
 1. No compost leaves without an unbroken run of hot days that has the required turns. A cool day or
@@ -67,7 +69,8 @@
   turns than days. A turn on a day that doesn't qualify doesn't count.
 - Nothing takes a second supervisor. One may do yard work, enter past days, and then approve a release
   on those records. Workers may read the history.
-- A supervisor may strike out a batch or a merge, and the piles get back what they had earned.
+- A supervisor may strike out a batch or a merge whose mass hasn't gone, and the piles get back what
+  they had earned.
 - A batch or a merge that's entered late still discards the hot readings and turns that were logged
   before it, so enter a paper log in order. The windrow then shows `readings_discarded`, and a
   supervisor can enter them again. A cool reading spoils its day whenever it was logged.
@@ -82,14 +85,12 @@
   most 1,000 bytes.
 - A loss can't be more than the windrow has. Neither a loss nor a release restarts the count.
 - The name of a windrow that was merged away stays taken. One that's merely empty can be filled again.
-- To mend a record's day or windrow, strike it out and enter it again.
+- To mend a record's day or windrow, strike it out and enter it again, if rule 19 lets it go.
 - A corrected weight doesn't restart the count, even if it's higher. It follows the material through
   later merges, whose entries keep the weights that they had at the time.
 - A correction or a restoration that would break rule 19, in its own windrow or a pile that it went
   into, gets 409 `not_enough_mass`. The message names the first such windrow, and the first entry
   there that would be left short.
-- In older data that's short, a batch or a merge that brought the balance back up can't be lowered or
-  struck out if the balance just after it would be below 0 kg. Its own entry is then the one named.
 - A correction is in the history of its record's own windrow, and not of the piles that it was later
   merged into. An auditor follows each merge to its source's history.
 - A restoration is refused with 409 if it would break a rule above:
@@ -122,4 +123,5 @@
   Correcting a reading there also stands for its repeats, which weren't kept.
 - A release reads all that its windrow has ever had. Somewhere past a million records, that takes too
   long, and it's refused with 422. Merge the pile into a new windrow, which starts the count over.
+  Correcting a weight likewise reads the later batches, merges, losses and releases, but no readings.
 - The server won't start if one token is listed for two roles.
