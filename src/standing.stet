@@ -64,7 +64,6 @@ pub fn Review.doubt(edit self, entry: Int, release: Record, evidence: Evidence) 
 
   // The diary goes by position, and the claims by entry.
   proof position_stands_for_entry(state.rows_of(name), logged, entry, release)
-  prove as_of(kept.diary.marks, logged, release.day.day_number()) == marks
   sanitation.find_doubt(evidence, kept.diary, logged, release.day.day_number())
 }
 

@@ -161,12 +161,6 @@ pub fn load_of(state: State, entry: Int, release: Record) -> Set<Int> {
   claim every batch: Int { result.has(batch) == holds(state, entry, release, batch) }
 
   own = piles.pile_before(state, release.windrow, entry) + late_arrivals(state, entry, release)
-  prove every arrival: Int {
-    own.has(arrival)
-      == (stays(state, arrival, release.windrow, entry)
-        or is_late_for(state, arrival, entry, release))
-  }
-
   parts_of(state, own)
 }
 
@@ -221,7 +215,7 @@ fn parts_of(state: State, arrivals: [Int]) -> Set<Int> {
       if is_part_of(state, part, arrival) { parts.has(part) }
     }
   } by {
-    misses_nothing(parts, state, part)
+    misses_nothing(parts, state, part, arrival)
   }
 
   parts
@@ -236,25 +230,7 @@ fn brought_by(state: State, arrival: Int) -> List<Int> {
   piles.pile_before(state, merge.from, arrival)
 }
 
-proof fn misses_nothing(found: Set<Int>, state: State, part: Int) {
-  require every merge: Int {
-    every brought: Int {
-      if found.has(merge) and carries(state, merge, brought) { found.has(brought) }
-    }
-  }
-
-  claim every arrival: Int {
-    if found.has(arrival) and is_part_of(state, part, arrival) { found.has(part) }
-  }
-
-  prove every arrival: Int {
-    if found.has(arrival) and is_part_of(state, part, arrival) { found.has(part) }
-  } by {
-    reaches_part(found, state, part, arrival)
-  }
-}
-
-proof fn reaches_part(found: Set<Int>, state: State, part: Int, arrival: Int) {
+proof fn misses_nothing(found: Set<Int>, state: State, part: Int, arrival: Int) {
   require every merge: Int {
     every brought: Int {
       if found.has(merge) and carries(state, merge, brought) { found.has(brought) }
@@ -267,7 +243,7 @@ proof fn reaches_part(found: Set<Int>, state: State, part: Int, arrival: Int) {
   prove every merge in part + 1..arrival + 1 {
     if found.has(arrival) and is_part_of(state, merge, arrival) { found.has(merge) }
   } by {
-    reaches_part(found, state, merge, arrival)
+    misses_nothing(found, state, merge, arrival)
   }
 }
 
