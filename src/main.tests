@@ -1,15 +1,14 @@
 // Tests of the whole server: against a model, under faults, and with generated requests.
 import json
 import tasks
-import time { Date }
 import server/access_test { Customer }
 import server/request_search
 import server/scenarios { Reply, TestClient, kill, power_loss, start }
 import ./model { Approval, Deed, Degrees, Line, Needs, Pile, Streak, Yard }
 import ./scenes {
   add_batch, add_loss, add_reading, add_turn, auditor, available, build_windrow, cancel_recall,
-  entries_in, merge, next_day, release, releases_with, reweigh, sanitize, send_recall,
-  send_restoration, set_celsius, set_policy, supervisor, void, with_server, worker,
+  entries_in, march, merge, next_day, release, releases_with, reweigh, sanitize, send_dated,
+  send_recall, send_restoration, set_celsius, set_policy, supervisor, void, with_server, worker,
 }
 
 type Load = Int where 1 <= it <= 6
@@ -58,9 +57,7 @@ fn Chore.deed(self) -> Deed {
 }
 
 // The model's day 0 is the day that a scene starts.
-fn date_of(day: Int) -> Text {
-  "{Date.of(2027, 3, 1)?.plus_days(day) else panic("that's a date")}"
-}
+fn date_of(day: Int) -> Text { march(day + 1) }
 
 fn send(pile: Pile, deed: Deed) -> Reply {
   match deed {
@@ -74,16 +71,15 @@ fn send(pile: Pile, deed: Deed) -> Reply {
 }
 
 fn send_for_day(client: TestClient, pile: Pile, chore: Chore, day: Int) -> Reply {
-  dated = json.object().put("day", date_of(day))
   (kind, body) = match chore {
-    :batch(kg) => ("batches", dated.put("kg", kg).put("material", "leaves"))
-    :loss(kg) => ("losses", dated.put("kg", kg).put("reason", "screening"))
-    :reading(heat) => ("readings", dated.put("celsius", heat.celsius))
-    :turn => ("turns", dated)
-    :merge_from(source) => ("merges", dated.put("from", source.name))
+    :batch(kg) => ("batches", json.object().put("kg", kg).put("material", "leaves"))
+    :loss(kg) => ("losses", json.object().put("kg", kg).put("reason", "screening"))
+    :reading(heat) => ("readings", json.object().put("celsius", heat.celsius))
+    :turn => ("turns", json.object())
+    :merge_from(source) => ("merges", json.object().put("from", source.name))
   }
 
-  client.post("/windrows/{pile}/{kind}", body.finish())
+  send_dated(pile.name, kind, of_march: day + 1, body, client)
 }
 
 fn expect_streak(reply: Reply, path: Str, expected: Streak?) {

@@ -1,10 +1,10 @@
 import tasks
 import server/scenarios
 import ./scenes {
-  add_batch, add_loss, add_reading, auditor, available, batches_in, build_windrow, enter_reading,
-  enter_turn, merge, merge_on, now_in, open_windrow, progress_of, refusal, release, releases_with,
-  sanitation_of, sanitize, send_restoration, set_policy, standing_of, supervisor, void,
-  with_north_and_south, with_server, worker,
+  add_batch, add_loss, add_reading, auditor, available, batches_in, build_windrow, enter_batch,
+  enter_loss, enter_reading, enter_turn, merge, merge_on, now_in, open_windrow, progress_of,
+  refusal, release, releases_with, sanitation_of, sanitize, send_restoration, set_policy,
+  standing_of, supervisor, void, with_north_and_south, with_server, worker,
 }
 
 fn with_two_sanitized_piles(scene: fn()) {
@@ -98,9 +98,7 @@ test "a merge that's logged late puts a release in doubt, and is traced to it" w
 
 test "a merge isn't dated before its source's cool reading, in any order" with scenarios {
   with_north_and_south((_, _) => {
-    cool = supervisor()
-      .post("/windrows/south/readings", `{"celsius":20,"day":"2027-03-06"}`)
-      .int_at("entry")
+    cool = enter_reading("south", of_march: 6, celsius: 20)
     refused = merge_on(5, from: "south", into: "north")
     expect refusal(refused) == "409 source_in_use" and refused.contains("entry {cool} ")
 
@@ -116,16 +114,15 @@ test "a late merge brings its source's last pile, and what was merged into that"
   with_north_and_south((north_batch, south_batch) => {
     released = release("north", 40).int_at("entry")
     open_windrow("east")
-    gone =
-      supervisor().post("/windrows/east/batches", `{"kg":5,"material":"bark","day":"2027-03-01"}`)
-    _ = supervisor().post("/windrows/east/losses", `{"kg":5,"reason":"sold","day":"2027-03-02"}`)
+    gone = enter_batch("east", of_march: 1, kg: 5)
+    _ = enter_loss("east", of_march: 2, kg: 5)
     expect merge_on(6, from: "south", into: "east").status() == 201
     expect refusal(merge_on(5, from: "east", into: "north")) == "409 source_in_use"
     expect merge_on(6, from: "east", into: "north").status() == 201
 
     expect batches_in(released) == [north_batch, south_batch] and now_in(south_batch) == "north"
     expect releases_with("batch={south_batch}") == [released]
-    expect releases_with("batch={gone.int_at("entry")}") == []
+    expect releases_with("batch={gone}") == []
   })
 }
 
@@ -136,8 +133,8 @@ test "a late merge discards the readings and turns that were logged before it" w
     expect merge_on(1, from: "east", into: "north").status() == 201
     expect standing_of(released) == `{"cause":"readings_discarded","day":"2027-03-02"}`
     for of_march in 2..=4 {
-      enter_reading(of_march, celsius: 60)
-      enter_turn(of_march)
+      _ = enter_reading("north", of_march, celsius: 60)
+      _ = enter_turn("north", of_march)
     }
 
     expect standing_of(released) == "sound"

@@ -1,9 +1,9 @@
 import tasks
 import server/scenarios
 import ./scenes {
-  add_batch, add_loss, add_reading, add_turn, auditor, available, build_windrow,
+  add_batch, add_loss, add_reading, add_turn, auditor, available, build_windrow, enter_batch,
   heat_for_three_days, next_day, open_windrow, progress_of, refusal, release, sanitize, set_policy,
-  signed_in, supervisor, with_server, worker,
+  signed_in, with_server, worker,
 }
 
 test "a release waits for sanitation, and each refusal says what's missing" with scenarios {
@@ -76,8 +76,7 @@ test "fresh material holds back the whole pile until it's sanitized again" with 
 
 test "a refusal says so if a late batch has discarded the readings" with scenarios {
   with_sanitized_pile(10, () => {
-    late = `{"kg":1,"material":"leaves","day":"2027-03-01"}`
-    expect supervisor().post("/windrows/a/batches", late).status() == 201
+    _ = enter_batch("a", of_march: 1, kg: 1)
     expect release("a", 1)
       .text_at("message")
       .starts_with(

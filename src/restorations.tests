@@ -3,7 +3,7 @@ import server/scenarios { Reply, day, kill, move_clock, power_loss, start }
 import ./scenes {
   add_batch, add_loss, add_reading, add_turn, auditor, available, batches_in, build_windrow,
   enter_batch, enter_reading, entries_in, merge, next_day, now_in, progress_of, refusal, release,
-  send_restoration, reweigh, sanitize, set_policy, signed_in, standing_of, supervisor, void,
+  reweigh, sanitize, send_restoration, set_policy, signed_in, standing_of, supervisor, void,
   with_server, worker,
 }
 
@@ -73,10 +73,10 @@ test "a restored reading and turn clear a release's doubt" with scenarios {
 
 test "a restored cool reading spoils its day again" with scenarios {
   with_north(() => {
-    cool = supervisor().post("/windrows/north/readings", `{"celsius":45,"day":"2027-03-03"}`)
-    _ = void(cool.int_at("entry"))
+    cool = enter_reading("north", of_march: 3, celsius: 45)
+    _ = void(cool)
     expect standing_of(released) == "sound"
-    expect send_restoration(cool.int_at("entry")).status() == 201
+    expect send_restoration(cool).status() == 201
     expect standing_of(released) == `{"cause":"cool_day","day":"2027-03-03"}`
     expect refusal(release("north", 10)) == "409 not_sanitized"
   })
@@ -247,7 +247,7 @@ test "a merge isn't restored once its source has been in use" with scenarios {
     used = match each(0..6) {
       0 => release("north", 1).int_at("entry")
       1 => add_loss("north", 110).int_at("entry")
-      2 => enter_batch(of_march: 1)
+      2 => enter_batch("north", of_march: 1)
       3 => add_reading("north", "20").int_at("entry")
       4 => merge(from: "east", into: "north").int_at("entry")
       else => merge(from: "south", into: "north").int_at("entry")
@@ -272,7 +272,7 @@ test "a merge can be struck out to enter a late reading in its source, and then 
     with scenarios {
   with_struck_merge(merged => {
     _ = void(reading_of_3_march)
-    enter_reading(of_march: 3, celsius: 60)
+    _ = enter_reading("north", of_march: 3, celsius: 60)
     _ = (add_reading("north", "20"), add_turn("north"))
     expect send_restoration(merged).status() == 201 and standing_of(released) == "sound"
   })
@@ -300,12 +300,11 @@ test "a source's later records can be moved to the merged pile, and then still c
     set_policy(days: 2, turns: 1)
     sanitize(["south"])
     load = release("south", 10).int_at("entry")
-    cool = `{"celsius":20,"day":"2027-03-08"}`
-    misplaced = supervisor().post("/windrows/north/readings", cool).int_at("entry")
+    misplaced = enter_reading("north", of_march: 8, celsius: 20)
     expect refusal(send_restoration(merged)) == "409 source_in_use"
 
     expect void(misplaced).status() == 201 and send_restoration(merged).status() == 201
-    expect supervisor().post("/windrows/south/readings", cool).status() == 201
+    _ = enter_reading("south", of_march: 8, celsius: 20)
     expect standing_of(load) == `{"cause":"cool_day","day":"2027-03-08"}`
     expect batches_in(load).starts_with([batch_a, batch_b])
   })

@@ -1,6 +1,7 @@
 // What the scenes share. They run the real server on a simulated network, disk and clock, starting
 // on 2027-03-01 just after 09:00 UTC.
 import json
+import time { Date }
 import server/scenarios { Reply, TestClient, as_user, day, move_clock }
 import ./main
 import ./model { Degrees }
@@ -125,11 +126,6 @@ pub fn merge(from: Str, into: Str) -> Reply {
   worker().post("/windrows/{into}/merges", json.object().put("from", from).finish())
 }
 
-pub fn merge_on(of_march: Int, from: Str, into: Str, client: TestClient = supervisor()) -> Reply {
-  body = json.object().put("from", from).put("day", "2027-03-{of_march.zero_pad(2)}")
-  client.post("/windrows/{into}/merges", body.finish())
-}
-
 pub fn reweigh(entry: Int, kg: Int) -> Reply {
   body = json.object().put("kg", kg).put("reason", "typo").finish()
   supervisor().post("/history/{entry}/corrections", body)
@@ -177,21 +173,54 @@ pub fn with_north_and_south(scene: fn(Int, Int)) {
 pub const reading_of_3_march = 6
 pub const turn_of_4_march = 8
 
-// Has a supervisor enter a record in "north" for a day of March, and returns its entry.
-fn enter_late(kind: Str, of_march: Int, take body: json.Writer) -> Int {
-  dated = body.put("day", "2027-03-{of_march.zero_pad(2)}").finish()
-  supervisor().post("/windrows/north/{kind}", dated).int_at("entry")
+// Returns a day of March 2027, as in "2027-03-05". Days past either end run into other months.
+pub fn march(number: Int) -> Text {
+  "{Date.of(2027, 3, 1)?.plus_days(number - 1) else panic("that's a date")}"
 }
 
-pub fn enter_batch(of_march: Int) -> Int {
-  enter_late("batches", of_march, json.object().put("kg", 10).put("material", "manure"))
+// Sends a record for a day of March. `kind` is the end of its route, such as "batches".
+pub fn send_dated(
+  name: Str,
+  kind: Str,
+  of_march: Int,
+  take body: json.Writer,
+  client: TestClient = supervisor(),
+) -> Reply {
+  client.post("/windrows/{name}/{kind}", body.put("day", march(of_march)).finish())
 }
 
-pub fn enter_reading(of_march: Int, celsius: Degrees) {
-  _ = enter_late("readings", of_march, json.object().put("celsius", celsius))
+pub fn merge_on(of_march: Int, from: Str, into: Str, client: TestClient = supervisor()) -> Reply {
+  send_dated(into, "merges", of_march, json.object().put("from", from), client)
 }
 
-pub fn enter_turn(of_march: Int) { _ = enter_late("turns", of_march, json.object()) }
+// Has a supervisor enter a record for a day of March, and returns its entry.
+fn enter_late(name: Str, kind: Str, of_march: Int, take body: json.Writer) -> Int {
+  reply = send_dated(name, kind, of_march, body)
+  expect reply.status() == 201
+  reply.int_at("entry")
+}
+
+pub fn enter_batch(name: Str, of_march: Int, kg: Int = 10) -> Int {
+  enter_late(name, "batches", of_march, json.object().put("kg", kg).put("material", "manure"))
+}
+
+pub fn enter_loss(name: Str, of_march: Int, kg: Int) -> Int {
+  enter_late(name, "losses", of_march, json.object().put("kg", kg).put("reason", "screening"))
+}
+
+pub fn enter_reading(name: Str, of_march: Int, celsius: Degrees) -> Int {
+  enter_late(name, "readings", of_march, json.object().put("celsius", celsius))
+}
+
+pub fn enter_turn(name: Str, of_march: Int) -> Int {
+  enter_late(name, "turns", of_march, json.object())
+}
+
+// Enters 60 degrees for 2 to 4 March, and turns for the first and last of those days.
+pub fn enter_run(name: Str) {
+  for of_march in 2..=4 { _ = enter_reading(name, of_march, celsius: 60) }
+  for of_march in [2, 4] { _ = enter_turn(name, of_march) }
+}
 
 // Returns "sound", or else the release's doubt as JSON.
 pub fn standing_of(entry: Int) -> Text {

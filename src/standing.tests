@@ -1,7 +1,7 @@
 import server/scenarios
 import ./scenes {
-  add_batch, auditor, build_windrow, enter_batch, enter_reading, enter_turn, entries_in, merge,
-  next_day, reading_of_3_march, refusal, release, releases_with, set_celsius, set_policy,
+  add_batch, auditor, build_windrow, enter_batch, enter_reading, enter_run, enter_turn, entries_in,
+  merge, next_day, reading_of_3_march, refusal, release, releases_with, set_celsius, set_policy,
   standing_of, turn_of_4_march, void, with_release,
 }
 
@@ -29,13 +29,13 @@ test "corrections put a release in doubt, and any run makes it sound again" with
 
     _ = void(reading_of_3_march)
     expect standing_of(released) == `{"cause":"no_readings","day":"2027-03-03"}`
-    enter_reading(of_march: 3, 58)
+    _ = enter_reading("north", of_march: 3, celsius: 58)
     expect standing_of(released) == "sound"
 
     _ = void(turn_of_4_march)
     expect standing_of(released) == `{"cause":"too_few_turns"}`
-    enter_reading(of_march: 5, 60)
-    enter_turn(of_march: 5)
+    _ = enter_reading("north", of_march: 5, celsius: 60)
+    _ = enter_turn("north", of_march: 5)
     expect standing_of(released) == "sound"
     expect auditor().get("/releases/{released}").json_at("evidence") == evidence
   })
@@ -43,13 +43,12 @@ test "corrections put a release in doubt, and any run makes it sound again" with
 
 test "a batch that's entered late puts a release in doubt" with scenarios {
   with_release((_, released) => {
-    _ = enter_batch(of_march: 1)
+    _ = enter_batch("north", of_march: 1)
     expect standing_of(released) == `{"cause":"readings_discarded","day":"2027-03-02"}`
-    for day in 2..=4 { enter_reading(day, 60) }
-    for day in [2, 4] { enter_turn(day) }
+    enter_run("north")
     expect standing_of(released) == "sound"
 
-    _ = enter_batch(of_march: 6)
+    _ = enter_batch("north", of_march: 6)
     expect standing_of(released) == `{"cause":"material_added","day":"2027-03-06"}`
   })
 }
@@ -57,9 +56,9 @@ test "a batch that's entered late puts a release in doubt" with scenarios {
 test "added material comes before other causes, with its latest day before the release's"
     with scenarios {
   with_release((_, released) => {
-    _ = (set_celsius(reading_of_3_march, 45), enter_batch(of_march: 2))
+    _ = (set_celsius(reading_of_3_march, 45), enter_batch("north", of_march: 2))
     expect standing_of(released) == `{"cause":"material_added","day":"2027-03-02"}`
-    for day in [7, 5, 3] { _ = enter_batch(day) }
+    for day in [7, 5, 3] { _ = enter_batch("north", day) }
     expect standing_of(released) == `{"cause":"material_added","day":"2027-03-05"}`
   })
 }

@@ -33,9 +33,9 @@ test "a release holds the batches that were in its pile, and none that came late
 
 test "a release holds a batch that's entered late for an earlier day" with scenarios {
   with_release((batch, released) => {
-    held = [batch, enter_batch(of_march: 1), enter_batch(of_march: 6)]
+    held = [batch, enter_batch("north", of_march: 1), enter_batch("north", of_march: 6)]
     for entry in held { expect releases_of(entry) == [released] }
-    expect releases_of(enter_batch(of_march: 7)) == []
+    expect releases_of(enter_batch("north", of_march: 7)) == []
     expect batches_in(released) == held
   })
 }
@@ -107,7 +107,7 @@ test "a merge that's struck out carries nothing, and its source can go elsewhere
 test "an entry that isn't a batch, or is struck out, never reads as having gone nowhere"
     with scenarios {
   with_release((batch, released) => {
-    struck = enter_batch(of_march: 1)
+    struck = enter_batch("north", of_march: 1)
     expect void(struck).status() == 201 and batches_in(released) == [batch]
     for entry in [struck, released, 1, 9999] {
       expect refusal(auditor().get("/batches/{entry}")) == "404 not_found"

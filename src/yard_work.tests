@@ -1,8 +1,8 @@
 import server/scenarios { kill, move_clock, start }
 import ./scenes {
-  add_batch, add_loss, add_reading, add_turn, auditor, available, build_windrow,
-  heat_for_three_days, open_windrow, progress_of, refusal, set_policy, supervisor, with_server,
-  worker,
+  add_batch, add_loss, add_reading, add_turn, auditor, available, build_windrow, enter_batch,
+  enter_reading, enter_turn, heat_for_three_days, open_windrow, progress_of, refusal, set_policy,
+  supervisor, with_server, worker,
 }
 
 test "batches add mass, and losses take no more than there is" with scenarios {
@@ -85,22 +85,16 @@ test "a day ends at midnight in the yard's time zone" with scenarios {
   })
 }
 
-fn enter_late(kind: Str, body: Str) {
-  expect supervisor().post("/windrows/a/{kind}", body).status() == 201
-}
-
 test "a turn that a late batch discarded counts once when it's entered again" with scenarios {
   with_server(() => {
     set_policy(days: 3, turns: 2)
     _ = heat_for_three_days("a", turns: [1, 0, 1])
-    enter_late("batches", batch_on("2027-03-01"))
-    for day in ["2027-03-02", "2027-03-03", "2027-03-04"] {
-      enter_late("readings", json.object().put("celsius", 60).put("day", day).finish())
-    }
+    _ = enter_batch("a", of_march: 1, kg: 1)
+    for of_march in 2..=4 { _ = enter_reading("a", of_march, celsius: 60) }
 
-    for _ in 0..2 { enter_late("turns", `{"day":"2027-03-02"}`) }
+    for _ in 0..2 { _ = enter_turn("a", of_march: 2) }
     expect progress_of("a") == "counting from 2027-03-02, days 3, turns 1"
-    enter_late("turns", `{"day":"2027-03-04"}`)
+    _ = enter_turn("a", of_march: 4)
     expect progress_of("a") == "sanitized from 2027-03-02, days 3, turns 2"
   })
 }
