@@ -2,14 +2,7 @@ import server/scenarios
 import ./scenes {
   add_batch, add_loss, add_reading, add_turn, auditor, available, build_windrow,
   heat_for_three_days, merge, next_day, progress_of, refusal, release, reweigh, sanitize,
-  set_celsius, set_policy, supervisor, void, with_server, worker,
-}
-
-fn with_policy(scene: fn()) {
-  with_server(() => {
-    set_policy(days: 2, turns: 1)
-    scene()
-  })
+  set_celsius, set_policy, supervisor, void, with_policy, with_sanitized, with_server, worker,
 }
 
 test "a corrected reading is judged afresh, and the history keeps both values" with scenarios {
@@ -38,9 +31,8 @@ test "a corrected reading is judged afresh, and the history keeps both values" w
 }
 
 test "a corrected weight keeps the count, but can't go below what has left" with scenarios {
-  with_policy(() => {
-    batch = build_windrow("a", 1000)
-    sanitize(["a"])
+  with_sanitized([("a", 1000)], batches => {
+    batch = batches[0]
     loss = add_loss("a", 10).int_at("entry")
     _ = release("a", 60)
     expect refusal(reweigh(batch, 69)) == "409 not_enough_mass"
@@ -69,12 +61,9 @@ test "a corrected weight follows its material through merges" with scenarios {
 }
 
 test "striking out a mistaken batch or merge gives back what the piles had earned" with scenarios {
-  with_policy(() => {
-    _ = build_windrow("a", 100)
-    batch_of_b = build_windrow("b", 50)
-    sanitize(["a", "b"])
+  with_sanitized([("a", 100), ("b", 50)], batches => {
     mistakes = [add_batch("a", 5).int_at("entry"), merge(from: "b", into: "a").int_at("entry")]
-    _ = reweigh(batch_of_b, 70)
+    _ = reweigh(batches[1], 70)
 
     expect void(mistakes[0]).status() == 201 and refusal(release("a", 1)) == "409 not_sanitized"
     expect void(mistakes[1]).status() == 201 and (available("a"), available("b")) == (100, 70)
@@ -109,9 +98,8 @@ test "fresh material can't stand in for a merge's mass that has gone" with scena
 }
 
 test "a release is final, and a correction has to fit its record" with scenarios {
-  with_policy(() => {
-    batch = build_windrow("a", 100)
-    sanitize(["a"])
+  with_sanitized([("a", 100)], batches => {
+    batch = batches[0]
     released = release("a", 10).int_at("entry")
     expect refusal(void(released)) == "409 release_is_final"
     expect refusal(reweigh(released, 1)) == "409 release_is_final"
@@ -134,7 +122,7 @@ test "a release is final, and a correction has to fit its record" with scenarios
 test "a day stays turned until the last of its turns is struck out" with scenarios {
   with_server(() => {
     set_policy(days: 3, turns: 2)
-    turns = heat_for_three_days("a", turns: [2, 0, 3])
+    turns = heat_for_three_days("a", turns: [2, 0, 3]).turns
     expect progress_of("a") == "sanitized from 2027-03-02, days 3, turns 2"
     expect void(turns[0]).status() == 201
     expect progress_of("a") == "sanitized from 2027-03-02, days 3, turns 2"

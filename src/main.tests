@@ -8,7 +8,8 @@ import ./model { Approval, Deed, Degrees, Line, Needs, Pile, Streak, Yard }
 import ./scenes {
   add_batch, add_loss, add_reading, add_turn, auditor, available, build_windrow, cancel_recall,
   entries_in, march, merge, next_day, release, releases_with, reweigh, sanitize, send_dated,
-  send_recall, send_restoration, set_celsius, set_policy, supervisor, void, with_server, worker,
+  send_recall, send_restoration, set_celsius, set_policy, supervisor, void, with_policy,
+  with_sanitized, with_server, worker,
 }
 
 type Load = Int where 1 <= it <= 6
@@ -297,8 +298,7 @@ const first_steps: List<Step> = [
 ]
 
 fn compare_with_model(steps: [Step]) {
-  with_server(() => {
-    set_policy(days: 2, turns: 1)
+  with_policy(() => {
     for pile in Pile.all { scenes.open_windrow(pile.name) }
     var yard = Yard { needs: Needs { celsius: 55, days: 2, turns: 1 } }
     for step in first_steps { take_step(edit yard, step) }
@@ -439,10 +439,7 @@ fn release_once(key: Int) -> Reply {
 test "whatever fails, an approved release is kept, and a retry doesn't release twice"
     with scenarios {
   set_time_limit(5m)
-  with_server(() => {
-    set_policy(days: 2, turns: 1)
-    _ = build_windrow("a", 130)
-    sanitize(["a"])
+  with_sanitized([("a", 130)], _ => {
     replies = simulate(() => tasks.map_index(2, key => release_once(key)))
     for reply in replies {
       if reply.end is :status(201) {

@@ -1,23 +1,14 @@
 import tasks
 import server/scenarios
 import ./scenes {
-  add_batch, add_loss, add_reading, auditor, available, batches_in, build_windrow, enter_batch,
-  enter_loss, enter_reading, enter_turn, merge, merge_on, now_in, open_windrow, progress_of,
-  refusal, release, releases_with, sanitation_of, sanitize, send_restoration, set_policy,
-  standing_of, supervisor, void, with_north_and_south, with_server, worker,
-}
-
-fn with_two_sanitized_piles(scene: fn()) {
-  with_server(() => {
-    set_policy(days: 2, turns: 1)
-    _ = (build_windrow("a", 100), build_windrow("b", 50))
-    sanitize(["a", "b"])
-    scene()
-  })
+  add_batch, add_loss, add_reading, auditor, available, batches_in, enter_batch, enter_loss,
+  enter_reading, enter_turn, merge, merge_on, now_in, open_windrow, progress_of, refusal, release,
+  releases_with, sanitation_of, sanitize, send_restoration, standing_of, supervisor, void,
+  with_north_and_south, with_sanitized, worker,
 }
 
 test "a merge starts the count over, and carries only what's left of each part" with scenarios {
-  with_two_sanitized_piles(() => {
+  with_sanitized([("a", 100), ("b", 50)], _ => {
     expect release("a", 10).status() == 201 and release("b", 20).status() == 201
     expect add_loss("b", 5).status() == 201
     expect merge(from: "b", into: "a").json_at("fact") == `{"type":"merge","from":"b","kg":25}`
@@ -30,7 +21,7 @@ test "a merge starts the count over, and carries only what's left of each part" 
 }
 
 test "a windrow that was merged away takes nothing more, and says where it went" with scenarios {
-  with_two_sanitized_piles(() => {
+  with_sanitized([("a", 100), ("b", 50)], _ => {
     _ = merge(from: "b", into: "a")
     for reply in [
       release("b", 1),
@@ -52,7 +43,7 @@ test "a windrow that was merged away takes nothing more, and says where it went"
 }
 
 test "a merge takes two windrows that exist" with scenarios {
-  with_two_sanitized_piles(() => {
+  with_sanitized([("a", 100), ("b", 50)], _ => {
     expect refusal(merge(from: "a", into: "a")) == "400 same_windrow"
     expect merge(from: "a", into: "c").status() == 404
       and merge(from: "c", into: "a").status() == 404
@@ -61,7 +52,7 @@ test "a merge takes two windrows that exist" with scenarios {
 }
 
 test "a release and opposite merges at the same time count each kilogram once" with scenarios {
-  with_two_sanitized_piles(() => {
+  with_sanitized([("a", 100), ("b", 50)], _ => {
     statuses = simulate(only: [], () => tasks.map_index(3, i => match i {
       0 => release("b", 50).status()
       1 => merge(from: "b", into: "a").status()
@@ -74,7 +65,7 @@ test "a release and opposite merges at the same time count each kilogram once" w
 }
 
 test "a merge that's logged late puts a release in doubt, and is traced to it" with scenarios {
-  with_north_and_south((north_batch, south_batch) => {
+  with_north_and_south((north, south_batch) => {
     released = release("north", 40).int_at("entry")
     expect refusal(merge_on(6, from: "south", into: "north", client: worker())) == "403 not_allowed"
     expect refusal(merge_on(8, from: "south", into: "north")) == "400 bad_day"
@@ -84,14 +75,14 @@ test "a merge that's logged late puts a release in doubt, and is traced to it" w
     expect merged.status() == 201 and merged.text_at("day") == "2027-03-06"
     expect available("north") == 160 and refusal(release("north", 1)) == "409 not_sanitized"
     expect standing_of(released) == `{"cause":"material_added","day":"2027-03-06"}`
-    expect batches_in(released) == [north_batch, south_batch]
+    expect batches_in(released) == [north.batch, south_batch]
     expect releases_with("batch={south_batch}") == [released]
 
     expect void(merged.int_at("entry")).status() == 201
-    expect standing_of(released) == "sound" and batches_in(released) == [north_batch]
+    expect standing_of(released) == "sound" and batches_in(released) == [north.batch]
     expect merge_on(7, from: "south", into: "north", client: each(supervisor(), worker())).status()
       == 201
-    expect standing_of(released) == "sound" and batches_in(released) == [north_batch]
+    expect standing_of(released) == "sound" and batches_in(released) == [north.batch]
     expect releases_with("batch={south_batch}") == []
   })
 }
@@ -111,7 +102,7 @@ test "a merge isn't dated before its source's cool reading, in any order" with s
 }
 
 test "a late merge brings its source's last pile, and what was merged into that" with scenarios {
-  with_north_and_south((north_batch, south_batch) => {
+  with_north_and_south((north, south_batch) => {
     released = release("north", 40).int_at("entry")
     open_windrow("east")
     gone = enter_batch("east", of_march: 1, kg: 5)
@@ -120,7 +111,7 @@ test "a late merge brings its source's last pile, and what was merged into that"
     expect refusal(merge_on(5, from: "east", into: "north")) == "409 source_in_use"
     expect merge_on(6, from: "east", into: "north").status() == 201
 
-    expect batches_in(released) == [north_batch, south_batch] and now_in(south_batch) == "north"
+    expect batches_in(released) == [north.batch, south_batch] and now_in(south_batch) == "north"
     expect releases_with("batch={south_batch}") == [released]
     expect releases_with("batch={gone}") == []
   })

@@ -2,7 +2,7 @@ import server/scenarios { anonymous }
 import ./scenes { auditor, refusal, releases_with, with_release }
 
 test "a list refuses a parameter that it doesn't take" with scenarios {
-  with_release((batch, released) => {
+  with_release((north, released) => {
     refused: List<(Text, Text)> = [
       ("/releases?btach=9999", "btach"),
       ("/releases?windrow=south", "windrow"),
@@ -19,17 +19,17 @@ test "a list refuses a parameter that it doesn't take" with scenarios {
       expect anonymous().get(path).status() == 401
     }
 
-    expect releases_with("standing=sound&recalled=false&batch={batch}&limit=1") == [released]
+    expect releases_with("standing=sound&recalled=false&batch={north.batch}&limit=1") == [released]
   })
 }
 
 // Every list, with the names that it takes besides `from` and `limit`.
-table Listing     | path: Str                 | filters: Str {
-  releases        | "/releases"               | "standing recalled batch"
-  batches         | "/releases/9/batches"     | ""
-  windrows        | "/windrows"               | ""
-  history         | "/history"                | ""
-  windrow_history | "/windrows/north/history" | ""
+table Listing     | path: Str                  | filters: Str {
+  releases        | "/releases"                | "standing recalled batch"
+  batches         | "/releases/:entry/batches" | ""
+  windrows        | "/windrows"                | ""
+  history         | "/history"                 | ""
+  windrow_history | "/windrows/north/history"  | ""
 }
 
 // These are names that some list takes, each with a good value.
@@ -62,9 +62,10 @@ test "no list is given as if a parameter hadn't been sent" (parameters: Paramete
   }
 
   query = sent.map((name, value) => "{name.percent_encode()}={value.percent_encode()}").join("&")
-  with_release((_, _) => {
+  with_release((north, released) => {
+    expect Known.batch.value == "{north.batch}"
     for listing in Listing.all {
-      reply = auditor().get("{listing.path}?{query}")
+      reply = auditor().get("{listing.path.replace(":entry", "{released}")}?{query}")
       if sent.keys().first_where(name => not listing.takes(name)) is some(unknown) {
         expect reply.status() == 400 and reply.text_at("error") == "unknown_name"
         expect reply.text_at("field") == unknown

@@ -1,15 +1,15 @@
 import tasks
 import server/scenarios { Reply, kill, power_loss, start }
 import ./scenes {
-  auditor, available, cancel_recall, entries_in, merge, open_windrow, reading_of_3_march, refusal,
-  release, releases_with, send_recall, send_restoration, set_celsius, signed_in, standing_of,
-  supervisor, void, with_release, worker,
+  auditor, available, cancel_recall, entries_in, merge, open_windrow, refusal, release,
+  releases_with, send_recall, send_restoration, set_celsius, signed_in, standing_of, supervisor,
+  void, with_release, worker,
 }
 
 test "a release is recalled once, by a supervisor, and that can't be struck out" with scenarios {
-  with_release((_, first) => {
+  with_release((north, first) => {
     second = release("north", 10).int_at("entry")
-    _ = set_celsius(reading_of_3_march, 45)
+    _ = set_celsius(north.reading_of_3_march, 45)
     to_recall = "standing=in_doubt&recalled=false"
     expect releases_with(to_recall) == [first, second]
     for client in [worker(), auditor()] {
@@ -47,8 +47,8 @@ test "a recall is in its windrow's history, and changes nothing else" with scena
     expect reply.body.ends_with(
       `"role":"supervisor","release":9,"windrow":"north","reason":"glass"}`
     )
-    expect auditor().get("/history/10").body == reply.body
-    expect entries_in(auditor().get("/windrows/north/history"), "entries").last() == 10
+    expect auditor().get("/history/{released + 1}").body == reply.body
+    expect entries_in(auditor().get("/windrows/north/history"), "entries").last() == released + 1
 
     expect paths.map(path => auditor().get(path).body) == before
     expect standing_of(released) == "sound"
@@ -58,12 +58,12 @@ test "a recall is in its windrow's history, and changes nothing else" with scena
 }
 
 test "a recall needs a release and a reason" with scenarios {
-  with_release((batch, released) => {
+  with_release((north, released) => {
     for body in [`{}`, `{"reason":" "}`] {
       expect supervisor().post("/releases/{released}/recalls", body).status() == 400
     }
 
-    for entry in [batch, 1, 9999, send_recall(released).int_at("entry")] {
+    for entry in [north.batch, 1, 9999, send_recall(released).int_at("entry")] {
       expect refusal(send_recall(entry)) == "404 not_found"
     }
   })
@@ -91,8 +91,8 @@ test "whatever fails, a recall that's retried is saved once and kept" with scena
 
     power_loss()
     start([])
-    expect auditor().get("/releases/{released}").int_at("recall") == 10
-    expect auditor().get("/history").int_at("entries.size") == 10
+    expect auditor().get("/releases/{released}").int_at("recall") == released + 1
+    expect auditor().get("/history").int_at("entries.size") == released + 1
   })
 }
 
@@ -112,9 +112,9 @@ fn race_to_cancel(entry: Int) -> List<Reply> {
 }
 
 test "a mistaken recall that's cancelled doesn't hide a later doubt" with scenarios {
-  with_release((batch, released) => {
+  with_release((north, released) => {
     expect refusal(cancel_recall(released)) == "409 not_recalled"
-    expect refusal(cancel_recall(batch)) == "404 not_found"
+    expect refusal(cancel_recall(north.batch)) == "404 not_found"
     mistake = send_recall(released).int_at("entry")
     for client in [worker(), auditor()] {
       expect refusal(cancel_recall(released, client)) == "403 not_allowed"
@@ -125,7 +125,7 @@ test "a mistaken recall that's cancelled doesn't hide a later doubt" with scenar
     expect refusal(replies[1]) == "409 not_recalled"
     cancelled = replies[0].int_at("entry")
 
-    corrected = set_celsius(reading_of_3_march, 20).int_at("entry")
+    corrected = set_celsius(north.reading_of_3_march, 20).int_at("entry")
     kill()
     start([])
     listed = auditor().get("/releases?standing=in_doubt&recalled=false")
@@ -163,8 +163,8 @@ test "a cancellation leaves all as it was before the recall, even in a windrow t
     expect reply.body.ends_with(
       `"role":"supervisor","release":9,"cancels":12,"windrow":"north","reason":"wrong number"}`
     )
-    expect auditor().get("/history/12").body == recalled.body
-    expect auditor().get("/history/13").body == reply.body
+    expect auditor().get("/history/{released + 3}").body == recalled.body
+    expect auditor().get("/history/{released + 4}").body == reply.body
     expect paths.map(path => auditor().get(path).body) == before
   })
 }
@@ -198,8 +198,8 @@ test "whatever fails, a cancellation that's retried is saved once and kept" with
     // A retry that comes after another recall doesn't cancel that one.
     power_loss()
     start([])
-    expect send_recall(released).int_at("entry") == 12
+    expect send_recall(released).int_at("entry") == released + 3
     expect cancel_recall(released, client).body == again.body
-    expect auditor().get("/releases/{released}").int_at("recall") == 12
+    expect auditor().get("/releases/{released}").int_at("recall") == released + 3
   })
 }

@@ -3,7 +3,7 @@ import server/scenarios
 import ./scenes {
   add_batch, add_loss, add_reading, add_turn, auditor, available, build_windrow, enter_batch,
   heat_for_three_days, next_day, open_windrow, progress_of, refusal, release, sanitize, set_policy,
-  signed_in, with_server, worker,
+  signed_in, with_sanitized, with_server, worker,
 }
 
 test "a release waits for sanitation, and each refusal says what's missing" with scenarios {
@@ -35,17 +35,8 @@ test "a release waits for sanitation, and each refusal says what's missing" with
   })
 }
 
-fn with_sanitized_pile(kg: Int, scene: fn()) {
-  with_server(() => {
-    set_policy(days: 2, turns: 1)
-    _ = build_windrow("a", kg)
-    sanitize(["a"])
-    scene()
-  })
-}
-
 test "releases take no more than the input less the losses" with scenarios {
-  with_sanitized_pile(1000, () => {
+  with_sanitized([("a", 1000)], _ => {
     _ = add_loss("a", 400)
     expect refusal(release("a", 601)) == "409 not_enough_mass"
     expect release("a", 500).status() == 201
@@ -57,7 +48,7 @@ test "releases take no more than the input less the losses" with scenarios {
 }
 
 test "only a supervisor approves a release" with scenarios {
-  with_sanitized_pile(10, () => {
+  with_sanitized([("a", 10)], _ => {
     for client in [worker(), auditor()] {
       expect refusal(client.post("/windrows/a/releases", `{"kg":1,"destination":"farm"}`))
         == "403 not_allowed"
@@ -66,7 +57,7 @@ test "only a supervisor approves a release" with scenarios {
 }
 
 test "fresh material holds back the whole pile until it's sanitized again" with scenarios {
-  with_sanitized_pile(1000, () => {
+  with_sanitized([("a", 1000)], _ => {
     _ = add_batch("a", 1)
     expect refusal(release("a", 1)) == "409 not_sanitized"
     sanitize(["a"])
@@ -75,7 +66,7 @@ test "fresh material holds back the whole pile until it's sanitized again" with 
 }
 
 test "a refusal says so if a late batch has discarded the readings" with scenarios {
-  with_sanitized_pile(10, () => {
+  with_sanitized([("a", 10)], _ => {
     _ = enter_batch("a", of_march: 1, kg: 1)
     expect release("a", 1)
       .text_at("message")
@@ -86,7 +77,7 @@ test "a refusal says so if a late batch has discarded the readings" with scenari
 }
 
 test "a release is judged by the policy that's in force" with scenarios {
-  with_sanitized_pile(10, () => {
+  with_sanitized([("a", 10)], _ => {
     set_policy(days: 2, turns: 1, celsius: 61)
     expect refusal(release("a", 1)) == "409 not_sanitized"
     set_policy(days: 2, turns: 1, celsius: 60)
@@ -95,7 +86,7 @@ test "a release is judged by the policy that's in force" with scenarios {
 }
 
 test "simultaneous approvals and losses can't take the same compost" with scenarios {
-  with_sanitized_pile(100, () => {
+  with_sanitized([("a", 100)], _ => {
     statuses = simulate(only: [], () => tasks.map_index(3, i => match i {
       0 => release("a", 40).status()
       1 => signed_in("sam").post("/windrows/a/releases", `{"kg":40,"destination":"farm"}`).status()
@@ -109,7 +100,7 @@ test "simultaneous approvals and losses can't take the same compost" with scenar
 test "a turn that's logged twice is kept twice and counts once" with scenarios {
   with_server(() => {
     set_policy(days: 3, turns: 2)
-    turns = heat_for_three_days("a", turns: [2, 0, 0])
+    turns = heat_for_three_days("a", turns: [2, 0, 0]).turns
     expect turns.size == 2 and turns[0] != turns[1]
     for entry in turns {
       expect auditor().get("/history/{entry}").text_at("fact.type") == "turn"

@@ -1,78 +1,56 @@
 import tasks
 import server/scenarios { Reply, day, kill, move_clock, power_loss, start }
 import ./scenes {
-  add_batch, add_loss, add_reading, add_turn, auditor, available, batches_in, build_windrow,
+  North, add_batch, add_loss, add_reading, add_turn, auditor, available, batches_in, build_windrow,
   enter_batch, enter_reading, entries_in, merge, next_day, now_in, progress_of, refusal, release,
   reweigh, sanitize, send_restoration, set_policy, signed_in, standing_of, supervisor, void,
-  with_server, worker,
+  with_release, with_server, worker,
 }
 
-// These are entries that `with_north` makes.
-const policy_entry = 1
-const batch_a = 3
-const batch_b = 4
-const reading_of_3_march = 7
-const turn_of_4_march = 9
-const released = 10
-
-// "north" gets 100 kg and 50 kg on 1 March, and has a run from 2 to 4 March with turns on its first
-// and last days. The scene starts on 7 March, when it has released 40 kg.
-fn with_north(scene: fn()) {
-  with_server(() => {
-    set_policy(days: 3, turns: 2)
-    _ = (build_windrow("north", 100), add_batch("north", 50))
-    for of_march in 2..=4 {
-      next_day()
-      _ = add_reading("north", "60")
-      if of_march != 3 { _ = add_turn("north") }
-    }
-
-    move_clock(3 * day)
-    expect release("north", 40).int_at("entry") == released
-    scene()
-  })
-}
+// The first batch in "north" is 100 kg, and the second 50 kg.
+const two_batches = [100, 50]
 
 fn history_of(name: Str) -> List<Int> {
   entries_in(auditor().get("/windrows/{name}/history"), "entries")
 }
 
 test "a restored batch counts again, on its own day and in its old place" with scenarios {
-  with_north(() => {
-    strike = void(batch_b)
-    expect available("north") == 60 and batches_in(released) == [batch_a]
-    expect auditor().get("/batches/{batch_b}").status() == 404
+  with_release(two_batches, (north, released) => {
+    second = north.batches[1]
+    strike = void(second)
+    expect available("north") == 60 and batches_in(released) == [north.batch]
+    expect auditor().get("/batches/{second}").status() == 404
 
-    reply = send_restoration(batch_b)
+    reply = send_restoration(second)
     expect reply.status() == 201 and reply.text_at("action") == "restored"
     expect reply.body.ends_with(
       `"by":"sue","role":"supervisor","restores":4,"windrow":"north","reason":"wrong number"}`
     )
     expect available("north") == 110
     expect progress_of("north") == "sanitized from 2027-03-02, days 3, turns 2"
-    expect auditor().get("/batches/{batch_b}").text_at("day") == "2027-03-01"
-    expect now_in(batch_b) == "north"
-    expect standing_of(released) == "sound" and batches_in(released) == [batch_a, batch_b]
+    expect auditor().get("/batches/{second}").text_at("day") == "2027-03-01"
+    expect now_in(second) == "north"
+    expect standing_of(released) == "sound" and batches_in(released) == north.batches
 
-    expect history_of("north").last_items(2) == [11, 12]
-    expect auditor().get("/history/11").body == strike.body
-    expect auditor().get("/history/12").body == reply.body
+    expect history_of("north").last_items(2) == [released + 1, released + 2]
+    expect auditor().get("/history/{released + 1}").body == strike.body
+    expect auditor().get("/history/{released + 2}").body == reply.body
   })
 }
 
 test "a restored reading and turn clear a release's doubt" with scenarios {
-  with_north(() => {
-    _ = (void(reading_of_3_march), void(turn_of_4_march))
+  with_release(two_batches, (north, released) => {
+    _ = (void(north.reading_of_3_march), void(north.turn_of_4_march))
     expect standing_of(released) == `{"cause":"no_readings","day":"2027-03-03"}`
-    expect send_restoration(reading_of_3_march).status() == 201
+    expect send_restoration(north.reading_of_3_march).status() == 201
     expect standing_of(released) == `{"cause":"too_few_turns"}`
-    expect send_restoration(turn_of_4_march).status() == 201
+    expect send_restoration(north.turn_of_4_march).status() == 201
     expect standing_of(released) == "sound" and release("north", 10).status() == 201
   })
 }
 
 test "a restored cool reading spoils its day again" with scenarios {
-  with_north(() => {
+  with_release(two_batches, (_, released) => {
     cool = enter_reading("north", of_march: 3, celsius: 45)
     _ = void(cool)
     expect standing_of(released) == "sound"
@@ -83,7 +61,7 @@ test "a restored cool reading spoils its day again" with scenarios {
 }
 
 test "a record comes back with the weight that it had at its latest strike" with scenarios {
-  with_north(() => {
+  with_release(two_batches, (_, _) => {
     loss = add_loss("north", 20).int_at("entry")
     for (kg, left) in [(25, 85), (30, 80)] {
       expect reweigh(loss, kg).status() == 201 and void(loss).status() == 201
@@ -93,20 +71,22 @@ test "a record comes back with the weight that it had at its latest strike" with
 }
 
 test "a restoration needs a record that's struck out, a supervisor and a reason" with scenarios {
-  with_north(() => {
-    for entry in [batch_a, released, policy_entry] {
+  with_release(two_batches, (north, released) => {
+    second = north.batches[1]
+    policy_entry = 1
+    for entry in [north.batch, released, policy_entry] {
       expect refusal(send_restoration(entry)) == "409 not_struck_out"
     }
 
     expect refusal(send_restoration(9999)) == "404 not_found"
-    strike = void(batch_b).int_at("entry")
+    strike = void(second).int_at("entry")
     expect refusal(send_restoration(strike)) == "409 not_struck_out"
     for client in [worker(), auditor()] {
-      expect refusal(send_restoration(batch_b, client)) == "403 not_allowed"
+      expect refusal(send_restoration(second, client)) == "403 not_allowed"
     }
 
     for body in [`{}`, `{"reason":" "}`] {
-      expect supervisor().post("/history/{batch_b}/restorations", body).status() == 400
+      expect supervisor().post("/history/{second}/restorations", body).status() == 400
     }
 
     expect available("north") == 60 and history_of("north").last() == strike
@@ -114,17 +94,17 @@ test "a restoration needs a record that's struck out, a supervisor and a reason"
 }
 
 test "a loss isn't restored once its mass has been released" with scenarios {
-  with_north(() => {
+  with_release(two_batches, (north, _) => {
     loss = add_loss("north", 20).int_at("entry")
     _ = (void(loss), release("north", 91))
     expect refusal(send_restoration(loss)) == "409 not_enough_mass" and available("north") == 19
-    _ = reweigh(batch_b, 51)
+    _ = reweigh(north.batches[1], 51)
     expect send_restoration(loss).status() == 201 and available("north") == 0
   })
 }
 
 test "a record from when the clock was ahead isn't restored before its day" with scenarios {
-  with_north(() => {
+  with_release(two_batches, (_, _) => {
     next_day()
     early = add_reading("north", "60").int_at("entry")
     move_clock(-day)
@@ -143,11 +123,12 @@ fn race_to_restore(entry: Int) -> List<Reply> {
 }
 
 test "a strike and its one restoration outlast restarts" with scenarios {
-  with_north(() => {
-    _ = void(batch_b)
+  with_release(two_batches, (north, _) => {
+    second = north.batches[1]
+    _ = void(second)
     kill()
     start([])
-    replies = race_to_restore(batch_b)
+    replies = race_to_restore(second)
     expect replies[0].status() == 201 and refusal(replies[1]) == "409 not_struck_out"
     expect available("north") == 110
 
@@ -189,25 +170,25 @@ test "whatever fails, a restoration that's retried is saved once and kept" with 
   })
 }
 
-// "south" gets 50 kg, "north" is merged into it, and that's struck out. The scene gets the merge's
-// entry.
-fn with_struck_merge(scene: fn(Int)) {
-  with_north(() => {
+// "south" gets 50 kg, "north" is merged into it, and that's struck out. The scene gets what
+// `with_release` gives, and the merge's entry.
+fn with_struck_merge(scene: fn(North, Int, Int)) {
+  with_release(two_batches, (north, released) => {
     _ = build_windrow("south", 50)
     merged = merge(from: "north", into: "south").int_at("entry")
     expect void(merged).status() == 201 and (available("north"), available("south")) == (110, 50)
-    scene(merged)
+    scene(north, released, merged)
   })
 }
 
 test "a restored merge joins its piles again, and is in both of their histories" with scenarios {
-  with_struck_merge(merged => {
+  with_struck_merge((north, _, merged) => {
     reply = send_restoration(merged)
     expect reply.status() == 201 and reply.text_at("windrow") == "south"
     expect reply.text_at("from") == "north"
     expect (available("north"), available("south")) == (0, 160)
     expect auditor().get("/windrows/north").text_at("merged_into") == "south"
-    expect now_in(batch_a) == "south"
+    expect now_in(north.batch) == "south"
     for name in ["north", "south"] { expect history_of(name).last() == reply.int_at("entry") }
 
     expect refusal(add_batch("north", 1)) == "409 merged_away"
@@ -216,17 +197,18 @@ test "a restored merge joins its piles again, and is in both of their histories"
 }
 
 test "restored mass follows later merges, as now corrected" with scenarios {
-  with_struck_merge(merged => {
+  with_struck_merge((north, _, merged) => {
+    second = north.batches[1]
     _ = (build_windrow("east", 1), merge(from: "south", into: "east"))
-    _ = (void(batch_b), reweigh(batch_a, 90))
+    _ = (void(second), reweigh(north.batch, 90))
     expect send_restoration(merged).status() == 201 and available("east") == 101
-    expect send_restoration(batch_b).status() == 201 and available("east") == 151
-    expect now_in(batch_b) == "east"
+    expect send_restoration(second).status() == 201 and available("east") == 151
+    expect now_in(second) == "east"
   })
 }
 
 test "fresh material can't join a finished run by way of a restored merge" with scenarios {
-  with_struck_merge(merged => {
+  with_struck_merge((_, _, merged) => {
     set_policy(days: 2, turns: 1)
     sanitize(["south"])
     fresh = add_batch("north", 500).int_at("entry")
@@ -241,7 +223,7 @@ test "fresh material can't join a finished run by way of a restored merge" with 
 }
 
 test "a merge isn't restored once its source has been in use" with scenarios {
-  with_struck_merge(merged => {
+  with_struck_merge((_, _, merged) => {
     _ = build_windrow("east", 1)
     next_day()
     used = match each(0..6) {
@@ -260,7 +242,7 @@ test "a merge isn't restored once its source has been in use" with scenarios {
 }
 
 test "a merge isn't restored while its source is in another" with scenarios {
-  with_struck_merge(merged => {
+  with_struck_merge((_, _, merged) => {
     _ = build_windrow("east", 1)
     again = merge(from: "north", into: each("east", "south")).int_at("entry")
     expect refusal(send_restoration(merged)) == "409 merged_away"
@@ -270,8 +252,8 @@ test "a merge isn't restored while its source is in another" with scenarios {
 
 test "a merge can be struck out to enter a late reading in its source, and then restored"
     with scenarios {
-  with_struck_merge(merged => {
-    _ = void(reading_of_3_march)
+  with_struck_merge((north, released, merged) => {
+    _ = void(north.reading_of_3_march)
     _ = enter_reading("north", of_march: 3, celsius: 60)
     _ = (add_reading("north", "20"), add_turn("north"))
     expect send_restoration(merged).status() == 201 and standing_of(released) == "sound"
@@ -296,7 +278,7 @@ test "of a merge's restoration and a batch for its source at the same time, just
 // README.md advises this.
 test "a source's later records can be moved to the merged pile, and then still count"
     with scenarios {
-  with_struck_merge(merged => {
+  with_struck_merge((north, _, merged) => {
     set_policy(days: 2, turns: 1)
     sanitize(["south"])
     load = release("south", 10).int_at("entry")
@@ -306,6 +288,6 @@ test "a source's later records can be moved to the merged pile, and then still c
     expect void(misplaced).status() == 201 and send_restoration(merged).status() == 201
     _ = enter_reading("south", of_march: 8, celsius: 20)
     expect standing_of(load) == `{"cause":"cool_day","day":"2027-03-08"}`
-    expect batches_in(load).starts_with([batch_a, batch_b])
+    expect batches_in(load).starts_with(north.batches)
   })
 }

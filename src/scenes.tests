@@ -25,6 +25,12 @@ pub fn auditor() -> TestClient { signed_in("ada") }
 // Returns a refusal's status and code, as in "409 name_taken".
 pub fn refusal(reply: Reply) -> Text { "{reply.status()} {reply.text_at("error")}" }
 
+// Expects that a write was saved, and returns its entry.
+pub fn entry_of(reply: Reply) -> Int {
+  expect reply.status() == 201
+  reply.int_at("entry")
+}
+
 // Whether the reply refuses a change for leaving that windrow short at that entry.
 pub fn is_short_at(reply: Reply, name: Str, entry: Int) -> Bool {
   if reply.status() != 409 or reply.text_at("error") != "not_enough_mass" { return false }
@@ -81,24 +87,41 @@ pub fn sanitize(names: [Str]) {
   next_day()
 }
 
-// Opens a windrow with 100 kg on 1 March, and goes on to 5 March. It's read at 60 degrees on the
-// three days between, and turned as often as `turns` says. Returns the turns' entries.
-pub fn heat_for_three_days(name: Str, turns: [Int; 3]) -> List<Int> {
-  _ = build_windrow(name, 100)
-  next_day()
-  var entries = List<Int>()
-  for count in turns {
-    expect add_reading(name, "60").status() == 201
-    for _ in 0..count {
-      turn = add_turn(name)
-      expect turn.status() == 201
-      entries.push(turn.int_at("entry"))
-    }
+// Starts with a policy that `sanitize` just meets.
+pub fn with_policy(scene: fn()) {
+  with_server(() => {
+    set_policy(days: 2, turns: 1)
+    scene()
+  })
+}
 
+// Builds each windrow with that many kilograms, and goes on to 4 March, when they're all sanitized.
+// The scene gets the entries of their batches.
+pub fn with_sanitized(windrows: [(Str, Int)], scene: fn(List<Int>)) {
+  with_policy(() => {
+    batches = windrows.map(((name, kg)) => build_windrow(name, kg))
+    sanitize(windrows.map(((name, _)) => name))
+    scene(batches)
+  })
+}
+
+// The entries of a windrow's records, each in the order logged.
+pub data Heated { batches: List<Int>, readings: List<Int>, turns: List<Int> }
+
+// Opens a windrow with these batches on 1 March, and goes on to 5 March. It's read at 60 degrees on
+// the three days between, and turned as often as `turns` says.
+pub fn heat_for_three_days(name: Str, turns: [Int; 3], batch_kgs: [Int] = [100]) -> Heated {
+  open_windrow(name)
+  batches = batch_kgs.map(kg => entry_of(add_batch(name, kg)))
+  var heated = Heated { batches, readings: [], turns: [] }
+  next_day()
+  for count in turns {
+    heated.readings.push(entry_of(add_reading(name, "60")))
+    for _ in 0..count { heated.turns.push(entry_of(add_turn(name))) }
     next_day()
   }
 
-  entries
+  heated
 }
 
 // Returns how far a windrow has got, as in "counting from 2027-03-02, days 3, turns 1".
@@ -144,34 +167,39 @@ pub fn set_celsius(entry: Int, celsius: Degrees) -> Reply {
   supervisor().post("/history/{entry}/corrections", body)
 }
 
-// Goes on to 7 March, when "north" releases 40 of its 100 kg to Hill Farm, on a run from 2 to
-// 4 March with turns on its first and last days. The scene gets the batch's and the release's
-// entries.
-pub fn with_release(scene: fn(Int, Int)) {
+// The entries that scenes refer to in "north". `batch` is the first of its `batches`.
+pub data North { batch: Int, batches: List<Int>, reading_of_3_march: Int, turn_of_4_march: Int }
+
+// Goes on to 7 March, under a policy of 55 degrees, 3 days and 2 turns. "north" got these batches
+// on 1 March, and has a run from 2 to 4 March with turns on its first and last days.
+fn set_up_north(batch_kgs: [Int] = [100]) -> North {
+  set_policy(days: 3, turns: 2)
+  heated = heat_for_three_days("north", turns: [1, 0, 1], batch_kgs)
+  move_clock(2 * day)
+  North {
+    batch: heated.batches[0],
+    batches: heated.batches,
+    reading_of_3_march: heated.readings[1],
+    turn_of_4_march: heated.turns[1],
+  }
+}
+
+// "north" has also just released 40 kg, and the scene gets that entry too.
+pub fn with_release(batch_kgs: [Int] = [100], scene: fn(North, Int)) {
   with_server(() => {
-    set_policy(days: 3, turns: 2)
-    _ = heat_for_three_days("north", turns: [1, 0, 1])
-    move_clock(2 * day)
-    released = supervisor().post("/windrows/north/releases", `{"kg":40,"destination":"Hill Farm"}`)
-    scene(3, released.int_at("entry"))
+    north = set_up_north(batch_kgs)
+    scene(north, entry_of(release("north", 40)))
   })
 }
 
-// Goes on to 7 March, when "north" is as above but has released nothing, and "south" has had 100 kg
-// since 5 March. The scene gets the entries of their batches.
-pub fn with_north_and_south(scene: fn(Int, Int)) {
+// "south" has also had a batch of 100 kg since 5 March, and the scene gets that entry too.
+pub fn with_north_and_south(scene: fn(North, Int)) {
   with_server(() => {
-    set_policy(days: 3, turns: 2)
-    _ = heat_for_three_days("north", turns: [1, 0, 1])
-    south_batch = build_windrow("south", 100)
-    move_clock(2 * day)
-    scene(3, south_batch)
+    north = set_up_north()
+    open_windrow("south")
+    scene(north, enter_batch("south", of_march: 5, kg: 100))
   })
 }
-
-// These are entries that `with_release` and `with_north_and_south` make.
-pub const reading_of_3_march = 6
-pub const turn_of_4_march = 8
 
 // Returns a day of March 2027, as in "2027-03-05". Days past either end run into other months.
 pub fn march(number: Int) -> Text {
@@ -195,9 +223,7 @@ pub fn merge_on(of_march: Int, from: Str, into: Str, client: TestClient = superv
 
 // Has a supervisor enter a record for a day of March, and returns its entry.
 fn enter_late(name: Str, kind: Str, of_march: Int, take body: json.Writer) -> Int {
-  reply = send_dated(name, kind, of_march, body)
-  expect reply.status() == 201
-  reply.int_at("entry")
+  entry_of(send_dated(name, kind, of_march, body))
 }
 
 pub fn enter_batch(name: Str, of_march: Int, kg: Int = 10) -> Int {

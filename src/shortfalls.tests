@@ -7,11 +7,11 @@ import ./scenes {
 // Sanitized "north" goes into raw "south", which loses all 200 kg and gets 300 kg of raw waste. The
 // scene gets the entries of north's batch, the merge and the loss.
 fn with_merge_lost(scene: fn(Int, Int, Int)) {
-  with_north_and_south((batch, _) => {
+  with_north_and_south((north, _) => {
     merged = merge(from: "north", into: "south").int_at("entry")
     loss = add_loss("south", 200).int_at("entry")
     expect add_batch("south", 300).status() == 201
-    scene(batch, merged, loss)
+    scene(north.batch, merged, loss)
   })
 }
 
@@ -36,14 +36,14 @@ test "a merge whose mass has gone isn't undone by lowering the loss for a while"
 }
 
 test "later batches don't cover for one that has been released" with scenarios {
-  with_north_and_south((batch, _) => {
+  with_north_and_south((north, _) => {
     released = release("north", 100).int_at("entry")
     later = [add_batch("north", 100), add_batch("north", 100)].map(reply => reply.int_at("entry"))
-    expect is_short_at(void(batch), "north", released)
-    expect is_short_at(reweigh(batch, 99), "north", released)
+    expect is_short_at(void(north.batch), "north", released)
+    expect is_short_at(reweigh(north.batch, 99), "north", released)
     expect available("north") == 200 and now_in(later[0]) == "north"
-    expect standing_of(released) == "sound" and batches_in(released) == [batch]
-    expect reweigh(batch, 101).status() == 201 and reweigh(batch, 100).status() == 201
+    expect standing_of(released) == "sound" and batches_in(released) == [north.batch]
+    expect reweigh(north.batch, 101).status() == 201 and reweigh(north.batch, 100).status() == 201
   })
 }
 
@@ -59,8 +59,8 @@ test "a later batch doesn't cover for a loss whose mass has been released" with 
 }
 
 test "the first entry that would be short is named, even if the total would be too" with scenarios {
-  with_north_and_south((batch, _) => {
+  with_north_and_south((north, _) => {
     losses = [10, 60, 30].map(kg => add_loss("north", kg).int_at("entry"))
-    expect is_short_at(reweigh(batch, 69), "north", losses[1])
+    expect is_short_at(reweigh(north.batch, 69), "north", losses[1])
   })
 }

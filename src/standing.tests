@@ -1,13 +1,13 @@
 import server/scenarios
 import ./scenes {
   add_batch, auditor, build_windrow, enter_batch, enter_reading, enter_run, enter_turn, entries_in,
-  merge, next_day, reading_of_3_march, refusal, release, releases_with, set_celsius, set_policy,
-  standing_of, turn_of_4_march, void, with_release,
+  merge, next_day, refusal, release, releases_with, set_celsius, set_policy, standing_of, void,
+  with_release,
 }
 
 test "a release stays sound through a new policy, later material and passing days" with scenarios {
   with_release((_, released) => {
-    shown = `{"entry":9,"windrow":"north","day":"2027-03-07","kg":40,"destination":"Hill Farm","evidence":{"policy":{"celsius":55.0,"days":3,"turns":2},"first_day":"2027-03-02","days":3,"turns":2},"standing":"sound"}`
+    shown = `{"entry":9,"windrow":"north","day":"2027-03-07","kg":40,"destination":"farm","evidence":{"policy":{"celsius":55.0,"days":3,"turns":2},"first_day":"2027-03-02","days":3,"turns":2},"standing":"sound"}`
     expect auditor().get("/releases/{released}").body == shown
 
     set_policy(days: 3, turns: 2, celsius: 65)
@@ -21,18 +21,18 @@ test "a release stays sound through a new policy, later material and passing day
 }
 
 test "corrections put a release in doubt, and any run makes it sound again" with scenarios {
-  with_release((_, released) => {
+  with_release((north, released) => {
     evidence = auditor().get("/releases/{released}").json_at("evidence")
-    _ = set_celsius(reading_of_3_march, 45)
+    _ = set_celsius(north.reading_of_3_march, 45)
     expect standing_of(released) == `{"cause":"cool_day","day":"2027-03-03"}`
     expect auditor().get("/releases/{released}").json_at("evidence") == evidence
 
-    _ = void(reading_of_3_march)
+    _ = void(north.reading_of_3_march)
     expect standing_of(released) == `{"cause":"no_readings","day":"2027-03-03"}`
     _ = enter_reading("north", of_march: 3, celsius: 58)
     expect standing_of(released) == "sound"
 
-    _ = void(turn_of_4_march)
+    _ = void(north.turn_of_4_march)
     expect standing_of(released) == `{"cause":"too_few_turns"}`
     _ = enter_reading("north", of_march: 5, celsius: 60)
     _ = enter_turn("north", of_march: 5)
@@ -55,8 +55,8 @@ test "a batch that's entered late puts a release in doubt" with scenarios {
 
 test "added material comes before other causes, with its latest day before the release's"
     with scenarios {
-  with_release((_, released) => {
-    _ = (set_celsius(reading_of_3_march, 45), enter_batch("north", of_march: 2))
+  with_release((north, released) => {
+    _ = (set_celsius(north.reading_of_3_march, 45), enter_batch("north", of_march: 2))
     expect standing_of(released) == `{"cause":"material_added","day":"2027-03-02"}`
     for day in [7, 5, 3] { _ = enter_batch("north", day) }
     expect standing_of(released) == `{"cause":"material_added","day":"2027-03-05"}`
@@ -64,14 +64,14 @@ test "added material comes before other causes, with its latest day before the r
 }
 
 test "each release is judged by its own policy, and filtered before paging" with scenarios {
-  with_release((_, first) => {
+  with_release((north, first) => {
     var later = List<Int>()
     for turns in [1, 2, 1] {
       set_policy(days: 3, turns)
       later.push(release("north", 1).int_at("entry"))
     }
 
-    _ = void(turn_of_4_march)
+    _ = void(north.turn_of_4_march)
     expect releases_with("") == [first] + later
     expect releases_with("standing=sound") == [later[0], later[2]]
 
@@ -83,8 +83,8 @@ test "each release is judged by its own policy, and filtered before paging" with
 }
 
 test "only a release has a standing, and only a standing filters by one" with scenarios {
-  with_release((batch, _) => {
-    for entry in [batch, 1, 0, -1, 9999] {
+  with_release((north, _) => {
+    for entry in [north.batch, 1, 0, -1, 9999] {
       expect refusal(auditor().get("/releases/{entry}")) == "404 not_found"
     }
 
