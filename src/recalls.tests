@@ -1,9 +1,8 @@
-import tasks
 import server/scenarios { Reply, kill, power_loss, start }
 import ./scenes {
-  auditor, available, cancel_recall, entries_in, merge, open_windrow, refusal, release,
-  releases_with, send_recall, send_restoration, set_celsius, signed_in, standing_of, supervisor,
-  void, with_release, worker,
+  auditor, available, cancel_recall, entries_in, merge, open_windrow, race, refusal, release,
+  releases_with, send_recall, send_restoration, set_celsius, standing_of, supervisor, void,
+  with_release, worker,
 }
 
 test "a release is recalled once, by a supervisor, and that can't be struck out" with scenarios {
@@ -16,9 +15,7 @@ test "a release is recalled once, by a supervisor, and that can't be struck out"
       expect refusal(send_recall(first, client)) == "403 not_allowed"
     }
 
-    supervisors = [signed_in("sue"), signed_in("sam")]
-    replies = simulate(only: [], () => tasks.map_index(2, i => send_recall(first, supervisors[i])))
-      .sorted_by(reply => reply.status())
+    replies = race(client => send_recall(first, client))
     expect replies[0].status() == 201 and refusal(replies[1]) == "409 already_recalled"
 
     recalled = replies[0].int_at("entry")
@@ -99,16 +96,9 @@ test "whatever fails, a recall that's retried is saved once and kept" with scena
 // The first test has this race too, but its restarts leave time for few orders.
 test "of two recalls at the same time, just one is saved" with scenarios {
   with_release((_, released) => {
-    statuses = simulate(only: [], () => tasks.map_index(2, _ => send_recall(released).status()))
-    expect statuses.sorted() == [201, 409]
+    replies = race(_ => send_recall(released))  // Here one supervisor sends both.
+    expect replies.map(reply => reply.status()) == [201, 409]
   })
-}
-
-// Has two supervisors cancel the release's recall at once, and returns their replies by status.
-fn race_to_cancel(entry: Int) -> List<Reply> {
-  supervisors = [signed_in("sue"), signed_in("sam")]
-  simulate(only: [], () => tasks.map_index(2, i => cancel_recall(entry, supervisors[i])))
-    .sorted_by(reply => reply.status())
 }
 
 test "a mistaken recall that's cancelled doesn't hide a later doubt" with scenarios {
@@ -120,7 +110,7 @@ test "a mistaken recall that's cancelled doesn't hide a later doubt" with scenar
       expect refusal(cancel_recall(released, client)) == "403 not_allowed"
     }
 
-    replies = race_to_cancel(released)
+    replies = race(client => cancel_recall(released, client))
     expect replies[0].status() == 201 and replies[0].int_at("cancels") == mistake
     expect refusal(replies[1]) == "409 not_recalled"
     cancelled = replies[0].int_at("entry")
@@ -145,7 +135,8 @@ test "a mistaken recall that's cancelled doesn't hide a later doubt" with scenar
 test "of two cancellations at the same time, just one is saved" with scenarios {
   with_release((_, released) => {
     _ = send_recall(released)
-    expect race_to_cancel(released).map(reply => reply.status()) == [201, 409]
+    replies = race(client => cancel_recall(released, client))
+    expect replies.map(reply => reply.status()) == [201, 409]
   })
 }
 

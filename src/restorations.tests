@@ -2,8 +2,8 @@ import tasks
 import server/scenarios { Reply, day, kill, move_clock, power_loss, start }
 import ./scenes {
   North, add_batch, add_loss, add_reading, add_turn, auditor, available, batches_in, build_windrow,
-  enter_batch, enter_reading, entries_in, merge, next_day, now_in, progress_of, refusal, release,
-  reweigh, sanitize, send_restoration, set_policy, signed_in, standing_of, supervisor, void,
+  enter_batch, enter_reading, entries_in, merge, next_day, now_in, progress_of, race, refusal,
+  release, reweigh, sanitize, send_restoration, set_policy, standing_of, supervisor, void,
   with_release, with_server, worker,
 }
 
@@ -115,20 +115,13 @@ test "a record from when the clock was ahead isn't restored before its day" with
   })
 }
 
-// Has two supervisors restore the record at once, and returns their replies by status.
-fn race_to_restore(entry: Int) -> List<Reply> {
-  supervisors = [signed_in("sue"), signed_in("sam")]
-  simulate(only: [], () => tasks.map_index(2, i => send_restoration(entry, supervisors[i])))
-    .sorted_by(reply => reply.status())
-}
-
 test "a strike and its one restoration outlast restarts" with scenarios {
   with_release(two_batches, (north, _) => {
     second = north.batches[1]
     _ = void(second)
     kill()
     start([])
-    replies = race_to_restore(second)
+    replies = race(client => send_restoration(second, client))
     expect replies[0].status() == 201 and refusal(replies[1]) == "409 not_struck_out"
     expect available("north") == 110
 
@@ -144,7 +137,8 @@ test "of two restorations at the same time, just one is saved" with scenarios {
   with_server(() => {
     batch = build_windrow("a", 5)
     _ = void(batch)
-    expect race_to_restore(batch).map(reply => reply.status()) == [201, 409]
+    replies = race(client => send_restoration(batch, client))
+    expect replies.map(reply => reply.status()) == [201, 409]
     expect available("a") == 5
   })
 }

@@ -1,6 +1,7 @@
 // What the scenes share. They run the real server on a simulated network, disk and clock, starting
 // on 2027-03-01 just after 09:00 UTC.
 import json
+import tasks
 import time { Date }
 import server/scenarios { Reply, TestClient, as_user, day, move_clock }
 import ./main
@@ -143,6 +144,13 @@ pub fn send_recall(entry: Int, client: TestClient = supervisor()) -> Reply {
 
 pub fn cancel_recall(entry: Int, client: TestClient = supervisor()) -> Reply {
   client.post("/releases/{entry}/recall-cancellations", `{"reason":"wrong number"}`)
+}
+
+// Has two supervisors send the same request at once, and returns their replies by status.
+pub fn race(send: fn(TestClient) -> Reply) -> List<Reply> {
+  supervisors = [signed_in("sue"), signed_in("sam")]
+  simulate(only: [], () => tasks.map_index(2, i => send(supervisors[i])))
+    .sorted_by(reply => reply.status())
 }
 
 pub fn merge(from: Str, into: Str) -> Reply {

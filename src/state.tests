@@ -3,6 +3,7 @@
 import settings
 import zone { Zone }
 import ./mass { Movement }
+import ./no_server { day, tx_for }
 import ./records {
   Batch, Cancellation, Correction, Kg, Loss, Merge, NewPolicy, Opening, Reading, Recall, Release,
   Restoration,
@@ -12,15 +13,6 @@ import ./yard
 const one_day = Policy { celsius: 55, days: 1, turns: 0 }
 
 with settings.Given = settings.give(Zone.new_utc())
-
-// Days are counted from the first that a record may have, and today is day 2.
-fn day(number: Int) -> Date {
-  Date.of(2000, 1, 1)?.plus_days(number) else panic("that's a date")
-}
-
-fn tx_for(role: Role) -> Tx {
-  saved_state.fake_tx(role.name, day(2).start_of_day(), role.rank)
-}
 
 // From day 2, "hot" is sanitized and "cold" isn't. Entry 10 merged "old" into "cold", and entry 11
 // is a release.

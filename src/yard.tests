@@ -3,19 +3,11 @@ import settings
 import tasks
 import zone { Zone }
 import server/saved_state
-import ./sanitation
 import ./model { Deed, Line, Needs, Pile, Yard }
+import ./no_server { day, tx_for }
+import ./sanitation
 
 with settings.Given = settings.give(Zone.new_utc())
-
-// Days are counted from the first that a record may have.
-fn day(number: Int) -> Date {
-  Date.of(2000, 1, 1)?.plus_days(number) else panic("that's a date")
-}
-
-fn tx_for(role: Role, today: Int = 0) -> Tx {
-  saved_state.fake_tx(role.name, day(today).start_of_day(), role.rank)
-}
 
 type Load = Int where 1 <= it <= 3
 type Rest = Int where 0 <= it <= 2
@@ -33,7 +25,7 @@ type Moves = List<Move> where it.size <= 12
 
 fn do_in_both(edit state: State, edit yard: Yard, pile: Pile, deed: Deed) {
   if not yard.allows(pile, deed, day: 0) { return }
-  tx = tx_for(:worker)
+  tx = tx_for(:worker, today: 0)
   entry = match deed {
     :batch(kg) =>
       record_work(edit state, tx, pile.name, day(0), :batch(Batch { kg, material: "leaves" }))
@@ -105,7 +97,7 @@ fn force_weight(edit state: State, entry: Int, kg: Kg) {
 // Makes a supervisor's change as the store would: it has to pass the rules, and if it's refused,
 // nothing is kept.
 fn is_saved(edit state: State, change: fn(edit State, Tx) -> Int fails error.Error) -> Bool {
-  var after = copy state, tx = tx_for(:supervisor)
+  var after = copy state, tx = tx_for(:supervisor, today: 0)
   _ = change(edit after, tx) catch error.Error { status: 409, .. } { return false }
   saved_state.run_rules(state, after, edit tx)
   expect tx.broken_rule is none
@@ -168,7 +160,10 @@ fn try_each_restoration(state: State, yard: Yard) {
 
 fn compare_with_model(moves: List<Move>) {
   var state = State {}, yard = Yard { needs: Needs { celsius: 55, days: 1, turns: 0 } }
-  for pile in Pile.all { _ = open_windrow(edit state, tx_for(:worker), pile.name) }
+  for pile in Pile.all {
+    _ = open_windrow(edit state, tx_for(:worker, today: 0), pile.name)
+  }
+
   first_moves: List<Move> = [:batch(:a, 2), :batch(:b, 2), :merge(:a, into: :b)]
   for move in first_moves + moves {
     move_in_both(edit state, edit yard, move)
@@ -221,7 +216,7 @@ fn add_reading(edit state: State, role: Role, today: Int, celsius: Celsius) {
 test "a probe that fills its windrow can still report that the pile has cooled" {
   set_time_limit(2m)
   var state = State {}
-  tx = tx_for(:supervisor)
+  tx = tx_for(:supervisor, today: 0)
   _ = set_policy(edit state, tx, NewPolicy { celsius: 55, days: 1, turns: 0 })
   _ = open_windrow(edit state, tx, "a")
   _ = record_work(edit state, tx, "a", day(0), :batch(Batch { kg: 1, material: "leaves" }))
@@ -248,7 +243,10 @@ type FewRecords = Int where 0 <= it <= 5
 // Returns the yard after a worker has tried each chore, and the day that it has got to.
 fn after_chores(chores: [Chore], max_records: Int) -> (State, Int) {
   var state = State {}, today = 0
-  for name in ["a", "b"] { _ = open_windrow(edit state, tx_for(:worker), name) }
+  for name in ["a", "b"] {
+    _ = open_windrow(edit state, tx_for(:worker, today: 0), name)
+  }
+
   first_chores: List<Chore> = [:batch, :end_day]
   for chore in first_chores + chores {
     (name, work) = match chore {
