@@ -1,8 +1,10 @@
+import json
 import server/scenarios { anonymous, checkpoint, count_files_containing, start_command }
 import server/two_worlds
 import ./main
 import ./scenes {
-  auditor, build_windrow, release, set_policy, signed_in, void, with_server, worker,
+  auditor, build_windrow, merge, refusal, release, send_dated, set_policy, signed_in, supervisor,
+  void, with_north_and_south, with_server, worker,
 }
 
 test "the server won't start with one token in two roles" with scenarios {
@@ -55,5 +57,22 @@ test "no token is saved, logged or shown" with scenarios {
 
     expect count_files_containing("north") > 0 and count_files_containing("token-that") == 0
     expect not since.was_logged("token-that")
+  })
+}
+
+test "a bad request is refused before a role, and a role before what isn't there" with scenarios {
+  with_north_and_south((_, _) => {
+    for (path, body) in [
+      ("/history/9999/corrections", `{"void":true,"reason":"guess"}`),
+      ("/history/9999/restorations", `{"reason":"guess"}`),
+      ("/windrows/west/releases", `{"kg":1,"destination":"farm"}`),
+    ] {
+      expect refusal(worker().post(path, body)) == "403 not_allowed"
+      expect refusal(supervisor().post(path, body)) == "404 not_found"
+    }
+
+    turn = send_dated("west", "turns", of_march: 8, json.object(), worker())
+    expect refusal(turn) == "400 bad_day"
+    expect refusal(merge(from: "west", into: "west")) == "400 same_windrow"
   })
 }

@@ -431,9 +431,7 @@ test "restored merges and batches are judged and traced as in the model" with sc
 }
 
 fn release_once(key: Int) -> Reply {
-  supervisor()
-    .with_header("idempotency-key", "key-{key}")
-    .post("/windrows/a/releases", `{"kg":40,"destination":"farm"}`)
+  release("a", 40, supervisor().with_header("idempotency-key", "key-{key}"))
 }
 
 test "whatever fails, an approved release is kept, and a retry doesn't release twice"

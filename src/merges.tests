@@ -1,10 +1,10 @@
 import tasks
 import server/scenarios
 import ./scenes {
-  add_batch, add_loss, add_reading, auditor, available, batches_in, enter_batch, enter_loss,
-  enter_reading, enter_turn, merge, merge_on, now_in, open_windrow, progress_of, refusal, release,
-  releases_with, sanitation_of, sanitize, send_restoration, standing_of, supervisor, void,
-  with_north_and_south, with_sanitized, worker,
+  add_batch, add_loss, add_reading, add_turn, auditor, available, batches_in, enter_batch,
+  enter_loss, enter_reading, enter_turn, merge, merge_on, now_in, open_windrow, progress_of,
+  refusal, release, releases_with, sanitation_of, sanitize, send_restoration, standing_of,
+  supervisor, void, with_north_and_south, with_sanitized, worker,
 }
 
 test "a merge starts the count over, and carries only what's left of each part" with scenarios {
@@ -145,5 +145,15 @@ test "of a late merge and a reading in its source at the same time, just one is 
     }))
 
     expect statuses.sorted() == [201, 409]
+  })
+}
+
+test "a later turn doesn't block a late merge, and nor does a reading for its own day"
+    with scenarios {
+  with_north_and_south((_, _) => {
+    expect add_turn("south").status() == 201
+    _ = enter_reading("south", of_march: 5, celsius: 20)
+    expect merge_on(5, from: "south", into: "north").status() == 201
+    expect available("north") == 200 and progress_of("north").starts_with("counting ")
   })
 }

@@ -1,5 +1,5 @@
 import server/scenarios { anonymous }
-import ./scenes { auditor, refusal, releases_with, with_release }
+import ./scenes { auditor, entries_in, refusal, releases_with, with_north_and_south, with_release }
 
 test "a list refuses a parameter that it doesn't take" with scenarios {
   with_release((north, released) => {
@@ -73,5 +73,27 @@ test "no list is given as if a parameter hadn't been sent" (parameters: Paramete
         expect reply.status() == 200
       }
     }
+  })
+}
+
+test "a bad value is refused before an unknown parameter, and that before a 404" with scenarios {
+  with_north_and_south((_, _) => {
+    for (path, code, field) in [
+      ("/releases/9999/batches?x=1", "unknown_name", "x"),
+      ("/releases?x=1&limit=0", "bad_request", "limit"),
+      ("/history?limit=201", "bad_request", "limit"),
+      ("/releases?standing=sound&standing=in_doubt", "bad_request", "standing"),
+    ] {
+      reply = auditor().get(path)
+      expect refusal(reply) == "400 {code}" and reply.text_at("field") == field
+    }
+  })
+}
+
+test "other routes ignore their query, and a list ignores a cursor that isn't its own"
+    with scenarios {
+  with_north_and_south((_, _) => {
+    expect auditor().get("/windrows/north?x=1").status() == 200
+    expect entries_in(auditor().get("/history?from=5&limit=2"), "entries") == [1, 2]
   })
 }

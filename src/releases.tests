@@ -2,8 +2,9 @@ import tasks
 import server/scenarios
 import ./scenes {
   add_batch, add_loss, add_reading, add_turn, auditor, available, build_windrow, enter_batch,
-  heat_for_three_days, next_day, open_windrow, progress_of, refusal, release, sanitize, set_policy,
-  signed_in, with_sanitized, with_server, worker,
+  entry_of, heat_for_three_days, next_day, open_windrow, progress_of, refusal, release, sanitize,
+  set_celsius, set_policy, signed_in, supervisor, with_north_and_south, with_sanitized, with_server,
+  worker,
 }
 
 test "a release waits for sanitation, and each refusal says what's missing" with scenarios {
@@ -50,8 +51,7 @@ test "releases take no more than the input less the losses" with scenarios {
 test "only a supervisor approves a release" with scenarios {
   with_sanitized([("a", 10)], _ => {
     for client in [worker(), auditor()] {
-      expect refusal(client.post("/windrows/a/releases", `{"kg":1,"destination":"farm"}`))
-        == "403 not_allowed"
+      expect refusal(release("a", 1, client)) == "403 not_allowed"
     }
   })
 }
@@ -89,7 +89,7 @@ test "simultaneous approvals and losses can't take the same compost" with scenar
   with_sanitized([("a", 100)], _ => {
     statuses = simulate(only: [], () => tasks.map_index(3, i => match i {
       0 => release("a", 40).status()
-      1 => signed_in("sam").post("/windrows/a/releases", `{"kg":40,"destination":"farm"}`).status()
+      1 => release("a", 40, signed_in("sam")).status()
       else => add_loss("a", 40).status()
     }))
 
@@ -132,5 +132,33 @@ test "turns that are logged at the same time count once" with scenarios {
     next_day()
     expect refusal(release("a", 1)) == "409 not_sanitized"
     expect progress_of("a") == "counting from 2027-03-02, days 1, turns 1"
+  })
+}
+
+test "a release is refused for its sanitation before its mass" with scenarios {
+  with_north_and_south((_, _) => {
+    expect refusal(release("south", 101)) == "409 not_sanitized"
+    expect refusal(release("north", 101)) == "409 not_enough_mass"
+  })
+}
+
+test "a retry key stands for one request by one person" with scenarios {
+  with_north_and_south((_, _) => {
+    sue = supervisor().with_header("idempotency-key", "key")
+    first = entry_of(release("north", 40, sue))
+    expect entry_of(release("north", 40, sue)) == first
+    expect refusal(release("north", 41, sue)) == "409 key_reused"
+
+    sam = signed_in("sam").with_header("idempotency-key", "key")
+    expect entry_of(release("north", 40, sam)) == first + 1 and available("north") == 20
+  })
+}
+
+// README.md warns of this.
+test "a refusal names the latest setback, and not the one that broke a cured pile's run"
+    with scenarios {
+  with_north_and_south((north, _) => {
+    expect set_celsius(north.reading_of_3_march, 20).status() == 201
+    expect release("north", 1).text_at("message").starts_with("2027-03-06 had no readings,")
   })
 }

@@ -2,9 +2,9 @@ import tasks
 import server/scenarios { Reply, day, kill, move_clock, power_loss, start }
 import ./scenes {
   North, add_batch, add_loss, add_reading, add_turn, auditor, available, batches_in, build_windrow,
-  enter_batch, enter_reading, entries_in, merge, next_day, now_in, progress_of, race, refusal,
-  release, reweigh, sanitize, send_restoration, set_policy, standing_of, supervisor, void,
-  with_release, with_server, worker,
+  enter_batch, enter_reading, entries_in, entry_of, merge, next_day, now_in, progress_of, race,
+  refusal, release, reweigh, sanitize, send_restoration, set_policy, standing_of, supervisor, void,
+  with_north_and_south, with_release, with_server, worker,
 }
 
 // The first batch in "north" is 100 kg, and the second 50 kg.
@@ -283,5 +283,21 @@ test "a source's later records can be moved to the merged pile, and then still c
     _ = enter_reading("south", of_march: 8, celsius: 20)
     expect standing_of(load) == `{"cause":"cool_day","day":"2027-03-08"}`
     expect batches_in(load).starts_with(north.batches)
+  })
+}
+
+// README.md advises this.
+test "a restored batch that was entered again counts twice, until the second entry is struck out"
+    with scenarios {
+  with_north_and_south((north, _) => {
+    expect void(north.batch).status() == 201
+    again = enter_batch("north", of_march: 1, kg: 100)
+    expect send_restoration(north.batch).status() == 201
+    expect available("north") == 200 and progress_of("north").starts_with("counting ")
+
+    expect void(again).status() == 201 and available("north") == 100
+    expect progress_of("north") == "sanitized from 2027-03-02, days 3, turns 2"
+    released = entry_of(release("north", 100))
+    expect standing_of(released) == "sound" and batches_in(released) == [north.batch]
   })
 }

@@ -133,9 +133,9 @@ pub fn progress_of(name: Str) -> Text {
   "{state} from {first_day}, days {days}, turns {turns}"
 }
 
-pub fn release(name: Str, kg: Int) -> Reply {
+pub fn release(name: Str, kg: Int, client: TestClient = supervisor()) -> Reply {
   body = json.object().put("kg", kg).put("destination", "farm").finish()
-  supervisor().post("/windrows/{name}/releases", body)
+  client.post("/windrows/{name}/releases", body)
 }
 
 pub fn send_recall(entry: Int, client: TestClient = supervisor()) -> Reply {

@@ -1,7 +1,7 @@
 import server/scenarios
 import ./scenes {
-  add_batch, add_loss, available, batches_in, is_short_at, merge, now_in, release, reweigh,
-  send_restoration, standing_of, void, with_north_and_south,
+  add_batch, add_loss, available, batches_in, entry_of, is_short_at, merge, now_in, refusal,
+  release, reweigh, send_restoration, standing_of, void, with_north_and_south,
 }
 
 // Sanitized "north" goes into raw "south", which loses all 200 kg and gets 300 kg of raw waste. The
@@ -62,5 +62,23 @@ test "the first entry that would be short is named, even if the total would be t
   with_north_and_south((north, _) => {
     losses = [10, 60, 30].map(kg => add_loss("north", kg).int_at("entry"))
     expect is_short_at(reweigh(north.batch, 69), "north", losses[1])
+  })
+}
+
+test "the first windrow that would be short on the material's way is named" with scenarios {
+  with_north_and_south((north, _) => {
+    north_loss = entry_of(add_loss("north", 30))
+    expect merge(from: "north", into: "south").status() == 201
+    south_loss = entry_of(add_loss("south", 170))
+    for (entry, kg, place) in [
+      (north.batch, 29, "north short at entry {north_loss}"),
+      (north.batch, 30, "south short at entry {south_loss}"),
+      (north.batch, 99, "south short at entry {south_loss}"),
+      (north_loss, 31, "south short at entry {south_loss}"),
+    ] {
+      refused = reweigh(entry, kg)
+      expect refusal(refused) == "409 not_enough_mass"
+      expect refused.text_at("message") == "this would leave {place}"
+    }
   })
 }

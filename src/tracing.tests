@@ -1,8 +1,9 @@
 import server/scenarios
 import ./scenes {
   add_batch, add_loss, add_reading, add_turn, auditor, batches_in, build_windrow, enter_batch,
-  entries_in, merge, next_day, now_in, open_windrow, refusal, release, releases_with, reweigh,
-  send_recall, set_celsius, standing_of, void, with_release,
+  enter_run, entries_in, entry_of, merge, next_day, now_in, open_windrow, refusal, release,
+  releases_with, reweigh, send_recall, set_celsius, standing_of, void, with_north_and_south,
+  with_release,
 }
 
 fn releases_of(batch: Int) -> List<Int> { releases_with("batch={batch}") }
@@ -133,5 +134,16 @@ test "a release's batches come in pages, lowest entry first" with scenarios {
     for entry in [north.batch, 9999] {
       expect refusal(auditor().get("/releases/{entry}/batches")) == "404 not_found"
     }
+  })
+}
+
+test "a late batch that arrives at 0 kg begins a new pile, whatever its day" with scenarios {
+  with_north_and_south((north, _) => {
+    expect add_loss("north", 100).status() == 201
+    late = enter_batch("north", of_march: 1, kg: 200)
+    enter_run("north")
+    released = entry_of(release("north", 50))
+    expect standing_of(released) == "sound" and batches_in(released) == [late]
+    expect now_in(north.batch) is none and releases_of(north.batch) == []
   })
 }

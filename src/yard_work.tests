@@ -98,3 +98,14 @@ test "a turn that a late batch discarded counts once when it's entered again" wi
     expect progress_of("a") == "sanitized from 2027-03-02, days 3, turns 2"
   })
 }
+
+test "a text's limit is in bytes" with scenarios {
+  with_server(() => {
+    open_windrow("a")
+    longest = "é".repeat(500)
+    for (material, status) in [(longest, 201), (longest + "a", 400)] {
+      body = json.object().put("kg", 1).put("material", material).finish()
+      expect supervisor().post("/windrows/a/batches", body).status() == status
+    }
+  })
+}

@@ -1,11 +1,10 @@
 // Times the built server's lists with 200 windrows, 60,000 readings and 4,000 releases.
-import exec
 import json
 import settings
 import tasks
 import time { Date }
 import web
-import ./harness { client, save, start }
+import ./harness { client, save, start, stop }
 
 // Checks that a page has `size` items in its `list`, and comes within two seconds.
 fn check_page(api: web.Client, path: Url, list: Str, size: Int) {
@@ -55,5 +54,5 @@ fn main() {
   check_page(api, "/releases?standing=in_doubt&recalled=false", "releases", 20)
   check_page(api, "/releases?recalled=true", "releases", 0)
   check_page(api, "/releases?batch={batch}", "releases", 20)
-  if exec.stop(server, :term, 10s) is not :exited(0) { panic("the server didn't stop cleanly") }
+  stop(server)
 }

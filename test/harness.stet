@@ -3,22 +3,34 @@ import exec
 import settings
 import web
 
-// Starts the server, and waits until it says that it's ready.
-pub fn start() -> exec.Child {
+// Runs the server with two tokens and any `more` settings.
+pub fn launch(more: [exec.EnvVar]) -> exec.Child {
   program = settings.program("PROGRAM") else panic("PROGRAM isn't set")
+  tokens: List<exec.EnvVar> = [
+    exec.EnvVar { name: "SUPERVISOR_TOKENS", value: "sue:token-that-belongs-to-sue" },
+    exec.EnvVar { name: "WORKER_TOKENS", value: "wes:token-that-belongs-to-wes" },
+  ]
+
   options = exec.Start {
     output: :pipe,
     error: :discard,
     overrides: exec.any_environment(),
-    settings: [
-      exec.EnvVar { name: "SUPERVISOR_TOKENS", value: "sue:token-that-belongs-to-sue" },
-      exec.EnvVar { name: "WORKER_TOKENS", value: "wes:token-that-belongs-to-wes" },
-    ],
+    settings: tokens + more,
   }
 
   :started(server) = exec.start(program, options) else panic("the server didn't start")
+  server
+}
+
+// Launches the server, and waits until it says that it's ready.
+pub fn start(more: [exec.EnvVar] = []) -> exec.Child {
+  server = launch(more)
   if Exec.stream(server, :output)?.next() is none { panic("the server didn't start") }
   server
+}
+
+pub fn stop(server: exec.Child) {
+  if exec.stop(server, :term, 10s) is not :exited(0) { panic("the server didn't stop cleanly") }
 }
 
 pub fn client(url: Url, name: Str) -> web.Client {

@@ -4,7 +4,7 @@ import json
 import settings
 import tasks
 import web
-import ./harness { available, client, save, start }
+import ./harness { available, client, save, start, stop }
 
 const wordy_batches = 140_000  // Two copies of their text are more than a request's memory.
 
@@ -69,5 +69,5 @@ fn main() {
   server = start()
   recalled = api.get("/releases?standing=sound&recalled=true").json()
   if recalled.at("releases").items().count() != 1 { panic("the recall is lost") }
-  if exec.stop(server, :term, 10s) is not :exited(0) { panic("the server didn't stop cleanly") }
+  stop(server)
 }

@@ -1,9 +1,8 @@
 // Has the built server restore a merge whose source has been filled with readings since its strike,
 // each of which has to be looked at.
-import exec
 import settings
 import tasks
-import ./harness { available, client, save, start }
+import ./harness { available, client, save, start, stop }
 
 const max_records = 100_000
 
@@ -20,5 +19,5 @@ fn main() {
 
   _ = save(api, "/history/{merge}/restorations", `{"reason":"they're entered"}`)
   if available(api, "pile") != 5 { panic("the merge has lost its mass") }
-  if exec.stop(server, :term, 10s) is not :exited(0) { panic("the server didn't stop cleanly") }
+  stop(server)
 }

@@ -6,7 +6,7 @@ import settings
 import tasks
 import time { Date }
 import web
-import ./harness { available, client, post, save, start }
+import ./harness { available, client, post, save, start, stop }
 
 const max_records = 100_000
 const chain_length = 2000
@@ -94,5 +94,5 @@ fn main() {
   _ = (api.get("/windrows?limit=200"), api.get("/windrows/full/history?limit=200"))
   doubted = api.get("/releases?standing=in_doubt").json()
   if doubted.at("releases").items().count() != 0 { panic("a sound release is in doubt") }
-  if exec.stop(server, :term, 10s) is not :exited(0) { panic("the server didn't stop cleanly") }
+  stop(server)
 }
