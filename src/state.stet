@@ -1,14 +1,12 @@
-// The stored data, and the rules that every change to it has to follow.
+// The stored data, and the list of rules that every change to it has to follow.
 import time { Date }
 import server/saved_state { Tx }
 import server/store
 import ./access { Role }
-import ./calendar
 import ./mass { Mass }
 import ./piles
 import ./records { Celsius, Entry, Event, Evidence, Fact, Mark, Policy, Record }
-import ./sanitation { Run }
-import ./shortfalls
+import ./rules
 
 // A windrow that was merged into another keeps its totals, and what remains of them is what it
 // handed on.
@@ -342,341 +340,49 @@ pub fn State.log(edit self, tx: Tx, role: Role, take event: Event) -> Int {
 }
 
 pub State is saved_state.Stored {
+  // If a change breaks several rules, the log names the first.
   fn rules(before: State, after: State, edit tx: Tx) {
-    State { policy, records, windrows, history } = after
-    number = before.history.size() + 1
+    change = rules.Change(before, after)
 
-    only_appended = history.all_changes(before.history, (key, old_entry, entry) => {
-      key == number and old_entry is none and entry?.by == tx.user_id and entry?.at == tx.now
-    })
+    // The history, in rules/history.stet.
+    rules.history_only_grows(change, edit tx)
+    rules.every_change_is_logged(change, edit tx)
+    rules.every_entry_took_effect(change, edit tx)
+    rules.role_allows_entry(change, edit tx)
 
-    kept_only_appended =
-      tx.keeps_rule("the history only grows, by entries in their author's name", only_appended)
-    proved require kept_only_appended
+    // Mass, in rules/mass.stet.
+    rules.totals_add_up(change, edit tx)
+    rules.merges_add_up(change, edit tx)
+    rules.yard_adds_up(change, edit tx)
+    rules.windrows_stay(change, edit tx)
+    rules.no_shortfall_grows(change, edit tx)
 
-    is_logged = windrows.all_changes(before.windrows, (_, _, _) => history.has(number))
-      and records.all_changes(before.records, (key, was, now) => match history.get(number)?.event {
-        some(:recorded(record)) => key == number and was is none and now == record
-        some(:corrected(correction)) =>
-          key == correction.corrects and was == correction.was and now == correction.now
-        some(:restored(restoration)) => key == restoration.restores
-        else => false
-      })
-      and (policy == before.policy
-        or (history.get(number)?.event is some(:set_policy(set)) and policy == set))
-    kept_is_logged = tx.keeps_rule("every change is in the history", is_logged)
-    proved require kept_is_logged
+    // Merges, in rules/merges.stet.
+    rules.merged_away_takes_no_records(change, edit tx)
+    rules.no_use_after_merge(change, edit tx)
+    rules.joining_records_merge(change, edit tx)
+    rules.merge_record_is_true(change, edit tx)
+    rules.parting_strikes_out_merge(change, edit tx)
+    rules.striking_out_merge_parts_piles(change, edit tx)
 
-    // Otherwise a cool reading could be acknowledged and logged, and yet never be judged.
-    took_effect = history.all_changes(before.history, (key, _, entry) => match entry?.event {
-      some(:set_policy(set)) => policy == set
-      some(:opened(opening)) =>
-        windrows.has(opening.windrow) and not before.windrows.has(opening.windrow)
-      some(:recorded(record)) => records.get(key) == record
-      some(:corrected(correction)) => before.records.get(correction.corrects) == correction.was
-        and records.get(correction.corrects) == correction.now
-      some(:restored(restoration)) => not before.records.has(restoration.restores)
-        and records.get(restoration.restores) is some(record)
-        and record.windrow == restoration.windrow
-        and record.source() == restoration.from
-      some(:recalled(_) | :recall_cancelled(_)) | none => true
-    })
+    // Records, in rules/records.stet.
+    rules.restored_as_struck_out(change, edit tx)
+    rules.corrections_only_amend(change, edit tx)
+    rules.records_are_well_dated(change, edit tx)
 
-    kept_took_effect = tx.keeps_rule("every entry in the history took effect", took_effect)
-    proved require kept_took_effect
-
-    // A record that's added under an earlier number is a restored one.
-    as_struck = records.all_changes(before.records, (key, was, now) => {
-      if was is none and key != number { now == before.struck_out(key) } else { true }
-    })
-
-    kept_as_struck = tx.keeps_rule("a record is restored as it was last struck out", as_struck)
-    proved require kept_as_struck
-
-    is_allowed = history.all_changes(before.history, (_, _, entry) => {
-      entry is some(added) and added.role.rank == tx.role and may_log(added.role, added.event)
-    })
-
-    kept_is_allowed = tx.keeps_rule("each entry is made in a role that allows it", is_allowed)
-    proved require kept_is_allowed
-
-    // This looks only at new entries, so a colder policy that's already saved stays in force.
-    is_hot_enough = history.all_changes(before.history, (_, _, entry) => {
-      if entry?.event is some(:set_policy(set)) { set.celsius >= 40 } else { true }
-    })
-
-    kept_is_hot_enough = tx.keeps_rule("a new policy requires at least 40 degrees", is_hot_enough)
-    proved require kept_is_hot_enough
-
-    totals_add_up = is_total(
-      before,
-      after,
-      fact => if fact is :batch(batch) { batch.kg } else { 0 },
-      mass => mass.input,
-    )
-      and is_total(
-        before,
-        after,
-        fact => if fact is :loss(loss) { loss.kg } else { 0 },
-        mass => mass.lost,
-      )
-      and is_total(
-        before,
-        after,
-        fact => if fact is :release(release) { release.kg } else { 0 },
-        mass => mass.released,
-      )
-    kept_totals_add_up =
-      tx.keeps_rule("a windrow's totals are the sums of its records", totals_add_up)
-    proved require kept_totals_add_up
-
-    merges_add_up = windrows.totals_match(
-      before.windrows,
-      key: windrow => windrow.merged_into else "",
-      amount: windrow => windrow.merged_out(),
-      totals: windrows,
-      totals_before: before.windrows,
-      total: windrow => windrow.mass.merged_in,
-    )
-
-    tx.guard_rule("a merge adds just what its source had left", merges_add_up)
-
-    // This proves the same rule. It's restated as a sum, since a proof can follow that along a
-    // chain of merges in a correction, and can't follow `totals_match`.
-    if not tx.skips_proof {
-      proved require every name: Text { unexplained_kg(before.windrows, windrows, name) == 0 }
-    }
-
-    // No windrow has less than nothing, so the yard never releases more than its input less losses.
-    yard_adds_up = windrows.total_change(before.windrows, available_in)
-      == records.total_change(before.records, kg_brought_in)
-    kept_yard_adds_up = tx.keeps_rule(
-      "the yard has what was weighed in, less what was lost or released",
-      yard_adds_up,
-    )
-    proved require kept_yard_adds_up
-
-    windrows_stay = windrows.all_changes(before.windrows, (_, _, windrow) => windrow is not none)
-    kept_windrows_stay = tx.keeps_rule("a windrow is never removed", windrows_stay)
-    proved require kept_windrows_stay
-
-    // A batch there would reach the pile that it went into, without restarting that pile's count.
-    only_standing = records.all_changes(before.records, (key, was, now) => match (was, now) {
-      (none, some(added)) if key == number => after.is_standing(added.windrow)
-      else => true
-    })
-
-    kept_only_standing =
-      tx.keeps_rule("a windrow that was merged away takes no records", only_standing)
-    proved require kept_only_standing
-
-    // Otherwise fresh material could reach a pile by a restored batch, or by a merge that's
-    // restored or has an earlier day, and not restart its count in time.
-    nothing_follows = records.all_changes(before.records, (key, was, now) => match (was, now) {
-      (none, some(added)) => (key == number or not before.comes_too_late(key, added))
-        and if added.source() is some(source) {
-          before.use_since(source, key, added) is none
-        } else {
-          true
-        }
-      else => true
-    })
-
-    kept_nothing_follows =
-      tx.keeps_rule("no windrow is left in use after its merge", nothing_follows)
-    proved require kept_nothing_follows
-
-    added_at = if history.get(number)?.event is some(:restored(restoration)) {
-      restoration.restores
-    } else {
-      number
-    }
-
-    // This is the harm, in terms that share no code with that rule.
-    if not tx.skips_proof and not before.records.has(added_at) {
-      proved require every other: Int {
-        not after.hides(added_at, other)
-          and (added_at == number or not after.hides(other, added_at))
-      }
-    }
-
-    merges_restart = windrows.all_changes(before.windrows, (name, old_windrow, windrow) => {
-      into = windrow?.merged_into else return true
-      old_windrow?.merged_into == into
-        or (records.get(added_at) is some(record)
-          and record.windrow == into
-          and record.fact is :merge(merge)
-          and merge.from == name)
-    })
-
-    kept_merges_restart =
-      tx.keeps_rule("a merge is recorded on the pile that it restarts", merges_restart)
-    proved require kept_merges_restart
-
-    // A restored merge's record keeps the weight that it had at the time.
-    merges_are_true = records.all_changes(before.records, (key, _, record) => {
-      if record is some(added) and added.fact is :merge(merge) {
-        before.is_standing(merge.from)
-          and windrows.get(merge.from)?.merged_into == added.windrow
-          and (key != number or before.windrows.get(merge.from)?.available() == merge.kg)
-      } else {
-        true
-      }
-    })
-
-    kept_merges_are_true =
-      tx.keeps_rule("a merge's record has its source and weight", merges_are_true)
-    proved require kept_merges_are_true
-
-    // Otherwise mixed material could go back to a windrow that still has its own finished run.
-    stay_merged = windrows.all_changes(before.windrows, (name, old_windrow, windrow) => {
-      into = old_windrow?.merged_into else return true
-      windrow?.merged_into == into
-        or (history.get(number)?.event is some(:corrected(correction))
-          and correction.was.fact is :merge(merge)
-          and merge.from == name
-          and correction.now is none)
-    })
-
-    kept_stay_merged =
-      tx.keeps_rule("piles are only parted by striking out their merge", stay_merged)
-    proved require kept_stay_merged
-
-    restarts_stay = records.all_old_rows(before.records, record => {
-      if record.fact is :merge(merge) {
-        windrows.get(merge.from)?.merged_into is none
-      } else {
-        true
-      }
-    })
-
-    kept_restarts_stay =
-      tx.keeps_rule("a merge is only struck out by parting its piles", restarts_stay)
-    proved require kept_restarts_stay
-
-    // Otherwise a later batch could stand in for mass that had gone, and pass for a merge's
-    // sanitized source or drop out of tracing.
-    never_short = records.all_changes(before.records, (key, _, _) => {
-      windrows.all_changes(before.windrows, (name, was, now) => {
-        was is none or now is none or not goes_short(before, after, name, key)
-      })
-    })
-
-    tx.guard_rule("no change takes a windrow below nothing, or further below", never_short)
-
-    // This proves the same rule for corrections and restorations, in terms of what they take away.
-    if not tx.skips_proof {
-      proved require every key: Int {
-        if key != number and (before.records.row(key) else records.row(key)) is some(record) {
-          shortfalls.can_spare(
-            before,
-            record.windrow,
-            key,
-            shortfalls.kg_taken(before, before.records.row(key), records.row(key)),
-          )
-        }
-      }
-    }
-
-    releases_stay = records.all_old_rows(before.records, record => record.fact is not :release(_))
-    kept_releases_stay = tx.keeps_rule("a release is final", releases_stay)
-    proved require kept_releases_stay
-
-    only_amended = records.all_changes(before.records, (_, was, now) => match (was, now) {
-      (some(old_record), some(record)) => is_amendment(old_record, record)
-      else => true
-    })
-
-    kept_only_amended =
-      tx.keeps_rule("a correction changes only a weight or a temperature", only_amended)
-    proved require kept_only_amended
-
-    is_well_dated = records.all_changes(before.records, (key, was, now) => match (was, now) {
-      (none, some(added)) if key == number => may_date(added, calendar.date_at(tx.now), tx.role)
-      (none, some(restored)) => restored.day <= calendar.date_at(tx.now)
-      else => true
-    })
-
-    kept_is_well_dated =
-      tx.keeps_rule("a record is for today, unless a supervisor enters it late", is_well_dated)
-    proved require kept_is_well_dated
-
-    is_sanitized = records.all_changes(before.records, (_, _, record) => {
-      if record is some(added) and added.fact is :release(release) {
-        before.bears_out(release.evidence, added.windrow, added.day)
-      } else {
-        true
-      }
-    })
-
-    kept_is_sanitized =
-      tx.keeps_rule("only a sanitized pile is released, with true evidence", is_sanitized)
-    proved require kept_is_sanitized
-
-    recalled_once = history.all_changes(before.history, (_, _, entry) => {
-      some(:recalled(recall)) = entry?.event else return true
-      before.records.get(recall.release) is some(record)
-        and record.fact is :release(_)
-        and record.windrow == recall.windrow
-        and before.recall_of(recall.release) is none
-    })
-
-    kept_recalled_once =
-      tx.keeps_rule("a recall is of a release that has no current recall", recalled_once)
-    proved require kept_recalled_once
-
-    cancels_current = history.all_changes(before.history, (_, _, entry) => {
-      some(:recall_cancelled(cancellation)) = entry?.event else return true
-      before.recall_of(cancellation.release) == cancellation.cancels
-        and before.records.get(cancellation.release)?.windrow == cancellation.windrow
-    })
-
-    kept_cancels_current =
-      tx.keeps_rule("a cancellation is of a release's current recall", cancels_current)
-    proved require kept_cancels_current
+    // Releases and recalls, in rules/releases.stet.
+    rules.policy_is_hot_enough(change, edit tx)
+    rules.releases_are_final(change, edit tx)
+    rules.releases_are_sanitized(change, edit tx)
+    rules.recall_is_only_current_one(change, edit tx)
+    rules.cancellation_is_of_current_recall(change, edit tx)
 
     // So once a recall is cancelled, no other is left to keep the release off the list to recall.
+    // This has to stay here: without a `proved require` of its own, this function would have to
+    // prove the rules above itself, where it now leaves them to the routes.
     if not tx.skips_proof {
       proved require if before.has_one_recall_at_most() { after.has_one_recall_at_most() }
     }
-  }
-}
-
-table may_log(role: Role, event: Event) -> Bool {
-  :supervisor | _                          => true
-  :worker     | :recorded(Record { fact: :release(_), .. }) => false
-  :worker     | :opened(_) or :recorded(_) => true
-  _           | _                          => false
-}
-
-// A later day would count before it was over, and an earlier one could fill a gap in a run.
-fn may_date(record: Record, today: Date, rank: Int) -> Bool {
-  record.day == today
-    or (record.day < today
-      and record.day.year >= 2000
-      and rank == Role.supervisor.rank
-      and record.fact is not :release(_))
-}
-
-// Whether a change to the record at `entry` has taken the windrow's balance below 0 kg, or further
-// below, at any point from there on. Both balances are worked back from the end of the log.
-fn goes_short(before: State, after: State, name: Str, entry: Int) -> Bool {
-  var was = before.windrow(name).mass.remaining(), now = after.windrow(name).mass.remaining()
-  for row in after.records.all_with_key(it => it.movement, name).after(entry).reversed() {
-    if now < min(was, 0) { return true }
-    was -= row.read(record => before.kg_added(record.fact))
-    now -= row.read(record => after.kg_added(record.fact))
-  }
-
-  now < min(was, 0)
-}
-
-fn is_amendment(was: Record, now: Record) -> Bool {
-  now.windrow == was.windrow and now.day == was.day and match (was.fact, now.fact) {
-    (:batch(old_batch), :batch(batch)) => batch.material == old_batch.material
-    (:loss(old_loss), :loss(loss)) => loss.reason == old_loss.reason
-    (:reading(_), :reading(_)) => true
-    else => false
   }
 }
 
@@ -689,68 +395,4 @@ pub spec fn unexplained_kg(before: Windrows, after: Windrows, name: Str) -> Int?
   })
 
   (after.row(name)?.mass.merged_in else 0) - (before.row(name)?.mass.merged_in else 0) - handed
-}
-
-// Whether the record at `entry` is in the source of the merge at `merged_at`, where the merged pile
-// would miss its mass or its temperature.
-spec fn State.hides(self, merged_at: Int, entry: Int) -> Bool {
-  @records.row(merged_at) is some(merging)
-    and merging.fact is :merge(merge)
-    and @records.row(entry) is some(record)
-    and record.windrow == merge.from
-    and record.fact is not :turn
-    and (record.day.day_number() > merging.day.day_number()
-      or (entry > merged_at and record.fact is not :reading(_)))
-}
-
-fn State.is_standing(self, name: Str) -> Bool {
-  @windrows.get(name) is some(windrow) and windrow.merged_into is none
-}
-
-fn kg_brought_in(record: Record) -> Int {
-  match record.fact {
-    :batch(batch) => batch.kg
-    :loss(loss) => -loss.kg
-    :release(release) => -release.kg
-    :reading(_) | :turn | :merge(_) => 0
-  }
-}
-
-// Whether each windrow's `total` has moved by as much as the `amount` of its records.
-inline fn is_total(
-  before: State,
-  after: State,
-  amount: fn(Fact) -> Int,
-  total: fn(Mass) -> Int,
-) -> Bool {
-  after.records.totals_match(
-    before.records,
-    key: record => record.windrow,
-    amount: record => amount(record.fact),
-    totals: after.windrows,
-    totals_before: before.windrows,
-    total: windrow => total(windrow.mass),
-  )
-}
-
-// Whether the pile is sanitized, and `evidence` has the policy in force and the run that did it.
-fn State.bears_out(self, evidence: Evidence, name: Str, today: Date) -> Bool {
-  // An auditor who looks up the days that the evidence names will find that they were enough.
-  spec first_day = evidence.first_day.day_number()
-  claim if result {
-    sanitation.sanitizes(
-      evidence.policy,
-      @rows_of(name).map(row => row.1.mark()),
-      today.day_number(),
-      first_day,
-      first_day + evidence.days,
-    )
-  }
-
-  @policy == evidence.policy
-    and sanitation.judge(evidence.policy, @marks_of(name), today.day_number()) == :sanitized(Run {
-      first_day: evidence.first_day.day_number(),
-      days: evidence.days,
-      turns: evidence.turns,
-    })
 }
