@@ -109,18 +109,6 @@ pub fn Record.source(self) -> Text? {
   if @fact is :merge(merge) { merge.from } else { none }
 }
 
-// Whether this record, at `entry`, shows that its windrow was in use after the merge that takes it
-// away. The merged pile's count and tracing never look there, so they'd miss its mass, or a reading
-// that could be cool on a day that they count.
-pub fn Record.outlasts(self, entry: Int, merge: Record, merged_at: Int) -> Bool {
-  is_for_later_day = @day.day_number() > merge.day.day_number()
-  match @fact {
-    :turn => false
-    :reading(_) => is_for_later_day
-    :batch(_) | :merge(_) | :loss(_) | :release(_) => is_for_later_day or entry > merged_at
-  }
-}
-
 fn Record.windrows(self) -> List<Text> {
   if @fact is :merge(merge) { [@windrow, merge.from] } else { [@windrow] }
 }

@@ -97,13 +97,13 @@ pub fn merge(edit state: State, tx: Tx, from: Str, into: Str, day: Date) -> Int 
   source = find_standing_windrow(state, from)
   _ = find_standing_windrow(state, into)
   record = Record { windrow: into, day, fact: :merge(Merge { from, kg: source.mass.remaining() }) }
-  refuse_source_in_use(state, from, state.next_entry(), record)
+  refuse_use_after_merge(state, from, state.next_entry(), record)
   state.windrows.put(from, Windrow { ..source, merged_into: into })
   add_record(edit state, tx, role, record)
 }
 
-fn refuse_source_in_use(state: State, source: Str, entry: Int, record: Record) {
-  later = state.use_since(source, entry, record) else return
+fn refuse_use_after_merge(state: State, source: Str, entry: Int, record: Record) {
+  later = state.find_use_after_merge(source, entry, record) else return
   fail error.conflict(
     "that merge's source has been in use since, as entry {later} shows",
     code: "source_in_use",
@@ -242,7 +242,7 @@ pub fn restore(edit state: State, tx: Tx, entry: Int, today: Date, reason: Words
     fail error.conflict("that record is for a day that hasn't come yet", code: "future_day")
   }
 
-  if state.comes_too_late(entry, record) {
+  if state.would_be_use_after_merge(entry, record) {
     fail error.conflict(
       "that record comes after a merge that has taken its windrow away",
       code: "merged_away",
@@ -271,7 +271,7 @@ fn put_back(edit state: State, entry: Int, record: Record) {
   }
 
   // This also refuses a pile that has since gone into the source, which would close a circle.
-  refuse_source_in_use(state, merged.from, entry, record)
+  refuse_use_after_merge(state, merged.from, entry, record)
 
   // Corrections may have changed the source's mass since the merge was recorded.
   state.windrows.put(merged.from, Windrow { ..source, merged_into: record.windrow })

@@ -16,10 +16,12 @@ fn is_standing(state: State, name: Str) -> Bool {
 // has an earlier day, and not restart its count in time.
 pub fn no_use_after_merge(change: Change, edit tx: Tx) {
   Change { before, after, .. } = change
-  holds = change.all_restored((number, record) => not before.comes_too_late(number, record))
+  holds = change.all_restored(
+    (number, record) => not before.would_be_use_after_merge(number, record)
+  )
     and change.all_added((number, record) => {
       source = record.source() else return true
-      before.use_since(source, number, record) is none
+      before.find_use_after_merge(source, number, record) is none
     })
 
   kept = tx.keeps_rule("no windrow is left in use after its merge", holds)
