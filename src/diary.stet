@@ -6,26 +6,26 @@ import ./records { Celsius, Mark }
 // A day's lowest temperature, and the positions of its last reading and its last turn.
 pub data Day { lowest: Celsius? = none, last_reading: Int? = none, last_turn: Int? = none }
 
-// A batch or a merge.
-pub data Addition { position: Int, day: Int }
+// A batch or a merge, by its position and its day.
+pub data Arrival { position: Int, day: Int }
 
 pub type Diary {
   pub readonly marks: ProofOnly<List<Mark>>,
-  pub readonly additions: List<Addition>,
+  pub readonly arrivals: List<Arrival>,
   days: Map<Int, Day>,
 }
-  claim lists_additions(@additions, @marks)
+  claim lists_arrivals(@arrivals, @marks)
   claim every day: Int { sums_up(@days.get(day) else Day {}, @marks, day) }
 
-pub spec fn lists_additions(additions: [Addition], marks: [Mark]) -> Bool {
-  (every added in additions {
-    0 <= added.position < marks.size
-      and marks[added.position].kind is :batch | :merge
-      and marks[added.position].day.day_number() == added.day
+pub spec fn lists_arrivals(arrivals: [Arrival], marks: [Mark]) -> Bool {
+  (every arrival in arrivals {
+    0 <= arrival.position < marks.size
+      and marks[arrival.position].kind is :batch | :merge
+      and marks[arrival.position].day.day_number() == arrival.day
   })
     and every i in 0..marks.size {
       if marks[i].kind is :batch | :merge {
-        any added in additions { added.position == i }
+        any arrival in arrivals { arrival.position == i }
       }
     }
 }
@@ -68,19 +68,19 @@ pub spec fn sums_up(noted: Day, marks: [Mark], day: Int) -> Bool {
 pub fn Diary.new(marks: [Mark]) -> Diary {
   claim result.marks == marks
 
-  var additions = List<Addition>(), days = Map<Int, Day>()
+  var arrivals = List<Arrival>(), days = Map<Int, Day>()
   for position, mark in marks {
-    invariant lists_additions(additions, marks[..position])
+    invariant lists_arrivals(arrivals, marks[..position])
     invariant every other: Int {
       sums_up(days.get(other) else Day {}, marks[..position], other)
     }
 
     day = mark.day.day_number()
-    if mark.kind.adds_material() { additions.push(Addition { position, day }) }
+    if mark.kind.is_arrival() { arrivals.push(Arrival { position, day }) }
     days.get_or_insert(day, Day {}).note(mark, position)
   }
 
-  Diary { marks: proof_only(marks), additions, days }
+  Diary { marks: proof_only(marks), arrivals, days }
 }
 
 pub fn Diary.on(self, day: Int) -> Day {

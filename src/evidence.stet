@@ -11,7 +11,7 @@ pub fn find(state: State, name: Str, today: Date) -> Evidence {
   match sanitation.judge(policy, state.marks_of(name), today.day_number()) {
     :no_material => fail error.conflict("the windrow has no material", code: "no_material")
     :counting(run, setback) =>
-      fail error.conflict(shortfall(policy, run, setback), code: "not_sanitized")
+      fail error.conflict(why_not_sanitized(policy, run, setback), code: "not_sanitized")
     :sanitized(run) => Evidence {
       policy,
       first_day: Date.from_day_number(run.first_day),
@@ -21,7 +21,7 @@ pub fn find(state: State, name: Str, today: Date) -> Evidence {
   }
 }
 
-fn shortfall(policy: Policy, run: Run, setback: Setback) -> Sentence {
+fn why_not_sanitized(policy: Policy, run: Run, setback: Setback) -> Sentence {
   day = in_words(Date.from_day_number(run.first_day - 1))
   cause: Sentence = match setback {
     :material_added => "material was added on {day}"

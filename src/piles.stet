@@ -43,7 +43,7 @@ pub spec fn stays(state: State, entry: Int, name: Str, at: Int) -> Bool {
   }
 }
 
-// A batch or a merge. It begins a new pile if it comes when the balance is exactly 0 kg.
+// A batch or a merge, by its entry. It begins a new pile if the balance is then exactly 0 kg.
 pub data Arrival { entry: Int, begins_pile: Bool }
 
 pub spec fn lists_arrivals(found: [Arrival], state: State, name: Str) -> Bool {

@@ -84,7 +84,8 @@ pub fn Record.mark(self) -> Mark {
   Mark { day: @day, kind }
 }
 
-pub table Kind.adds_material(self) -> Bool {
+// An *arrival* is a batch or a merge: a record that brings material to a windrow.
+pub table Kind.is_arrival(self) -> Bool {
   :batch or :merge                          => true
   :reading(_) or :turn or :loss or :release => false
 }

@@ -259,8 +259,8 @@ fn latest_restart(diary: Diary, logged: Size, today: Int) -> Restart? {
   }
 
   var latest: Restart? = none
-  for done, added in diary.additions {
-    invariant every earlier in diary.additions[..done] {
+  for done, arrival in diary.arrivals {
+    invariant every earlier in diary.arrivals[..done] {
       if earlier.position < logged or earlier.day < today {
         latest is some(restart)
           and earlier.position <= restart.position
@@ -275,11 +275,11 @@ fn latest_restart(diary: Diary, logged: Size, today: Int) -> Restart? {
         }
     }
 
-    if added.position >= logged and added.day >= today { continue }
-    so_far = latest else Restart { position: added.position, day: added.day }
+    if arrival.position >= logged and arrival.day >= today { continue }
+    so_far = latest else Restart { position: arrival.position, day: arrival.day }
     latest = Restart {
-      position: max(so_far.position, added.position),
-      day: max(so_far.day, added.day),
+      position: max(so_far.position, arrival.position),
+      day: max(so_far.day, arrival.day),
     }
   }
 

@@ -10,8 +10,8 @@ import ./piles
 import ./records { Celsius, Entry, Event, Evidence, Fact, Mark, Policy, Record }
 import ./rules
 
-// A windrow that was merged into another keeps its totals, and what remains of them is what it
-// handed on.
+// A windrow is *active* unless it has been merged into another. It then keeps its totals, and what
+// remains of them is what it handed on.
 pub data Windrow { mass: Mass, merged_into: Text? = none }
 
 pub fn Windrow.merged_out(self) -> Int {

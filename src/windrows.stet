@@ -1,4 +1,4 @@
-// The routes that open windrows, and show how they stand.
+// The routes that open windrows, and show their balances and sanitation.
 import format { Flat }
 import json { Json }
 import time { Date }

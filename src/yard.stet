@@ -18,7 +18,7 @@ pub fn find_windrow(state: State, name: Str) -> Windrow {
 }
 
 // Refuses a windrow that has been merged into another.
-pub fn find_standing_windrow(state: State, name: Str) -> Windrow {
+pub fn find_active_windrow(state: State, name: Str) -> Windrow {
   windrow = find_windrow(state, name)
   if windrow.merged_into is not none {
     fail error.conflict("the windrow has been merged into another", code: "merged_away")
@@ -75,7 +75,7 @@ pub fn record_work(
   max_records: Int = max_records_per_windrow,
 ) -> Int {
   role = access.require_role(tx, :worker)
-  _ = find_standing_windrow(state, name)
+  _ = find_active_windrow(state, name)
   is_full = state.records.count_by(it => it.windrow, name) >= max_records
   is_repeat = work is :reading(reading) and state.has_reading(name, day, reading.celsius)
   if is_full and is_repeat and role is not :supervisor {
@@ -94,8 +94,8 @@ pub fn merge(edit state: State, tx: Tx, from: Str, into: Str, day: Date) -> Int 
     fail error.bad_request("a windrow can't be merged into itself", code: "same_windrow")
   }
 
-  source = find_standing_windrow(state, from)
-  _ = find_standing_windrow(state, into)
+  source = find_active_windrow(state, from)
+  _ = find_active_windrow(state, into)
   record = Record { windrow: into, day, fact: :merge(Merge { from, kg: source.mass.remaining() }) }
   refuse_use_after_merge(state, from, state.next_entry(), record)
   state.windrows.put(from, Windrow { ..source, merged_into: into })
@@ -119,7 +119,7 @@ pub fn release(
   destination: Words,
 ) -> Int {
   role = access.require_role(tx, :supervisor)
-  _ = find_standing_windrow(state, name)
+  _ = find_active_windrow(state, name)
   fact = Fact.release(Release { kg, destination, evidence: evidence.find(state, name, today) })
   add_record(edit state, tx, role, Record { windrow: name, day: today, fact })
 }

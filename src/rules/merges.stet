@@ -3,12 +3,12 @@ part of rules
 
 // A batch there would reach the pile that it went into, without restarting that pile's count.
 pub fn merged_away_takes_no_records(change: Change, edit tx: Tx) {
-  holds = change.all_new(record => is_standing(change.after, record.windrow))
+  holds = change.all_new(record => is_active(change.after, record.windrow))
   kept = tx.keeps_rule("a windrow that was merged away takes no records", holds)
   proved require kept
 }
 
-fn is_standing(state: State, name: Str) -> Bool {
+fn is_active(state: State, name: Str) -> Bool {
   state.windrows.get(name) is some(windrow) and windrow.merged_into is none
 }
 
@@ -67,7 +67,7 @@ pub fn merge_record_is_true(change: Change, edit tx: Tx) {
   Change { before, after, .. } = change
   holds = after.records.all_changes(before.records, (number, _, now) => {
     if now is some(record) and record.fact is :merge(merge) {
-      is_standing(before, merge.from)
+      is_active(before, merge.from)
         and after.windrows.get(merge.from)?.merged_into == record.windrow
         and (not change.is_new(number) or before.windrows.get(merge.from)?.available() == merge.kg)
     } else {
