@@ -5,13 +5,14 @@ import time { Date }
 import server/saved_state { Tx }
 import ./access { Role }
 import ./evidence
-import ./mass { Mass, Movement }
+import ./mass { Mass }
 import ./records {
   Batch, Cancellation, Celsius, Correction, Fact, Kg, Loss, Merge, NewPolicy, Opening, Policy,
   Reading, Recall, Record, Release, Restoration, WindrowName, Words,
 }
 import ./shortfalls
-import ./state { State, Windrow, Windrows, available_in, unexplained_kg }
+import ./state { State, Windrow }
+import ./totals { own_part }
 
 pub fn find_windrow(state: State, name: Str) -> Windrow {
   state.windrows.get(name) else fail error.not_found("no windrow has that name")
@@ -98,7 +99,6 @@ pub fn merge(edit state: State, tx: Tx, from: Str, into: Str, day: Date) -> Int 
   _ = find_active_windrow(state, into)
   record = Record { windrow: into, day, fact: :merge(Merge { from, kg: source.mass.remaining() }) }
   refuse_use_after_merge(state, from, state.next_entry(), record)
-  state.windrows.put(from, Windrow { ..source, merged_into: into })
   add_record(edit state, tx, role, record)
 }
 
@@ -156,7 +156,7 @@ pub fn cancel_recall(edit state: State, tx: Tx, entry: Int, reason: Words) -> In
 }
 
 fn add_record(edit state: State, tx: Tx, role: Role, record: Record) -> Int {
-  _ = change_totals(edit state.windrows, record.windrow, record.fact.movement())
+  totals.add(edit state.windrows, record)
   number = state.log(tx, role, :recorded(record))
   state.records.insert(number, record)
   number
@@ -177,14 +177,10 @@ pub fn correct(edit state: State, tx: Tx, entry: Int, fix: Fix, reason: Words) -
   refuse_shortfall(state, was.windrow, entry, kg_taken: state.kg_added(was.fact) - kg_kept)
   if now is some(record) {
     state.records.put(entry, record)
-    correct_totals(
-      edit state.windrows,
-      was.windrow,
-      record.fact.movement().minus(was.fact.movement()),
-    )
+    totals.amend(edit state.windrows, was, record)
   } else {
     state.records.remove(entry)
-    take_back(edit state, was)
+    totals.take_back(edit state.windrows, was)
   }
 
   state.log(tx, role, :corrected(Correction { corrects: entry, reason, was, now }))
@@ -213,22 +209,6 @@ fn fixed(fact: Fact, fix: Fix) -> Fact? {
   }
 }
 
-fn take_back(edit state: State, record: Record) {
-  :merge(merged) = record.fact else return correct_totals(
-    edit state.windrows,
-    record.windrow,
-    Movement {}.minus(record.fact.movement()),
-  )
-
-  // Corrections may have changed the source's mass since the merge was recorded.
-  source = state.windrows.get(merged.from) else panic("a merge's source is kept")
-  if source.merged_into != record.windrow { panic("a merge's source stays merged until this") }
-  state.windrows.put(merged.from, Windrow { ..source, merged_into: none })
-  correct_totals(edit state.windrows, record.windrow, Movement {
-    merged_in: -source.mass.remaining(),
-  })
-}
-
 pub fn restore(edit state: State, tx: Tx, entry: Int, today: Date, reason: Words) -> Int {
   role = access.require_role(tx, :supervisor)
   if not state.history.has(entry) { fail error.not_found("no entry has that number") }
@@ -237,6 +217,19 @@ pub fn restore(edit state: State, tx: Tx, entry: Int, today: Date, reason: Words
     code: "not_struck_out",
   )
 
+  refuse_restoration(state, entry, record, today)
+  totals.put_back(edit state.windrows, record)
+  state.records.insert(entry, record)
+  state.log(tx, role, :restored(Restoration {
+    restores: entry,
+    windrow: record.windrow,
+    from: record.source(),
+    reason,
+  }))
+}
+
+// Every reason that a struck record can't come back, in the order that they're given.
+fn refuse_restoration(state: State, entry: Int, record: Record, today: Date) {
   // It was logged while the clock was ahead.
   if record.day > today {
     fail error.conflict("that record is for a day that hasn't come yet", code: "future_day")
@@ -250,34 +243,13 @@ pub fn restore(edit state: State, tx: Tx, entry: Int, today: Date, reason: Words
   }
 
   refuse_shortfall(state, record.windrow, entry, kg_taken: -state.kg_added(record.fact))
-  put_back(edit state, entry, record)
-  state.records.insert(entry, record)
-  state.log(tx, role, :restored(Restoration {
-    restores: entry,
-    windrow: record.windrow,
-    from: record.source(),
-    reason,
-  }))
-}
-
-fn put_back(edit state: State, entry: Int, record: Record) {
-  if record.fact is :release(_) { panic("a release is never struck out") }
-  :merge(merged) = record.fact
-    else return correct_totals(edit state.windrows, record.windrow, record.fact.movement())
-
-  source = state.windrow(merged.from)
-  if source.merged_into is not none {
+  source = record.source() else return
+  if state.windrow(source).merged_into is not none {
     fail error.conflict("that merge's source has been merged again since", code: "merged_away")
   }
 
   // This also refuses a pile that has since gone into the source, which would close a circle.
-  refuse_use_after_merge(state, merged.from, entry, record)
-
-  // Corrections may have changed the source's mass since the merge was recorded.
-  state.windrows.put(merged.from, Windrow { ..source, merged_into: record.windrow })
-  correct_totals(edit state.windrows, record.windrow, Movement {
-    merged_in: source.mass.remaining(),
-  })
+  refuse_use_after_merge(state, source, entry, record)
 }
 
 // Nothing calls this. It proves that a restoration undoes the strike just before it.
@@ -300,55 +272,4 @@ pub fn strike_and_restore(edit state: State, tx: Tx, entry: Int, today: Date, re
   _strike = correct(edit state, tx, entry, :void, reason)
   prove was is not none and state.strike_at(_strike, entry) == was
   _ = restore(edit state, tx, entry, today, reason)
-}
-
-// If the windrow has been merged away, the difference is passed along to where its material is now.
-// That ends, since each merge on the way is later in the log than the one before.
-fn correct_totals(edit windrows: Windrows, name: Str, movement: Movement) {
-  claim if succeeds {
-    every other: Text {
-      own_part(windrows, other) == own_part(old windrows, other).map(was => {
-        if other == name {
-          (was.0 + movement.input, was.1 + movement.lost, was.2 + movement.released, was.3)
-        } else {
-          was
-        }
-      })
-    }
-  }
-
-  var next = change_totals(edit windrows, name, movement)
-  spec corrected = windrows
-  while next is some(into) {
-    invariant every other: Text { own_part(windrows, other) == own_part(corrected, other) }
-    invariant windrows.sum_change(old windrows, available_in)
-      == if next is none { movement.net() } else { 0 }
-
-    // Only the next windrow is still owed the difference.
-    invariant every other: Text {
-      unexplained_kg(old windrows, windrows, other)
-        == (if other == name { movement.merged_in } else { 0 })
-          - (if next == other { movement.net() } else { 0 })
-    }
-
-    next = change_totals(edit windrows, into, Movement { merged_in: movement.net() })
-  }
-}
-
-// What passing a difference along leaves alone.
-spec fn own_part(windrows: Windrows, name: Str) -> (Int, Int, Int, Text?)? {
-  windrow = try windrows.row(name)
-  (windrow.mass.input, windrow.mass.lost, windrow.mass.released, windrow.merged_into)
-}
-
-// Returns the windrow that this one was merged into, if any.
-fn change_totals(edit windrows: Windrows, name: Str, movement: Movement) -> Text? {
-  windrow = windrows.get(name) else panic("a windrow is never removed")
-  mass = windrow.mass.after(movement) else fail error.conflict(
-    "this takes {-movement.net()} kg from a windrow that has {windrow.mass.remaining()} kg",
-    code: "not_enough_mass",
-  )
-
-  windrows.put(name, Windrow { ..windrow, mass })
-  windrow.merged_into
 }

@@ -90,8 +90,9 @@ fn reweighed(deed: Deed, kg: Int) -> Deed? {
 fn force_weight(edit state: State, entry: Int, kg: Kg) {
   was = state.records.get(entry) else panic("the model has it")
   fact = fixed(was.fact, :weight(kg)) else panic("that strikes nothing out")
-  state.records.put(entry, Record { ..was, fact })
-  correct_totals(edit state.windrows, was.windrow, fact.movement().minus(was.fact.movement()))
+  now = Record { ..was, fact }
+  state.records.put(entry, now)
+  totals.amend(edit state.windrows, was, now)
 }
 
 // Makes a supervisor's change as the store would: it has to pass the rules, and if it's refused,
