@@ -3,9 +3,9 @@ import error
 import server/http { Request, Response, SignedIn }
 import server/verbs { Verbs }
 import ./history
-import ./records { NewPolicy, Policy }
+import ./records { Policy }
 import ./state { database }
-import ./yard
+import ./yard { NewPolicy }
 
 pub fn add_routes(edit router: http.Router<Text>) {
   router.read("GET /policy", show)

@@ -26,13 +26,6 @@ pub type RequiredTurns = Int where it >= 0
 pub data Policy { celsius: Celsius, days: RequiredDays, turns: RequiredTurns }
 pub Policy is Json
 
-// A policy as a supervisor sends it. `yard.set_policy` refuses one that's too cold, however far.
-// That limit isn't in Policy, since saved policies and releases' evidence may be colder.
-pub data NewPolicy { celsius: ProposedCelsius, days: RequiredDays, turns: RequiredTurns }
-pub NewPolicy is Json
-
-pub type ProposedCelsius = Decimal(1) where it <= 120, "must be 40 to 120"
-
 pub data Batch { kg: Kg, material: Words }
 pub data Reading { celsius: Celsius }
 pub data Loss { kg: Kg, reason: Words }

@@ -5,10 +5,9 @@ import zone { Zone }
 import ./mass { Movement }
 import ./no_server { day, tx_for }
 import ./records {
-  Batch, Cancellation, Correction, Kg, Loss, Merge, NewPolicy, Opening, Reading, Recall, Release,
-  Restoration,
+  Batch, Cancellation, Correction, Kg, Loss, Merge, Opening, Reading, Recall, Release, Restoration,
 }
-import ./yard
+import ./yard { NewPolicy }
 
 const one_day = Policy { celsius: 55, days: 1, turns: 0 }
 
