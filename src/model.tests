@@ -1,10 +1,17 @@
-// A slow, plain yard for main.tests to compare the server with. It's written from SPEC.md and
-// NOTES.md, and calls none of the server's code.
+// A slow, plain yard, which server_vs_model.tests and yard_vs_model.tests compare the real one
+// with. It's written from SPEC.md, README.md and NOTES.md, and calls none of the server's code.
 import json { Json }
 
 pub type Pile = a | b | c
 
 pub type Degrees = Decimal(1)
+
+// Readings and policies both use these, so a reading is often just at the limit or just under it.
+pub table Heat | celsius: Degrees {
+  low          | 54.9
+  usual        | 55
+  high         | 55.1
+}
 
 pub type Deed = batch(Int) | loss(Int) | release(Int) | merge_from(Pile) | reading(Degrees) | turn
 

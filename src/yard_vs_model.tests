@@ -1,29 +1,33 @@
-// Tests that call the yard's changes with no server, and so can try many more cases than a scene.
+// Makes the same changes to mass and merges in a State and in the plain model of model.tests. With
+// no server, it can afford to try each strike, correction and restoration after every move.
+import error
 import settings
-import tasks
 import zone { Zone }
-import server/saved_state
+import server/saved_state { Tx }
 import ./model { Deed, Line, Needs, Pile, Yard }
 import ./no_server { day, tx_for }
-import ./sanitation
+import ./records { Batch, Fact, Kg, Loss, Record }
+import ./state { State }
+import ./totals
+import ./yard { correct, merge, open_windrow, record_work, restore }
 
 with settings.Given = settings.give(Zone.new_utc())
 
-type Load = Int where 1 <= it <= 3
+type TinyKg = Int where 1 <= it <= 3
 type Rest = Int where 0 <= it <= 2
 
 type Move =
-  | batch(Pile, Load)
-  | refill(Pile, keeping: Rest, Load)  // All but a little is lost, and then a batch comes.
+  | batch(Pile, TinyKg)
+  | refill(Pile, keeping: Rest, TinyKg)  // All but a little is lost, and then a batch comes.
   | merge(Pile, into: Pile)
-  | reweigh(u8, Load)
-  | old_reweigh(u8, Load)  // by an older version, which looked only at totals
+  | reweigh(u8, TinyKg)
+  | old_reweigh(u8, TinyKg)  // by an older version, which looked only at totals
   | void(u8)
   | restore(u8)
 
 type Moves = List<Move> where it.size <= 12
 
-fn do_in_both(edit state: State, edit yard: Yard, pile: Pile, deed: Deed) {
+fn apply_in_both(edit state: State, edit yard: Yard, pile: Pile, deed: Deed) {
   if not yard.allows(pile, deed, day: 0) { return }
   tx = tx_for(:worker, today: 0)
   entry = match deed {
@@ -39,13 +43,13 @@ fn do_in_both(edit state: State, edit yard: Yard, pile: Pile, deed: Deed) {
 
 fn move_in_both(edit state: State, edit yard: Yard, move: Move) {
   match move {
-    :batch(pile, kg) => do_in_both(edit state, edit yard, pile, :batch(kg))
+    :batch(pile, kg) => apply_in_both(edit state, edit yard, pile, :batch(kg))
     :refill(pile, keeping, kg) => {
       lost = yard.weight(pile) - keeping
-      if lost > 0 { do_in_both(edit state, edit yard, pile, :loss(lost)) }
-      do_in_both(edit state, edit yard, pile, :batch(kg))
+      if lost > 0 { apply_in_both(edit state, edit yard, pile, :loss(lost)) }
+      apply_in_both(edit state, edit yard, pile, :batch(kg))
     }
-    :merge(source, pile) => do_in_both(edit state, edit yard, pile, :merge_from(source))
+    :merge(source, pile) => apply_in_both(edit state, edit yard, pile, :merge_from(source))
     :void(pick) => {
       if yard.lines.is_empty() { return }
       at = Int(pick) % yard.lines.size
@@ -89,7 +93,12 @@ fn reweighed(deed: Deed, kg: Int) -> Deed? {
 
 fn force_weight(edit state: State, entry: Int, kg: Kg) {
   was = state.records.get(entry) else panic("the model has it")
-  fact = fixed(was.fact, :weight(kg)) else panic("that strikes nothing out")
+  fact: Fact = match was.fact {
+    :batch(batch) => :batch(Batch { ..batch, kg })
+    :loss(loss) => :loss(Loss { ..loss, kg })
+    else => panic("only those have a weight to correct")
+  }
+
   now = Record { ..was, fact }
   state.records.put(entry, now)
   totals.amend(edit state.windrows, was, now)
@@ -159,7 +168,7 @@ fn try_each_restoration(state: State, yard: Yard) {
   }
 }
 
-fn compare_with_model(moves: List<Move>) {
+fn compare_yard_with_model(moves: List<Move>) {
   var state = State {}, yard = Yard { needs: Needs { celsius: 55, days: 1, turns: 0 } }
   for pile in Pile.all {
     _ = open_windrow(edit state, tx_for(:worker, today: 0), pile.name)
@@ -175,7 +184,7 @@ fn compare_with_model(moves: List<Move>) {
 }
 
 test "a merge can be struck out just when no pile has needed its mass since" (moves: Moves) {
-  compare_with_model(moves)
+  compare_yard_with_model(moves)
 }
 
 test "no change takes a pile below nothing at any point, or further below" (
@@ -183,22 +192,22 @@ test "no change takes a pile below nothing at any point, or further below" (
   moves: Moves,
 ) {
   emptied: List<Move> = [:refill(:b, keeping, 3), each(Move.batch(:c, 1), Move.old_reweigh(0, 1))]
-  compare_with_model(emptied + moves)
+  compare_yard_with_model(emptied + moves)
 }
 
 test "a merge that's struck out is restored as in the model, whatever has happened since" (
   moves: Moves,
 ) {
   strike: List<Move> = [:void(2)]
-  compare_with_model(strike + moves)
+  compare_yard_with_model(strike + moves)
 }
 
 test "a merge isn't restored if its pile has come round to its source by way of another" {
-  compare_with_model([:void(2), :merge(:b, into: :c), :merge(:c, into: :a), :restore(0)])
+  compare_yard_with_model([:void(2), :merge(:b, into: :c), :merge(:c, into: :a), :restore(0)])
 }
 
 test "a later merge's corrected weight doesn't hide that an earlier one's mass has gone" {
-  compare_with_model([
+  compare_yard_with_model([
     :refill(:b, keeping: 1, 1),
     :batch(:c, 1),
     :merge(:c, into: :b),
@@ -207,110 +216,5 @@ test "a later merge's corrected weight doesn't hide that an earlier one's mass h
 }
 
 test "a merge of nothing can be struck out, even if an older version has left the pile short since" {
-  compare_with_model([:merge(:c, into: :b), :refill(:b, keeping: 0, 3), :old_reweigh(0, 1)])
-}
-
-fn add_reading(edit state: State, role: Role, today: Int, celsius: Celsius) {
-  _ = record_work(edit state, tx_for(role, today), "a", day(today), :reading(Reading { celsius }))
-}
-
-test "a probe that fills its windrow can still report that the pile has cooled" {
-  set_time_limit(2m)
-  var state = State {}
-  tx = tx_for(:supervisor, today: 0)
-  _ = set_policy(edit state, tx, NewPolicy { celsius: 55, days: 1, turns: 0 })
-  _ = open_windrow(edit state, tx, "a")
-  _ = record_work(edit state, tx, "a", day(0), :batch(Batch { kg: 1, material: "leaves" }))
-  for _ in 1..max_records_per_windrow { add_reading(edit state, :worker, today: 1, celsius: 60) }
-
-  add_reading(edit state, :worker, today: 1, celsius: 30) catch _ {}  // A probe doesn't look.
-  expect release(edit state, tx_for(:supervisor, 2), "a", day(2), 1, "farm") fails error.Error {
-    status: 409,
-    ..,
-  }
-}
-
-table Heat | celsius: Celsius {
-  low      | 54.9
-  usual    | 55
-  high     | 55.1
-}
-
-// The two windrows are there so that one's records can't be taken for the other's.
-type Chore = batch | reading(Heat) | reading_elsewhere(Heat) | turn | end_day
-type Chores = List<Chore> where it.size <= 30
-type FewRecords = Int where 0 <= it <= 5
-
-// Returns the yard after a worker has tried each chore, and the day that it has got to.
-fn after_chores(chores: [Chore], max_records: Int) -> (State, Int) {
-  var state = State {}, today = 0
-  for name in ["a", "b"] {
-    _ = open_windrow(edit state, tx_for(:worker, today: 0), name)
-  }
-
-  first_chores: List<Chore> = [:batch, :end_day]
-  for chore in first_chores + chores {
-    (name, work) = match chore {
-      :batch => ("a", Fact.batch(Batch { kg: 1, material: "leaves" }))
-      :reading(heat) => ("a", Fact.reading(Reading { celsius: heat.celsius }))
-      :reading_elsewhere(heat) => ("b", Fact.reading(Reading { celsius: heat.celsius }))
-      :turn => ("a", Fact.turn)
-      :end_day => {
-        today += 1
-        continue
-      }
-    }
-
-    _ = record_work(
-      edit state,
-      tx_for(:worker, today),
-      name,
-      day(today),
-      work,
-      max_records,
-    ) catch error.Error { status: 409, .. } {}
-  }
-
-  (state, today)
-}
-
-test "the limit on records changes no verdict, by any policy" (chores: Chores, limit: FewRecords) {
-  (limited, last_day) = after_chores(chores, limit)
-  (unlimited, _) = after_chores(chores, max_records: 1000)
-  policy = Policy { celsius: each(Heat.all).celsius, days: each(1, 2), turns: each(0..=2) }
-  tomorrow = day(last_day + 1).day_number()
-  expect sanitation.judge(policy, limited.marks_of("a"), tomorrow)
-    == sanitation.judge(policy, unlimited.marks_of("a"), tomorrow)
-}
-
-// Judging goes through all that a windrow has ever had, within a request's 256 MiB. At this rate,
-// that's enough for two million records.
-const bytes_per_record = 128
-
-test "judging takes little memory for each record, whatever its kind or its text" {
-  set_time_limit(2m)
-  (count, text) = (20_000, "a".repeat(1000))
-  (name, policy) = ("a".repeat(40), Policy { celsius: 55, days: 1, turns: 0 })
-  run = records.Evidence { policy, first_day: day(1), days: 1, turns: 0 }
-  fact = each(
-    Fact.batch(Batch { kg: 1, material: text }),
-    Fact.reading(Reading { celsius: 60 }),
-    Fact.turn,
-    Fact.merge(Merge { from: name, kg: 1 }),
-    Fact.loss(Loss { kg: 1, reason: text }),
-    Fact.release(Release { kg: 1, destination: text, evidence: run }),
-  )
-
-  var state = State { policy }
-  for number in 0..count {
-    state.records.insert(number, Record { windrow: name, day: day(0), fact })
-  }
-
-  batch = Fact.batch(Batch { kg: 1, material: "leaves" })
-  state.records.insert(count, Record { windrow: name, day: day(0), fact: batch })
-  hot = Fact.reading(Reading { celsius: 60 })
-  state.records.insert(count + 1, Record { windrow: name, day: day(1), fact: hot })
-
-  limits = tasks.Limits { memory: count * bytes_per_record }
-  expect tasks.isolated(limits, () => evidence.find(state, name, day(2))) == run
+  compare_yard_with_model([:merge(:c, into: :b), :refill(:b, keeping: 0, 3), :old_reweigh(0, 1)])
 }
