@@ -1,8 +1,5 @@
-// Opens data that was saved at commit e9bbeef, when every turn counted and a policy could be as
-// cold as a reading. Only the zeros that padded the end of state.1 have been cut off.
-//
-// Its policy is 5.5 degrees, 3 days and 2 turns. Windrow "a" got 100 kg on 1 March, two turns on
-// 2 March and 60 degrees on 2 to 4 March, and released 10 kg on 5 March, which is entry 9.
+// Opens three sets of data that older versions saved: one from when every turn counted, one with
+// strikes and one with shortfalls. Only the zeros that padded the end of state.1 have been cut off.
 import server/scenarios { day, move_clock, start }
 import ./main
 import ./scenes {
@@ -11,7 +8,10 @@ import ./scenes {
   set_policy, standing_of, supervisor, token_settings, void,
 }
 
-const saved_files: [(Str, [u8])] = embed "../test/old_data/saved/"
+// This was saved at commit e9bbeef, when every turn counted and a policy could be as cold as a
+// reading. Its policy is 5.5 degrees, 3 days and 2 turns. Windrow "a" got 100 kg on 1 March, two
+// turns on 2 March and 60 degrees on 2 to 4 March, and released 10 kg on 5 March, which is entry 9.
+const saved_turns: [(Str, [u8])] = embed "../test/old_data/saved/"
 
 // What that version answered to GET /history.
 const old_history: Str = embed "../test/old_data/history.json"
@@ -19,8 +19,8 @@ const old_history: Str = embed "../test/old_data/history.json"
 const cold_policy = `{"celsius":5.5,"days":3,"turns":2}`
 
 // Starts on 5 March, a day after the last reading.
-fn with_old_data(scene: fn()) {
-  scenarios.run(main.main, autostart: false, settings: token_settings, files: saved_files, () => {
+fn with_old_turns(scene: fn()) {
+  scenarios.run(main.main, autostart: false, settings: token_settings, files: saved_turns, () => {
     move_clock(4 * day + 1h)
     start([])
     scene()
@@ -29,7 +29,7 @@ fn with_old_data(scene: fn()) {
 
 test "old data is shown as it was written, and its piles are judged at one turn a day"
     with scenarios {
-  with_old_data(() => {
+  with_old_turns(() => {
     expect auditor().get("/policy").body == cold_policy
     expect auditor().get("/history").body == old_history
     released = auditor().get("/history/9")
@@ -44,7 +44,7 @@ test "old data is shown as it was written, and its piles are judged at one turn 
 }
 
 test "a cold policy that's already saved stays in force until another is set" with scenarios {
-  with_old_data(() => {
+  with_old_turns(() => {
     old_release = auditor().get("/history/9").body
     expect refusal(supervisor().post("/policy", cold_policy)) == "400 bad_request"
     expect add_reading("a", "20").status() == 201 and add_turn("a").status() == 201
@@ -60,7 +60,7 @@ test "a cold policy that's already saved stays in force until another is set" wi
 
 test "an old release that rests on two turns of one day is in doubt, and can be recalled"
     with scenarios {
-  with_old_data(() => {
+  with_old_turns(() => {
     listed = auditor().get("/releases")
     expect listed.int_at("releases.size") == 1 and listed.int_at("releases.0.entry") == 9
     expect listed.json_at("releases.0.evidence")
@@ -74,7 +74,7 @@ test "an old release that rests on two turns of one day is in doubt, and can be 
   })
 }
 
-// This was saved in the same way at commit 77514ea, before restorations. Windrow "a" got 100 kg and
+// This was saved at commit 77514ea, before restorations. Windrow "a" got 100 kg and
 // lost 20 kg, which is entry 4, and entry 5 merged it into "b". The loss was then corrected to 25
 // kg, and both were struck out.
 const saved_strikes: [(Str, [u8])] = embed "../test/old_strikes/"
@@ -88,7 +88,7 @@ test "records that an older version struck out can be restored" with scenarios {
   })
 }
 
-// This was saved in the same way at commit af417e0, when a later batch could cover an earlier
+// This was saved at commit af417e0, when a later batch could cover an earlier
 // release or loss.
 // - "north" got 100 kg (entry 3), released it (11), and got 100 kg twice (12 and 13). Entry 3 was
 //   then struck out, and the release recalled (18).

@@ -5,7 +5,7 @@ import ./scenes {
   with_release, worker,
 }
 
-test "a release is recalled once, by a supervisor, and that can't be struck out" with scenarios {
+test "a release has one current recall, by a supervisor, which can't be struck out" with scenarios {
   with_release((north, first) => {
     second = release("north", 10).int_at("entry")
     _ = set_celsius(north.reading_of_3_march, 45)

@@ -1,7 +1,8 @@
 import server/scenarios
 import ./scenes {
   add_batch, add_loss, available, batches_in, entry_of, is_short_at, merge, now_in, refusal,
-  release, reweigh, send_restoration, standing_of, void, with_north_and_south,
+  release, releases_with, reweigh, send_recall, send_restoration, standing_of, void,
+  with_north_and_south,
 }
 
 // Sanitized "north" goes into raw "south", which loses all 200 kg and gets 300 kg of raw waste. The
@@ -80,5 +81,16 @@ test "the first windrow that would be short on the material's way is named" with
       expect refusal(refused) == "409 not_enough_mass"
       expect refused.text_at("message") == "this would leave {place}"
     }
+  })
+}
+
+// README.md advises this.
+test "a batch whose mass has gone keeps its day and windrow, but its release can be recalled"
+    with scenarios {
+  with_north_and_south((north, _) => {
+    released = entry_of(release("north", 100))
+    expect is_short_at(void(north.batch), "north", released)
+    expect releases_with("batch={north.batch}") == [released]
+    expect send_recall(released).status() == 201
   })
 }

@@ -1,5 +1,5 @@
-// Has the built server restore a merge whose source has been filled with readings since its strike,
-// each of which has to be looked at.
+// Has the built server restore a merge whose source has been filled with readings since its strike.
+// An index finds the latest of them, so their number mustn't get in the way.
 import settings
 import tasks
 import ./harness { available, client, save, start, stop }
