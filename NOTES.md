@@ -44,11 +44,10 @@ No question about the spec is open.
 **Sanitation**
 - A sanitized pile stays so as it cools, since compost cures before it leaves. A cool or unread day
   only breaks a run that isn't finished.
-- No release is approved until a supervisor has set a policy. There's no default.
 - The current policy applies to every pile and all of its past days. So raising it can take
   sanitation away, and lowering it can grant it.
 - A run that's long enough but short of turns goes on until it has them, so a policy may ask for more
-  turns than days. A turn on a day that doesn't qualify doesn't count.
+  turns than days. A turn on a day that isn't hot doesn't count.
 - A day's further turns are accepted, and it stays turned while any that counts isn't struck out.
   Piles that were logged when every turn counted are judged in the same way.
 - A batch or a merge that's entered late still discards the hot readings and turns that were logged
@@ -58,8 +57,6 @@ No question about the spec is open.
 - Compost that comes back after a release is a new batch.
 
 **Corrections and restorations**
-- To mend a record's day or windrow, strike it out and enter it again. A batch whose mass has gone
-  can't be struck out, so it keeps its day and windrow.
 - When a batch or a merge is struck out, the piles get back what they had earned.
 - A corrected weight follows the material through later merges, whose entries keep the weights that
   they had at the time. A restored merge likewise brings what its source has as now corrected.
@@ -70,7 +67,7 @@ No question about the spec is open.
   first such entry there. If striking out a batch would make an older shortfall last longer, that's
   the batch's own entry.
 - Rules 4 and 8 can refuse a restoration even straight after its strike: of a loss in older data
-  that's short, and of a record from when the clock was ahead, which gets 409 `future_day`.
+  that's short, and of a record from when the clock was ahead.
 
 **Merges**
 - Under rule 5, a hot reading blocks a merge too, since a correction or a new policy could make it a
@@ -82,13 +79,12 @@ No question about the spec is open.
 - The name of a windrow that was merged away stays taken. One that's merely empty can be filled again.
 
 **Tracing and recalls**
-- Tracing follows a windrow's records as now corrected, in the order logged. So a loss or a merge
-  that's entered late moves the balance where it was logged, and a merge weighs what its source is
-  now found to have had left, whatever its entry says.
+- In tracing, a loss or a merge that's entered late moves the balance where it was logged. A merge
+  weighs what its source is now found to have had left, whatever its entry says.
 - A balance that an older version left below 0 kg keeps its batches, as one above does. A merge that
   arrives at exactly 0 kg begins a new pile, even if it brings nothing.
 - A release can be recalled, and its recall cancelled, even if its windrow was merged away. Neither
-  entry can be corrected or struck out. Cancelling without a current recall gets 409 `not_recalled`.
+  entry can be corrected or struck out.
 
 **Days**
 - The machine's clock is trusted. Readings that are logged while it's ahead count for those days when
