@@ -16,15 +16,15 @@ fn is_active(state: State, name: Str) -> Bool {
 // has an earlier day, and not restart its count in time.
 pub fn no_use_after_merge(change: Change, edit tx: Tx) {
   Change { before, after, .. } = change
-  restores_no_use =
-    change.all_restored((number, record) => not before.would_be_use_after_merge(number, record))
+  holds = change.all_added((number, record) => {
+    if not change.is_new(number) and before.would_be_use_after_merge(number, record) {
+      return false
+    }
 
-  merges_no_used_source = change.all_added((number, record) => {
     source = record.source() else return true
     before.find_use_after_merge(source, number, record) is none
   })
 
-  holds = restores_no_use and merges_no_used_source
   kept = tx.keeps_rule("no windrow is left in use after its merge", holds)
   proved require kept
 

@@ -30,8 +30,10 @@ fn is_amendment(was: Record, now: Record) -> Bool {
 }
 
 pub fn records_are_well_dated(change: Change, edit tx: Tx) {
-  holds = change.all_new(record => may_date(record, calendar.date_at(tx.now), tx.role))
-    and change.all_restored((_, record) => record.day <= calendar.date_at(tx.now))
+  holds = change.all_added((number, record) => {
+    today = calendar.date_at(tx.now)
+    if change.is_new(number) { may_date(record, today, tx.role) } else { record.day <= today }
+  })
 
   kept = tx.keeps_rule("a record is for today, unless a supervisor enters it late", holds)
   proved require kept
