@@ -219,7 +219,8 @@ at 0 kg, begins a new pile, even if it really joined the old one. Later releases
 old pile's batches.
 
 ## What's proved
-The compiler proves these for whatever any route saves. Most rules on saved data are also checked at each change.
+The compiler proves these for whatever any route saves. Most rules on saved data are also checked
+at each change.
 
 **Sanitation**
 - A pile is judged sanitized exactly when its records show the run described above, with readings
